@@ -1,0 +1,35 @@
+// irrigation --listen HOST:PORT --data FOLDER
+//
+// A UDP server that decides which of a park's valves may run. README.md describes its protocol.
+import cli
+import net
+import serving
+import system
+import tasks
+import server/saved_state
+import ./park { Park }
+import ./saved { database }
+import ./serve
+
+data Options is cli.Cli {
+  listen: net.Address,  // where heartbeats arrive
+  data: cli.File,       // the folder that keeps epochs and vetoes
+}
+
+fn serve_until_stopped(address: net.Address) {
+  var park = Park(saved.load_senders())
+  _serving = serving.begin()
+  socket = net.listen_udp(address.host, address.port)
+  Console.line("ready")
+  tasks.cancel_when(() => serve.run(socket, edit park), () => { _ = Signal.wait_for_term() })
+}
+
+// The exit code is 2 for a bad setting, 3 if the data is in use, 4 if it's damaged, and 1 for any
+// other failure.
+fn main() {
+  system.private_file_modes()
+  options = cli.read<Options>("irrigation")
+  with saved_state.Store = database.open_in(options.data.path()) {
+    database.upkeep().run(() => serve_until_stopped(options.listen))
+  }
+}

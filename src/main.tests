@@ -1,0 +1,68 @@
+// These tests run the real main on a simulated network, disk and clock.
+import server/scenarios {
+  checkpoint, kill, power_loss, send_sigterm, start, udp_connect_to, write_bytes,
+}
+
+with scenarios
+
+fn with_server(scenario: fn()) {
+  scenarios.run(main, settings: ["--listen", "127.0.0.1:8090", "--data", "data"], scenario)
+}
+
+// Sends one datagram, and returns the reply, which is empty if none comes within a second.
+fn send(request: Str) -> Text {
+  udp_connect_to("client", 8090)
+  write_bytes("client", request, 1s).bytes().utf8_lossy().trim_end()
+}
+
+type Stop = sigterm | kill | power_loss
+
+fn restart_after(stop: Stop) {
+  match stop {
+    :sigterm => send_sigterm()
+    :kill => kill()
+    :power_loss => power_loss()
+  }
+
+  start([])
+}
+
+// ## Epochs and numbers
+
+test "a heartbeat is stale unless it's its sender's newest" {
+  with_server(() => {
+    expect send("control north 1 5") == "valves north 1 5"
+    expect send("control north 1 5") == "stale north 1 5 1 5"
+    expect send("control north 1 4") == "stale north 1 4 1 5"
+    expect send("control north 2 0") == "valves north 2 0"
+    expect send("control north 1 6") == "stale north 1 6 2 0"
+    expect send("control south 0 0") == "valves south 0 0"
+  })
+}
+
+test "a superseded epoch is still stale after the server restarts" {
+  with_server(() => {
+    expect send("control north 2 1") == "valves north 2 1"
+    restart_after(each(Stop.all))
+    expect send("control north 1 9") == "stale north 1 9 2 1"
+    expect send("control north 2 1") == "stale north 2 1 2 1"
+  })
+}
+
+// ## The server
+
+test "a bad request gets an error, and anything else gets no reply" {
+  with_server(() => {
+    expect send("control north one 1") == "error malformed"
+    expect send("error malformed") == ""
+    expect send("GET / HTTP/1.1") == ""
+  })
+}
+
+test "the server stops at once when it's told to" {
+  with_server(() => {
+    since = checkpoint()
+    send_sigterm()
+    expect since.exit_codes() == [0] and checkpoint().at - since.at < 1000
+  })
+}

@@ -1,0 +1,35 @@
+// The text of requests and replies, which README.md describes.
+import ./heartbeat { Heartbeat, Name, Stamp }
+import ./park { Answer }
+
+pub type Request = heartbeat(Heartbeat) | malformed
+
+// Returns none for a datagram that doesn't begin as a request does, which mustn't be answered. No
+// reply begins that way, so two servers can't be set to answering each other forever.
+pub fn parse(datagram: [u8]) -> Request? {
+  text = datagram.utf8_lossy()
+  words = text.words().list()
+  match words {
+    ["control", ..] => :heartbeat(parse_heartbeat(words[1..]) else return :malformed)
+    else => none
+  }
+}
+
+fn parse_heartbeat(words: [Str]) -> Heartbeat? {
+  [name, epoch, number] = words else return none
+  stamp = Stamp { epoch: try epoch.to_u64(), number: try number.to_u64() }
+  Heartbeat { sender: try Name.of(name), stamp }
+}
+
+pub const malformed_reply: Str = "error malformed\n"
+
+// Every answer repeats the heartbeat's name and stamp, so that its sender can ignore a late one.
+pub fn answer_text(heartbeat: Heartbeat, answer: Answer) -> Text {
+  subject = "{heartbeat.sender} {stamp_text(heartbeat.stamp)}"
+  match answer {
+    :valves => "valves {subject}\n"
+    :stale(latest) => "stale {subject} {stamp_text(latest)}\n"
+  }
+}
+
+fn stamp_text(stamp: Stamp) -> Text { "{stamp.epoch} {stamp.number}" }
