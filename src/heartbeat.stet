@@ -1,6 +1,6 @@
 // What a sender says in one message.
 
-// The name of a sender.
+// The name of a sender or a zone.
 pub type Name = Text where is_name(it), "must be 1 to 32 of a-z, 0-9 and -"
 
 fn is_name(text: Str) -> Bool {

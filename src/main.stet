@@ -1,4 +1,4 @@
-// irrigation --listen HOST:PORT --data FOLDER
+// irrigation --park FILE --listen HOST:PORT --data FOLDER
 //
 // A UDP server that decides which of a park's valves may run. README.md describes its protocol.
 import cli
@@ -7,17 +7,19 @@ import serving
 import system
 import tasks
 import server/saved_state
+import ./layout { Layout }
 import ./park { Park }
 import ./saved { database }
 import ./serve
 
 data Options is cli.Cli {
+  park: cli.File,       // the JSON file that lists the zones and the senders
   listen: net.Address,  // where heartbeats arrive
   data: cli.File,       // the folder that keeps epochs and vetoes
 }
 
-fn serve_until_stopped(address: net.Address) {
-  var park = Park(saved.load_senders())
+fn serve_until_stopped(address: net.Address, park_layout: Layout) {
+  var park = Park(park_layout, saved.load_senders())
   _serving = serving.begin()
   socket = net.listen_udp(address.host, address.port)
   Console.line("ready")
@@ -29,7 +31,8 @@ fn serve_until_stopped(address: net.Address) {
 fn main() {
   system.private_file_modes()
   options = cli.read<Options>("irrigation")
+  park_layout = layout.read(options.park.path())
   with saved_state.Store = database.open_in(options.data.path()) {
-    database.upkeep().run(() => serve_until_stopped(options.listen))
+    database.upkeep().run(() => serve_until_stopped(options.listen, park_layout))
   }
 }

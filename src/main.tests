@@ -1,12 +1,20 @@
 // These tests run the real main on a simulated network, disk and clock.
 import server/scenarios {
-  checkpoint, kill, power_loss, send_sigterm, start, udp_connect_to, write_bytes,
+  checkpoint, kill, power_loss, run_command, send_sigterm, start, udp_connect_to, write_bytes,
 }
 
 with scenarios
 
+const arguments = "--park park.json --listen 127.0.0.1:8090 --data data"
+const park_file = `{"zones": {"lawn": "north", "roses": "north", "meadow": "south"}}`
+
 fn with_server(scenario: fn()) {
-  scenarios.run(main, settings: ["--listen", "127.0.0.1:8090", "--data", "data"], scenario)
+  scenarios.run(
+    main,
+    settings: arguments.words().list(),
+    files: [("park.json", park_file)],
+    scenario,
+  )
 }
 
 // Sends one datagram, and returns the reply, which is empty if none comes within a second.
@@ -46,6 +54,26 @@ test "a superseded epoch is still stale after the server restarts" {
     restart_after(each(Stop.all))
     expect send("control north 1 9") == "stale north 1 9 2 1"
     expect send("control north 2 1") == "stale north 2 1 2 1"
+  })
+}
+
+// ## The park file
+
+test "a sender that isn't in the park file is told so" {
+  with_server(() => { expect send("control east 1 1") == "unknown east 1 1" })
+}
+
+test "the server doesn't start with a bad park file" {
+  text = each(
+    "",
+    `{"zones": {"Lawn": "north"}}`,
+    `{"zones": {"lawn": ""}}`,
+    `{"zones": {"lawn": "north", "lawn": "south"}}`,
+    `{"zones": {}, "timeout": 5}`,
+  )
+  scenarios.run(main, autostart: false, files: [("park.json", text)], () => {
+    result = run_command(arguments)
+    expect result.exit_code == 2 and result.stderr.contains("park.json")
   })
 }
 

@@ -29,6 +29,7 @@ pub fn answer_text(heartbeat: Heartbeat, answer: Answer) -> Text {
   match answer {
     :valves => "valves {subject}\n"
     :stale(latest) => "stale {subject} {stamp_text(latest)}\n"
+    :unknown_sender => "unknown {subject}\n"
   }
 }
 

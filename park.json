@@ -1,0 +1,3 @@
+{
+  "zones": {"lawn": "north", "roses": "north", "meadow": "south"}
+}

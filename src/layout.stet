@@ -1,0 +1,21 @@
+// The park file, in which the operator lists the zones and the senders.
+import json { Json }
+import settings
+import ./heartbeat { Name }
+
+// With this many zones, the longest reply still fits in one datagram.
+pub const max_zones = 500
+
+type Zones = Map<Name, Name> where it.size <= max_zones, "can't list more than 500 zones"
+
+pub data Layout {
+  zones: Zones,  // The controller of each zone.
+}
+
+pub Layout is Json
+
+pub fn read(file: Path) -> Layout { settings.json_file<Layout>(file) }
+
+pub fn Layout.has_controller(self, name: Name) -> Bool {
+  @zones.any((_, controller) => controller == name)
+}
