@@ -11,4 +11,9 @@ fn is_name(text: Str) -> Bool {
 pub data Stamp { epoch: u64, number: u64 }
 pub Stamp is Ordered
 
-pub data Heartbeat { sender: Name, stamp: Stamp }
+// What a sender says about one zone's water.
+pub type Wish = allow | forbid
+
+pub data Heartbeat { sender: Name, stamp: Stamp, wishes: Map<Name, Wish> }
+
+pub fn Heartbeat.allows_water(self, zone: Name) -> Bool { @wishes.get(zone) == :allow }

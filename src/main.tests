@@ -35,25 +35,44 @@ fn restart_after(stop: Stop) {
   start([])
 }
 
+// ## Valves
+
+test "a controller is told what each of its valves should do" {
+  with_server(() => {
+    expect send("control north 1 1 lawn=open roses=closed")
+      == "valves north 1 1 10000 lawn=open roses=closed:idle"
+    expect send("control north 1 2 roses=open")
+      == "valves north 1 2 10000 lawn=closed:idle roses=open"
+  })
+}
+
+test "a controller can't open a zone that isn't its own" {
+  with_server(() => {
+    _ = send("control north 1 1 lawn=open")
+    expect send("control south 1 1 lawn=open pond=open")
+      == "valves south 1 1 10000 meadow=closed:idle lawn=closed:unknown pond=closed:unknown"
+  })
+}
+
 // ## Epochs and numbers
 
 test "a heartbeat is stale unless it's its sender's newest" {
   with_server(() => {
-    expect send("control north 1 5") == "valves north 1 5"
-    expect send("control north 1 5") == "stale north 1 5 1 5"
-    expect send("control north 1 4") == "stale north 1 4 1 5"
-    expect send("control north 2 0") == "valves north 2 0"
-    expect send("control north 1 6") == "stale north 1 6 2 0"
-    expect send("control south 0 0") == "valves south 0 0"
+    expect send("control south 1 5") == "valves south 1 5 10000 meadow=closed:idle"
+    expect send("control south 1 5") == "stale south 1 5 1 5"
+    expect send("control south 1 4 meadow=open") == "stale south 1 4 1 5"
+    expect send("control south 2 0") == "valves south 2 0 10000 meadow=closed:idle"
+    expect send("control south 1 6 meadow=open") == "stale south 1 6 2 0"
+    expect send("control north 0 0").starts_with("valves north 0 0 ")
   })
 }
 
 test "a superseded epoch is still stale after the server restarts" {
   with_server(() => {
-    expect send("control north 2 1") == "valves north 2 1"
+    expect send("control south 2 1") == "valves south 2 1 10000 meadow=closed:idle"
     restart_after(each(Stop.all))
-    expect send("control north 1 9") == "stale north 1 9 2 1"
-    expect send("control north 2 1") == "stale north 2 1 2 1"
+    expect send("control south 1 9 meadow=open") == "stale south 1 9 2 1"
+    expect send("control south 2 1") == "stale south 2 1 2 1"
   })
 }
 

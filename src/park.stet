@@ -4,7 +4,19 @@ import ./heartbeat { Heartbeat, Name, Stamp }
 import ./layout { Layout }
 import ./sender { Sender }
 
-pub type Park { pub readonly layout: Layout, pub readonly senders: Map<Name, Sender> }
+// A sender is quiet once this long has passed since its last fresh heartbeat.
+pub const timeout = 10s
+
+// A fresh heartbeat, and when it arrived.
+pub data Contact { heartbeat: Heartbeat, at: MonotonicTime }
+
+pub type Park {
+  pub readonly layout: Layout,
+  pub readonly senders: Map<Name, Sender>,
+
+  // Each sender's latest. These aren't saved, so after a restart every sender is quiet.
+  pub readonly contacts: Map<Name, Contact> = Map(),
+}
 
 // Starts from the senders that were saved.
 pub fn Park.new(take park_layout: Layout, take senders: Map<Name, Sender>) -> Park {
@@ -12,19 +24,53 @@ pub fn Park.new(take park_layout: Layout, take senders: Map<Name, Sender>) -> Pa
 }
 
 // Takes in a heartbeat, and returns whether it was fresh.
-pub fn Park.hear(edit self, heartbeat: Heartbeat) -> Bool {
+pub fn Park.hear(edit self, heartbeat: Heartbeat, now: MonotonicTime) -> Bool {
   if not @layout.has_controller(heartbeat.sender) { return false }
   edit sender = @senders.get_or_insert(heartbeat.sender, Sender())
   is_fresh = sender.is_fresh(heartbeat.stamp)
   sender.hear(heartbeat)
+  if is_fresh { @contacts[heartbeat.sender] = Contact { heartbeat, at: now } }
   is_fresh
 }
 
-pub type Answer = valves | stale(latest: Stamp) | unknown_sender
+// ## Valves
+
+// Every case but the first is a reason to be closed.
+pub type Valve = open | quiet | idle | unknown
+
+pub fn Park.is_quiet(self, name: Name, now: MonotonicTime) -> Bool {
+  contact = @contacts.get(name) else return true
+  now - contact.at >= timeout
+}
+
+pub fn Park.valve(self, zone: Name, now: MonotonicTime) -> Valve {
+  controller = @layout.zones.get(zone) else return :unknown
+  if @is_quiet(controller, now) { return :quiet }
+  if @contacts[controller].heartbeat.allows_water(zone) { :open } else { :idle }
+}
+
+// ## Answers
+
+pub type Answer = valves(Map<Name, Valve>) | stale(latest: Stamp) | unknown_sender
 
 // Answers a heartbeat that `hear` has taken in. `was_fresh` is what that returned.
-pub fn Park.answer(self, heartbeat: Heartbeat, was_fresh: Bool) -> Answer {
+pub fn Park.answer(self, heartbeat: Heartbeat, was_fresh: Bool, now: MonotonicTime) -> Answer {
   if not @layout.has_controller(heartbeat.sender) { return :unknown_sender }
   latest = @senders.get(heartbeat.sender)?.latest else panic("the heartbeat was heard")
-  if was_fresh { :valves } else { :stale(latest) }
+  if was_fresh { :valves(@valves_for(heartbeat, now)) } else { :stale(latest) }
+}
+
+// Lists all of a controller's zones, and then any others that it named, so that it sees its
+// mistake.
+fn Park.valves_for(self, heartbeat: Heartbeat, now: MonotonicTime) -> Map<Name, Valve> {
+  var valves = Map<Name, Valve>()
+  for zone, controller in @layout.zones {
+    if controller == heartbeat.sender { valves[zone] = @valve(zone, now) }
+  }
+
+  for zone, _ in heartbeat.wishes {
+    if not valves.has(zone) { valves[zone] = :unknown }
+  }
+
+  valves
 }

@@ -1,6 +1,7 @@
 // The text of requests and replies, which README.md describes.
-import ./heartbeat { Heartbeat, Name, Stamp }
-import ./park { Answer }
+import ./heartbeat { Heartbeat, Name, Stamp, Wish }
+import ./layout { max_zones }
+import ./park { Answer, Valve, timeout }
 
 pub type Request = heartbeat(Heartbeat) | malformed
 
@@ -16,9 +17,28 @@ pub fn parse(datagram: [u8]) -> Request? {
 }
 
 fn parse_heartbeat(words: [Str]) -> Heartbeat? {
-  [name, epoch, number] = words else return none
+  [name, epoch, number, ..] = words else return none
   stamp = Stamp { epoch: try epoch.to_u64(), number: try number.to_u64() }
-  Heartbeat { sender: try Name.of(name), stamp }
+  Heartbeat { sender: try Name.of(name), stamp, wishes: try parse_wishes(words[3..]) }
+}
+
+fn parse_wishes(words: [Str]) -> Map<Name, Wish>? {
+  if words.size > max_zones { return none }
+  var wishes = Map<Name, Wish>()
+  for word in words {
+    (name, value) = word.cut('=')
+    zone = try Name.of(name)
+    wish: Wish = match try value {
+      "open" => :allow
+      "closed" => :forbid
+      else => return none
+    }
+
+    // If a heartbeat says both things about a zone, the safe one counts.
+    if wishes.get(zone) != :forbid { wishes[zone] = wish }
+  }
+
+  wishes
 }
 
 pub const malformed_reply: Str = "error malformed\n"
@@ -27,10 +47,18 @@ pub const malformed_reply: Str = "error malformed\n"
 pub fn answer_text(heartbeat: Heartbeat, answer: Answer) -> Text {
   subject = "{heartbeat.sender} {stamp_text(heartbeat.stamp)}"
   match answer {
-    :valves => "valves {subject}\n"
+    :valves(valves) => "valves {subject} {timeout.ms()}{valves_text(valves)}\n"
     :stale(latest) => "stale {subject} {stamp_text(latest)}\n"
     :unknown_sender => "unknown {subject}\n"
   }
 }
 
 fn stamp_text(stamp: Stamp) -> Text { "{stamp.epoch} {stamp.number}" }
+
+fn valves_text(valves: Map<Name, Valve>) -> Text {
+  valves.map((zone, valve) => " {zone}={valve_text(valve)}").join("")
+}
+
+fn valve_text(valve: Valve) -> Text {
+  if valve is :open { "open" } else { "closed:{valve.name}" }
+}

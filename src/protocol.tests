@@ -1,7 +1,18 @@
-test "a heartbeat has a name, an epoch and a number" {
+test "a heartbeat has a name, an epoch, a number and its zones" {
   stamp = Stamp { epoch: 0, number: u64.max_value() }
-  expect parse("control north 0 18446744073709551615\r\n")
-    == :heartbeat(Heartbeat { sender: "north", stamp })
+  wishes = Map<Name, Wish>.of_pairs([("lawn", :allow), ("roses", :forbid)])
+  expect parse("control north 0 18446744073709551615  lawn=open roses=closed\r\n")
+    == :heartbeat(Heartbeat { sender: "north", stamp, wishes })
+}
+
+test "a zone that's called both open and closed is closed" {
+  zones = each("lawn=open lawn=closed", "lawn=closed lawn=open")
+  expect parse("control north 1 1 {zones}") == parse("control north 1 1 lawn=closed")
+}
+
+test "a heartbeat may name as many zones as a park has, and no more" {
+  expect parse("control north 1 1{" lawn=open".repeat(500)}") is some(:heartbeat(_))
+  expect parse("control north 1 1{" lawn=open".repeat(501)}") == :malformed
 }
 
 test "a heartbeat with a bad or missing part is malformed" {
@@ -12,6 +23,9 @@ test "a heartbeat with a bad or missing part is malformed" {
     "control north 1 18446744073709551616",
     "control North 1 1",
     "control abcdefghijklmnopqrstuvwxyz0123456 1 1",
+    "control north 1 1 lawn",
+    "control north 1 1 lawn=on",
+    "control north 1 1 =open",
   )
   expect parse(request) == :malformed
 }

@@ -28,12 +28,12 @@ pub fn run(socket: net.Socket, edit park: Park) {
 fn respond(edit park: Park, request: Request) -> Text {
   match request {
     :heartbeat(heartbeat) => {
-      was_fresh = park.hear(heartbeat)
+      was_fresh = park.hear(heartbeat, Clock.monotonic())
       if was_fresh {
         saved.save_sender(heartbeat.sender, park.senders[heartbeat.sender])
       }
 
-      protocol.answer_text(heartbeat, park.answer(heartbeat, was_fresh))
+      protocol.answer_text(heartbeat, park.answer(heartbeat, was_fresh, Clock.monotonic()))
     }
     :malformed => protocol.malformed_reply
   }

@@ -1,0 +1,45 @@
+import ./protocol
+
+const start = MonotonicTime.distant_past()
+
+fn sample_layout() -> Layout {
+  Layout { zones: Map<Name, Name>.of_pairs([("lawn", "north"), ("meadow", "south")]) }
+}
+
+fn new_park() -> Park { Park(sample_layout(), Map()) }
+
+// Has the park hear a heartbeat, this long after the start.
+fn Park.send(edit self, request: Str, after: Duration = 0s) {
+  some(:heartbeat(heartbeat)) = protocol.parse(request) else panic("it isn't a heartbeat")
+  _ = @hear(heartbeat, start + after)
+}
+
+fn Park.lawn(self, after: Duration = 0s) -> Valve { @valve("lawn", start + after) }
+
+test "a zone closes ten seconds after its controller's last heartbeat" {
+  var park = new_park()
+  expect park.lawn() == :quiet
+  park.send("control north 1 1 lawn=open")
+  park.send("control north 1 2 lawn=open", after: 5s)
+  expect park.lawn(after: 15s - 1us) == :open
+  expect park.lawn(after: 15s) == :quiet
+
+  park.send("control north 1 3 lawn=open", after: 1h)
+  expect park.lawn(after: 1h) == :open
+}
+
+test "only a fresh heartbeat from its own controller keeps a zone open" {
+  var park = new_park()
+  park.send("control north 2 2 lawn=open")
+  other = each("north 2 2", "north 2 1", "north 1 9", "south 3 3", "east 3 3")
+  park.send("control {other} lawn=open", after: 9s)
+  expect park.lawn(after: 9s) == :open
+  expect park.lawn(after: 10s) == :quiet
+}
+
+test "a controller's restart ends its earlier requests" {
+  var park = new_park()
+  park.send("control north 1 1 lawn=open")
+  park.send("control north 2 0")
+  expect park.lawn() == :idle
+}
