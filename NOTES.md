@@ -12,3 +12,6 @@
 3. A late or repeated request never turns the water on, or keeps it on for longer, even after the server restarts.
 4. A zone closes when its controller goes quiet.
 5. When nothing stands in the way, a zone whose controller asks for water gets it.
+
+## Other rules
+- If one heartbeat says both things about a zone, `closed` or `veto` wins.

@@ -1,3 +1,4 @@
 {
-  "zones": {"lawn": "north", "roses": "north", "meadow": "south"}
+  "zones": {"lawn": "north", "roses": "north", "meadow": "south"},
+  "safety_devices": ["leak", "wind"]
 }

@@ -11,9 +11,15 @@ fn is_name(text: Str) -> Bool {
 pub data Stamp { epoch: u64, number: u64 }
 pub Stamp is Ordered
 
-// What a sender says about one zone's water.
+// A controller asks for water, and a safety device may veto it.
+pub type Role = control | safety
+
+// What a sender says about one zone's water: a controller's open or closed, or a safety device's
+// clear or veto.
 pub type Wish = allow | forbid
 
-pub data Heartbeat { sender: Name, stamp: Stamp, wishes: Map<Name, Wish> }
+pub data Heartbeat { role: Role, sender: Name, stamp: Stamp, wishes: Map<Name, Wish> }
 
-pub fn Heartbeat.allows_water(self, zone: Name) -> Bool { @wishes.get(zone) == :allow }
+pub fn Heartbeat.asks_to_open(self, zone: Name) -> Bool {
+  @role is :control and @wishes.get(zone) == :allow
+}

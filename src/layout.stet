@@ -1,7 +1,7 @@
 // The park file, in which the operator lists the zones and the senders.
 import json { Json }
 import settings
-import ./heartbeat { Name }
+import ./heartbeat { Name, Role }
 
 // With this many zones, the longest reply still fits in one datagram.
 pub const max_zones = 500
@@ -10,12 +10,16 @@ type Zones = Map<Name, Name> where it.size <= max_zones, "can't list more than 5
 
 pub data Layout {
   zones: Zones,  // The controller of each zone.
+  safety_devices: Set<Name>,
 }
+  where zones.all((_, controller) => not safety_devices.has(controller)),
+    "a controller can't also be a safety device"
 
 pub Layout is Json
 
 pub fn read(file: Path) -> Layout { settings.json_file<Layout>(file) }
 
-pub fn Layout.has_controller(self, name: Name) -> Bool {
-  @zones.any((_, controller) => controller == name)
+pub fn Layout.role_of(self, name: Name) -> Role? {
+  if @safety_devices.has(name) { return :safety }
+  if @zones.any((_, controller) => controller == name) { :control } else { none }
 }

@@ -1,12 +1,13 @@
 // These tests run the real main on a simulated network, disk and clock.
 import server/scenarios {
   checkpoint, kill, power_loss, run_command, send_sigterm, start, udp_connect_to, write_bytes,
+  write_file,
 }
 
 with scenarios
 
 const arguments = "--park park.json --listen 127.0.0.1:8090 --data data"
-const park_file = `{"zones": {"lawn": "north", "roses": "north", "meadow": "south"}}`
+const park_file: Str = embed "../park.json"
 
 fn with_server(scenario: fn()) {
   scenarios.run(
@@ -54,6 +55,42 @@ test "a controller can't open a zone that isn't its own" {
   })
 }
 
+// ## Vetoes
+
+test "a zone stays closed until every veto on it is lifted" {
+  with_server(() => {
+    expect send("safety leak 1 1 lawn=veto") == "noted leak 1 1 lawn=veto"
+    expect send("safety wind 1 1 lawn=veto roses=clear") == "noted wind 1 1 lawn=veto roses=clear"
+    expect send("control north 1 1 lawn=open roses=open")
+      == "valves north 1 1 10000 lawn=closed:vetoed roses=open"
+
+    expect send("safety leak 1 2 lawn=clear") == "noted leak 1 2 lawn=clear"
+    expect send("control north 1 2 lawn=open roses=open")
+      == "valves north 1 2 10000 lawn=closed:vetoed roses=open"
+
+    expect send("safety wind 1 2 lawn=clear") == "noted wind 1 2 lawn=clear"
+    expect send("control north 1 3 lawn=open roses=open")
+      == "valves north 1 3 10000 lawn=open roses=open"
+  })
+}
+
+test "a device is told of a zone that doesn't exist, and of vetoes that it didn't repeat" {
+  with_server(() => {
+    expect send("safety leak 1 1 pond=veto lawn=veto") == "noted leak 1 1 pond=unknown lawn=veto"
+    expect send("safety leak 2 0") == "noted leak 2 0 lawn=veto"
+  })
+}
+
+test "a veto outlasts a restart, and a clear that it overtook can't lift it afterward" {
+  with_server(() => {
+    expect send("safety leak 1 1 meadow=veto") == "noted leak 1 1 meadow=veto"
+    expect send("safety leak 1 3 meadow=veto") == "noted leak 1 3 meadow=veto"
+    restart_after(each(Stop.all))
+    expect send("safety leak 1 2 meadow=clear") == "stale leak 1 2 1 3"
+    expect send("control south 1 1 meadow=open") == "valves south 1 1 10000 meadow=closed:vetoed"
+  })
+}
+
 // ## Epochs and numbers
 
 test "a heartbeat is stale unless it's its sender's newest" {
@@ -79,16 +116,32 @@ test "a superseded epoch is still stale after the server restarts" {
 // ## The park file
 
 test "a sender that isn't in the park file is told so" {
-  with_server(() => { expect send("control east 1 1") == "unknown east 1 1" })
+  with_server(() => {
+    expect send("control east 1 1") == "unknown east 1 1"
+    expect send("control leak 1 1") == "unknown leak 1 1"
+    expect send("safety north 1 1") == "unknown north 1 1"
+  })
+}
+
+test "taking a device out of the park file doesn't lift its veto" {
+  with_server(() => {
+    expect send("safety leak 1 1 meadow=veto") == "noted leak 1 1 meadow=veto"
+    write_file("park.json", park_file.replace("leak", "frost"))
+    restart_after(:sigterm)
+    expect send("safety leak 1 2 meadow=clear") == "unknown leak 1 2"
+    expect send("control south 1 1 meadow=open") == "valves south 1 1 10000 meadow=closed:vetoed"
+  })
 }
 
 test "the server doesn't start with a bad park file" {
   text = each(
     "",
-    `{"zones": {"Lawn": "north"}}`,
-    `{"zones": {"lawn": ""}}`,
-    `{"zones": {"lawn": "north", "lawn": "south"}}`,
-    `{"zones": {}, "timeout": 5}`,
+    `{"zones": {"Lawn": "north"}, "safety_devices": []}`,
+    `{"zones": {"lawn": ""}, "safety_devices": []}`,
+    `{"zones": {"lawn": "north", "lawn": "south"}, "safety_devices": []}`,
+    `{"zones": {}, "safety_devices": [], "timeout": 5}`,
+    `{"zones": {"lawn": "north"}}`,
+    `{"zones": {"lawn": "north"}, "safety_devices": ["north"]}`,
   )
   scenarios.run(main, autostart: false, files: [("park.json", text)], () => {
     result = run_command(arguments)

@@ -23,12 +23,17 @@ pub fn Park.new(take park_layout: Layout, take senders: Map<Name, Sender>) -> Pa
   Park { layout: park_layout, senders }
 }
 
+// Whether the park file lists the heartbeat's sender, in the role that it speaks in.
+fn Park.knows(self, heartbeat: Heartbeat) -> Bool {
+  @layout.role_of(heartbeat.sender) == heartbeat.role
+}
+
 // Takes in a heartbeat, and returns whether it was fresh.
 pub fn Park.hear(edit self, heartbeat: Heartbeat, now: MonotonicTime) -> Bool {
-  if not @layout.has_controller(heartbeat.sender) { return false }
+  if not @knows(heartbeat) { return false }
   edit sender = @senders.get_or_insert(heartbeat.sender, Sender())
   is_fresh = sender.is_fresh(heartbeat.stamp)
-  sender.hear(heartbeat)
+  sender.hear(heartbeat, @layout)
   if is_fresh { @contacts[heartbeat.sender] = Contact { heartbeat, at: now } }
   is_fresh
 }
@@ -36,28 +41,46 @@ pub fn Park.hear(edit self, heartbeat: Heartbeat, now: MonotonicTime) -> Bool {
 // ## Valves
 
 // Every case but the first is a reason to be closed.
-pub type Valve = open | quiet | idle | unknown
+pub type Valve = open | vetoed | quiet | idle | unknown
 
 pub fn Park.is_quiet(self, name: Name, now: MonotonicTime) -> Bool {
   contact = @contacts.get(name) else return true
   now - contact.at >= timeout
 }
 
+// This includes senders that have left the park file, so that an edit there can't lift a veto.
+pub fn Park.is_vetoed(self, zone: Name) -> Bool { @senders.any((_, sender) => sender.vetoes(zone)) }
+
 pub fn Park.valve(self, zone: Name, now: MonotonicTime) -> Valve {
   controller = @layout.zones.get(zone) else return :unknown
+  if @is_vetoed(zone) { return :vetoed }
   if @is_quiet(controller, now) { return :quiet }
-  if @contacts[controller].heartbeat.allows_water(zone) { :open } else { :idle }
+  if @contacts[controller].heartbeat.asks_to_open(zone) { :open } else { :idle }
 }
 
 // ## Answers
 
-pub type Answer = valves(Map<Name, Valve>) | stale(latest: Stamp) | unknown_sender
+// What the server holds for one safety device and one zone.
+pub type Standing = veto | clear | unknown
+
+pub type Answer =
+  | valves(Map<Name, Valve>)
+  | noted(Map<Name, Standing>)
+  | stale(latest: Stamp)
+  | unknown_sender
 
 // Answers a heartbeat that `hear` has taken in. `was_fresh` is what that returned.
 pub fn Park.answer(self, heartbeat: Heartbeat, was_fresh: Bool, now: MonotonicTime) -> Answer {
-  if not @layout.has_controller(heartbeat.sender) { return :unknown_sender }
-  latest = @senders.get(heartbeat.sender)?.latest else panic("the heartbeat was heard")
-  if was_fresh { :valves(@valves_for(heartbeat, now)) } else { :stale(latest) }
+  if not @knows(heartbeat) { return :unknown_sender }
+  sender = @senders.get(heartbeat.sender) else panic("the heartbeat was heard")
+  if not was_fresh {
+    return :stale(sender.latest else panic("the heartbeat was heard"))
+  }
+
+  match heartbeat.role {
+    :control => :valves(@valves_for(heartbeat, now))
+    :safety => :noted(@standings_for(heartbeat, sender))
+  }
 }
 
 // Lists all of a controller's zones, and then any others that it named, so that it sees its
@@ -73,4 +96,18 @@ fn Park.valves_for(self, heartbeat: Heartbeat, now: MonotonicTime) -> Map<Name, 
   }
 
   valves
+}
+
+// Lists the zones that a device named, and then its other vetoes, which it may have forgotten.
+fn Park.standings_for(self, heartbeat: Heartbeat, sender: Sender) -> Map<Name, Standing> {
+  var standings = Map<Name, Standing>()
+  for zone, _ in heartbeat.wishes {
+    standings[zone] = if @layout.zones.has(zone) { :clear } else { :unknown }
+  }
+
+  for zone, _ in @layout.zones {
+    if sender.vetoes(zone) { standings[zone] = :veto }
+  }
+
+  standings
 }

@@ -3,7 +3,10 @@ import ./protocol
 const start = MonotonicTime.distant_past()
 
 fn sample_layout() -> Layout {
-  Layout { zones: Map<Name, Name>.of_pairs([("lawn", "north"), ("meadow", "south")]) }
+  Layout {
+    zones: Map<Name, Name>.of_pairs([("lawn", "north"), ("meadow", "south")]),
+    safety_devices: Set<Name>.of(["leak", "wind"]),
+  }
 }
 
 fn new_park() -> Park { Park(sample_layout(), Map()) }
@@ -42,4 +45,49 @@ test "a controller's restart ends its earlier requests" {
   park.send("control north 1 1 lawn=open")
   park.send("control north 2 0")
   expect park.lawn() == :idle
+}
+
+test "a veto stands when its sender goes quiet, restarts or sends an old clear" {
+  var park = new_park()
+  park.send("safety leak 2 5 lawn=veto")
+  park.send(
+    each(
+      "safety leak 2 6",
+      "safety leak 3 0",
+      "safety leak 3 0 meadow=clear",
+      "safety leak 2 5 lawn=clear",
+      "safety leak 2 4 lawn=clear",
+      "safety leak 1 9 lawn=clear",
+      "safety wind 3 0 lawn=clear",
+      "control leak 3 0 lawn=open",
+    )
+  )
+  park.send("control north 1 1 lawn=open", after: 1000h)
+  expect park.lawn(after: 1000h) == :vetoed
+}
+
+test "a clear from a superseded epoch lifts nothing, even if it's newer than the veto" {
+  var park = new_park()
+  park.send("safety leak 1 1 lawn=veto")
+  park.send("safety leak 2 0")
+  park.send("safety leak 1 2 lawn=clear")
+  expect park.lawn() == :vetoed
+}
+
+test "a late veto counts, unless its sender has cleared the zone since" {
+  var park = new_park()
+  park.send("control north 1 1 lawn=open")
+  park.send("safety leak 1 2 lawn=clear")
+  park.send("safety leak 2 0")
+  park.send("safety leak 1 1 lawn=veto")
+  expect park.lawn() == :open
+  park.send("safety leak 1 3 lawn=veto")
+  expect park.lawn() == :vetoed
+}
+
+test "a quiet safety device with no veto doesn't stop the water" {
+  var park = new_park()
+  park.send("safety leak 1 1 lawn=clear")
+  park.send("control north 1 1 lawn=open", after: 1h)
+  expect park.lawn(after: 1h) == :open
 }

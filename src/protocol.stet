@@ -1,5 +1,5 @@
 // The text of requests and replies, which README.md describes.
-import ./heartbeat { Heartbeat, Name, Stamp, Wish }
+import ./heartbeat { Heartbeat, Name, Role, Stamp, Wish }
 import ./layout { max_zones }
 import ./park { Answer, Valve, timeout }
 
@@ -11,28 +11,25 @@ pub fn parse(datagram: [u8]) -> Request? {
   text = datagram.utf8_lossy()
   words = text.words().list()
   match words {
-    ["control", ..] => :heartbeat(parse_heartbeat(words[1..]) else return :malformed)
+    ["control", ..] => :heartbeat(parse_heartbeat(:control, words[1..]) else return :malformed)
+    ["safety", ..] => :heartbeat(parse_heartbeat(:safety, words[1..]) else return :malformed)
     else => none
   }
 }
 
-fn parse_heartbeat(words: [Str]) -> Heartbeat? {
+fn parse_heartbeat(role: Role, words: [Str]) -> Heartbeat? {
   [name, epoch, number, ..] = words else return none
   stamp = Stamp { epoch: try epoch.to_u64(), number: try number.to_u64() }
-  Heartbeat { sender: try Name.of(name), stamp, wishes: try parse_wishes(words[3..]) }
+  Heartbeat { role, sender: try Name.of(name), stamp, wishes: try parse_wishes(role, words[3..]) }
 }
 
-fn parse_wishes(words: [Str]) -> Map<Name, Wish>? {
+fn parse_wishes(role: Role, words: [Str]) -> Map<Name, Wish>? {
   if words.size > max_zones { return none }
   var wishes = Map<Name, Wish>()
   for word in words {
     (name, value) = word.cut('=')
     zone = try Name.of(name)
-    wish: Wish = match try value {
-      "open" => :allow
-      "closed" => :forbid
-      else => return none
-    }
+    wish = try parse_wish(role, try value)
 
     // If a heartbeat says both things about a zone, the safe one counts.
     if wishes.get(zone) != :forbid { wishes[zone] = wish }
@@ -41,13 +38,22 @@ fn parse_wishes(words: [Str]) -> Map<Name, Wish>? {
   wishes
 }
 
+table parse_wish(role: Role, word: Str) -> Wish? {
+  :control | "open"   => :allow
+  :control | "closed" => :forbid
+  :safety  | "clear"  => :allow
+  :safety  | "veto"   => :forbid
+  _        | _        => none
+}
+
 pub const malformed_reply: Str = "error malformed\n"
 
 // Every answer repeats the heartbeat's name and stamp, so that its sender can ignore a late one.
 pub fn answer_text(heartbeat: Heartbeat, answer: Answer) -> Text {
   subject = "{heartbeat.sender} {stamp_text(heartbeat.stamp)}"
   match answer {
-    :valves(valves) => "valves {subject} {timeout.ms()}{valves_text(valves)}\n"
+    :valves(valves) => "valves {subject} {timeout.ms()}{zones_text(valves, valve_text)}\n"
+    :noted(standings) => "noted {subject}{zones_text(standings, standing => standing.name)}\n"
     :stale(latest) => "stale {subject} {stamp_text(latest)}\n"
     :unknown_sender => "unknown {subject}\n"
   }
@@ -55,8 +61,8 @@ pub fn answer_text(heartbeat: Heartbeat, answer: Answer) -> Text {
 
 fn stamp_text(stamp: Stamp) -> Text { "{stamp.epoch} {stamp.number}" }
 
-fn valves_text(valves: Map<Name, Valve>) -> Text {
-  valves.map((zone, valve) => " {zone}={valve_text(valve)}").join("")
+fn zones_text<T>(zones: Map<Name, T>, text: fn(T) -> Text) -> Text {
+  zones.map((zone, value) => " {zone}={text(value)}").join("")
 }
 
 fn valve_text(valve: Valve) -> Text {

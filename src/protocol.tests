@@ -2,12 +2,19 @@ test "a heartbeat has a name, an epoch, a number and its zones" {
   stamp = Stamp { epoch: 0, number: u64.max_value() }
   wishes = Map<Name, Wish>.of_pairs([("lawn", :allow), ("roses", :forbid)])
   expect parse("control north 0 18446744073709551615  lawn=open roses=closed\r\n")
-    == :heartbeat(Heartbeat { sender: "north", stamp, wishes })
+    == :heartbeat(Heartbeat { role: :control, sender: "north", stamp, wishes })
 }
 
 test "a zone that's called both open and closed is closed" {
   zones = each("lawn=open lawn=closed", "lawn=closed lawn=open")
   expect parse("control north 1 1 {zones}") == parse("control north 1 1 lawn=closed")
+}
+
+test "a zone that's called both clear and vetoed is vetoed" {
+  wishes = Map<Name, Wish>.of_pairs([("lawn", :forbid)])
+  stamp = Stamp { epoch: 1, number: 2 }
+  expect parse("safety leak 1 2 {each("lawn=clear lawn=veto", "lawn=veto lawn=clear")}")
+    == :heartbeat(Heartbeat { role: :safety, sender: "leak", stamp, wishes })
 }
 
 test "a heartbeat may name as many zones as a park has, and no more" {
@@ -26,6 +33,8 @@ test "a heartbeat with a bad or missing part is malformed" {
     "control north 1 1 lawn",
     "control north 1 1 lawn=on",
     "control north 1 1 =open",
+    "control north 1 1 lawn=veto",
+    "safety leak 1 1 lawn=open",
   )
   expect parse(request) == :malformed
 }

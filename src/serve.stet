@@ -29,8 +29,8 @@ fn respond(edit park: Park, request: Request) -> Text {
   match request {
     :heartbeat(heartbeat) => {
       was_fresh = park.hear(heartbeat, Clock.monotonic())
-      if was_fresh {
-        saved.save_sender(heartbeat.sender, park.senders[heartbeat.sender])
+      if park.senders.get(heartbeat.sender) is some(sender) {
+        saved.save_sender(heartbeat.sender, sender)
       }
 
       protocol.answer_text(heartbeat, park.answer(heartbeat, was_fresh, Clock.monotonic()))
