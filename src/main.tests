@@ -1,7 +1,7 @@
 // These tests run the real main on a simulated network, disk and clock.
 import server/scenarios {
-  checkpoint, kill, power_loss, run_command, send_sigterm, start, udp_connect_to, write_bytes,
-  write_file,
+  checkpoint, close, kill, power_loss, run_command, send_sigterm, set_disk_fault, start,
+  udp_connect_to, wait, write_bytes, write_file,
 }
 
 with scenarios
@@ -18,10 +18,13 @@ fn with_server(scenario: fn()) {
   )
 }
 
-// Sends one datagram, and returns the reply, which is empty if none comes within a second.
+// Sends one datagram, and returns the reply, which is empty if none comes within a second. Each has
+// a socket of its own, so a late reply isn't taken for the next one's.
 fn send(request: Str) -> Text {
-  udp_connect_to("client", 8090)
-  write_bytes("client", request, 1s).bytes().utf8_lossy().trim_end()
+  udp_connect_to(request, 8090)
+  reply = write_bytes(request, request, 1s)
+  close(request)
+  reply.bytes().utf8_lossy().trim_end()
 }
 
 type Stop = sigterm | kill | power_loss
@@ -110,6 +113,82 @@ test "a superseded epoch is still stale after the server restarts" {
     restart_after(each(Stop.all))
     expect send("control south 1 9 meadow=open") == "stale south 1 9 2 1"
     expect send("control south 2 1") == "stale south 2 1 2 1"
+  })
+}
+
+// ## A bad disk
+
+test "a veto that can't be saved still counts, and is saved when there's room" {
+  with_server(() => {
+    since = checkpoint()
+    set_disk_fault(:full)
+    expect send("safety leak 1 1 lawn=veto") == "unsaved leak 1 1"
+    expect send("control north 1 1 lawn=open roses=open")
+      == "valves north 1 1 10000 lawn=closed:vetoed roses=closed:unsaved"
+    expect since.log_lines().count(line => line.contains("every zone is closed")) == 1
+
+    // Nothing more is sent, so the server has to try again by itself.
+    set_disk_fault(:ok)
+    wait(5s)
+    expect since.was_logged("saving works again")
+    restart_after(:power_loss)
+    expect send("control north 1 2 lawn=open roses=open")
+      == "valves north 1 2 10000 lawn=closed:vetoed roses=open"
+  })
+}
+
+test "a new epoch that can't be saved still supersedes the old one" {
+  with_server(() => {
+    set_disk_fault(:full)
+    expect send("control south 2 1") == "valves south 2 1 10000 meadow=closed:idle"
+    set_disk_fault(:ok)
+    expect send("control south 1 9 meadow=open") == "stale south 1 9 2 1"
+    expect send("control south 2 2 meadow=open") == "valves south 2 2 10000 meadow=open"
+  })
+}
+
+test "stopping with a veto unsaved is reported as a failure" {
+  with_server(() => {
+    set_disk_fault(:full)
+    expect send("safety leak 1 1 lawn=veto") == "unsaved leak 1 1"
+    since = checkpoint()
+    send_sigterm()
+    expect since.exit_codes() == [1] and since.was_logged("couldn't be saved")
+  })
+}
+
+test "a shutdown waits for a veto that's being saved" {
+  with_server(() => {
+    set_disk_fault(:slow(3s))
+    expect send("safety leak 1 1 meadow=veto") == ""
+    since = checkpoint()
+    send_sigterm()
+    expect since.exit_codes() == [0]
+
+    set_disk_fault(:ok)
+    restart_after(:power_loss)
+    expect send("control south 1 1 meadow=open") == "valves south 1 1 10000 meadow=closed:vetoed"
+  })
+}
+
+// This runs many times, with a crash, a power loss, a full disk or a failed sync at each step.
+test "whatever fails, a noted veto stands and an answered epoch is kept" {
+  with_server(() => {
+    (veto_reply, open_reply) = simulate(() => {
+      (send("safety leak 1 1 lawn=veto"), send("control north 2 1 lawn=open roses=open"))
+    })
+
+    restart_after(:power_loss)
+
+    was_noted = veto_reply == "noted leak 1 1 lawn=veto"
+    if was_noted { expect not open_reply.contains("lawn=open") }
+    if open_reply.contains("=open") {
+      expect send("control north 1 9 roses=open") == "stale north 1 9 2 1"
+    }
+
+    reply = send("control north 2 2 lawn=open roses=open")
+    expect reply == "valves north 2 2 10000 lawn=closed:vetoed roses=open"
+      or (not was_noted and reply == "valves north 2 2 10000 lawn=open roses=open")
   })
 }
 

@@ -16,6 +16,9 @@ pub type Park {
 
   // Each sender's latest. These aren't saved, so after a restart every sender is quiet.
   pub readonly contacts: Map<Name, Contact> = Map(),
+
+  // The senders that have changed since they were last saved.
+  pub readonly unsaved: Set<Name> = Set(),
 }
 
 // Starts from the senders that were saved.
@@ -31,17 +34,34 @@ fn Park.knows(self, heartbeat: Heartbeat) -> Bool {
 // Takes in a heartbeat, and returns whether it was fresh.
 pub fn Park.hear(edit self, heartbeat: Heartbeat, now: MonotonicTime) -> Bool {
   if not @knows(heartbeat) { return false }
-  edit sender = @senders.get_or_insert(heartbeat.sender, Sender())
-  is_fresh = sender.is_fresh(heartbeat.stamp)
-  sender.hear(heartbeat, @layout)
+  before = @senders.get(heartbeat.sender) else Sender()
+  is_fresh = before.is_fresh(heartbeat.stamp)
+  var after = copy before
+  after.hear(heartbeat, @layout)
+  if after != before {
+    @senders[heartbeat.sender] = after
+    @unsaved.add(heartbeat.sender)
+  }
+
   if is_fresh { @contacts[heartbeat.sender] = Contact { heartbeat, at: now } }
   is_fresh
 }
 
+// ## Saving
+
+pub fn Park.is_saved(self) -> Bool { @unsaved.is_empty() }
+
+pub fn Park.unsaved_senders(self) -> Map<Name, Sender> {
+  @senders.filter((name, _) => @unsaved.has(name))
+}
+
+// Call this once all of `unsaved_senders` are on disk.
+pub fn Park.mark_saved(edit self) { @unsaved.clear() }
+
 // ## Valves
 
 // Every case but the first is a reason to be closed.
-pub type Valve = open | vetoed | quiet | idle | unknown
+pub type Valve = open | vetoed | quiet | idle | unsaved | unknown
 
 pub fn Park.is_quiet(self, name: Name, now: MonotonicTime) -> Bool {
   contact = @contacts.get(name) else return true
@@ -55,7 +75,10 @@ pub fn Park.valve(self, zone: Name, now: MonotonicTime) -> Valve {
   controller = @layout.zones.get(zone) else return :unknown
   if @is_vetoed(zone) { return :vetoed }
   if @is_quiet(controller, now) { return :quiet }
-  if @contacts[controller].heartbeat.asks_to_open(zone) { :open } else { :idle }
+  if not @contacts[controller].heartbeat.asks_to_open(zone) { return :idle }
+
+  // Water mustn't run on a state that a restart would forget.
+  if @is_saved() { :open } else { :unsaved }
 }
 
 // ## Answers
@@ -66,6 +89,7 @@ pub type Standing = veto | clear | unknown
 pub type Answer =
   | valves(Map<Name, Valve>)
   | noted(Map<Name, Standing>)
+  | unsaved
   | stale(latest: Stamp)
   | unknown_sender
 
@@ -79,7 +103,7 @@ pub fn Park.answer(self, heartbeat: Heartbeat, was_fresh: Bool, now: MonotonicTi
 
   match heartbeat.role {
     :control => :valves(@valves_for(heartbeat, now))
-    :safety => :noted(@standings_for(heartbeat, sender))
+    :safety => if @is_saved() { :noted(@standings_for(heartbeat, sender)) } else { :unsaved }
   }
 }
 

@@ -11,10 +11,11 @@ fn sample_layout() -> Layout {
 
 fn new_park() -> Park { Park(sample_layout(), Map()) }
 
-// Has the park hear a heartbeat, this long after the start.
+// Has the park hear a heartbeat, this long after the start, and save it.
 fn Park.send(edit self, request: Str, after: Duration = 0s) {
   some(:heartbeat(heartbeat)) = protocol.parse(request) else panic("it isn't a heartbeat")
   _ = @hear(heartbeat, start + after)
+  @mark_saved()
 }
 
 fn Park.lawn(self, after: Duration = 0s) -> Valve { @valve("lawn", start + after) }

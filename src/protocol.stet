@@ -54,6 +54,7 @@ pub fn answer_text(heartbeat: Heartbeat, answer: Answer) -> Text {
   match answer {
     :valves(valves) => "valves {subject} {timeout.ms()}{zones_text(valves, valve_text)}\n"
     :noted(standings) => "noted {subject}{zones_text(standings, standing => standing.name)}\n"
+    :unsaved => "unsaved {subject}\n"
     :stale(latest) => "stale {subject} {stamp_text(latest)}\n"
     :unknown_sender => "unknown {subject}\n"
   }

@@ -16,7 +16,9 @@ pub State is saved_state.Stored {
 
 pub fn load_senders() -> Map<Name, Sender> { database.state().senders.all().to_map() }
 
-// Returns once the sender is on disk.
-pub fn save_sender(name: Name, sender: Sender) {
-  database.change(rules.no_caller(), (state, _) => state.senders.put(name, sender))
+// Returns once the senders are on disk.
+pub fn save_senders(senders: Map<Name, Sender>) {
+  database.change(rules.no_caller(), (state, _) => {
+    for name, sender in senders { state.senders.put(name, sender) }
+  })
 }
