@@ -3,14 +3,16 @@ import json { Json }
 import settings
 import ./heartbeat { Name, Role }
 
-// With this many zones, the longest reply still fits in one datagram.
+// With these limits, the longest reply still fits in one datagram.
 pub const max_zones = 500
+const max_safety_devices = 500
 
 type Zones = Map<Name, Name> where it.size <= max_zones, "can't list more than 500 zones"
+type Devices = Set<Name> where it.size <= max_safety_devices, "can't list more than 500 devices"
 
 pub data Layout {
   zones: Zones,  // The controller of each zone.
-  safety_devices: Set<Name>,
+  safety_devices: Devices,
 }
   where zones.all((_, controller) => not safety_devices.has(controller)),
     "a controller can't also be a safety device"

@@ -1,6 +1,6 @@
 // These tests run the real main on a simulated network, disk and clock.
 import server/scenarios {
-  checkpoint, close, kill, power_loss, run_command, send_sigterm, set_disk_fault, start,
+  checkpoint, close, kill, move_clock, power_loss, run_command, send_sigterm, set_disk_fault, start,
   udp_connect_to, wait, write_bytes, write_file,
 }
 
@@ -116,6 +116,46 @@ test "a superseded epoch is still stale after the server restarts" {
   })
 }
 
+// ## Status
+
+test "the status says why each zone is closed, who vetoes it, and who has gone quiet" {
+  with_server(() => {
+    _ = send("safety wind 1 1 roses=veto")
+    _ = send("safety leak 1 1 roses=veto")
+    _ = send("control north 1 1 lawn=open roses=open")
+    expect send("status zones") == "zones lawn=open roses=closed:vetoed meadow=closed:quiet"
+    expect send("status senders") == "senders north=live south=quiet leak=live wind=live"
+    expect send("status vetoes roses") == "vetoes roses leak wind"
+    expect send("status vetoes lawn") == "vetoes lawn"
+    expect send("status vetoes pond") == "error unknown-zone"
+    expect send("status") == "error malformed"
+
+    wait(10s)
+    expect send("status zones") == "zones lawn=closed:quiet roses=closed:vetoed meadow=closed:quiet"
+    expect send("status senders") == "senders north=quiet south=quiet leak=quiet wind=quiet"
+  })
+}
+
+test "after a restart, a zone waits for a fresh request" {
+  with_server(() => {
+    expect send("control south 1 1 meadow=open") == "valves south 1 1 10000 meadow=open"
+    restart_after(each(Stop.all))
+    expect send("control south 1 1 meadow=open") == "stale south 1 1 1 1"
+    expect send("status zones").ends_with(" meadow=closed:quiet")
+    expect send("control south 1 2 meadow=open") == "valves south 1 2 10000 meadow=open"
+  })
+}
+
+test "changing the date neither closes a zone nor keeps it open" {
+  with_server(() => {
+    _ = send("control south 1 1 meadow=open")
+    move_clock(each(-24h, 24h))
+    expect send("status zones").ends_with(" meadow=open")
+    wait(10s)
+    expect send("status zones").ends_with(" meadow=closed:quiet")
+  })
+}
+
 // ## A bad disk
 
 test "a veto that can't be saved still counts, and is saved when there's room" {
@@ -208,6 +248,7 @@ test "taking a device out of the park file doesn't lift its veto" {
     write_file("park.json", park_file.replace("leak", "frost"))
     restart_after(:sigterm)
     expect send("safety leak 1 2 meadow=clear") == "unknown leak 1 2"
+    expect send("status vetoes meadow") == "vetoes meadow leak"
     expect send("control south 1 1 meadow=open") == "valves south 1 1 10000 meadow=closed:vetoed"
   })
 }

@@ -2,8 +2,9 @@
 import ./heartbeat { Heartbeat, Name, Role, Stamp, Wish }
 import ./layout { max_zones }
 import ./park { Answer, Valve, timeout }
+import ./status { Query, Report }
 
-pub type Request = heartbeat(Heartbeat) | malformed
+pub type Request = heartbeat(Heartbeat) | status(Query) | malformed
 
 // Returns none for a datagram that doesn't begin as a request does, which mustn't be answered. No
 // reply begins that way, so two servers can't be set to answering each other forever.
@@ -13,6 +14,10 @@ pub fn parse(datagram: [u8]) -> Request? {
   match words {
     ["control", ..] => :heartbeat(parse_heartbeat(:control, words[1..]) else return :malformed)
     ["safety", ..] => :heartbeat(parse_heartbeat(:safety, words[1..]) else return :malformed)
+    ["status", "zones"] => :status(:zones)
+    ["status", "senders"] => :status(:senders)
+    ["status", "vetoes", zone] => :status(:vetoes(Name.of(zone) else return :malformed))
+    ["status", ..] => :malformed
     else => none
   }
 }
@@ -52,18 +57,28 @@ pub const malformed_reply: Str = "error malformed\n"
 pub fn answer_text(heartbeat: Heartbeat, answer: Answer) -> Text {
   subject = "{heartbeat.sender} {stamp_text(heartbeat.stamp)}"
   match answer {
-    :valves(valves) => "valves {subject} {timeout.ms()}{zones_text(valves, valve_text)}\n"
-    :noted(standings) => "noted {subject}{zones_text(standings, standing => standing.name)}\n"
+    :valves(valves) => "valves {subject} {timeout.ms()}{pairs_text(valves, valve_text)}\n"
+    :noted(standings) => "noted {subject}{pairs_text(standings, standing => standing.name)}\n"
     :unsaved => "unsaved {subject}\n"
     :stale(latest) => "stale {subject} {stamp_text(latest)}\n"
     :unknown_sender => "unknown {subject}\n"
   }
 }
 
+pub fn report_text(report: Report) -> Text {
+  match report {
+    :zones(valves) => "zones{pairs_text(valves, valve_text)}\n"
+    :senders(senders) => "senders{pairs_text(senders, presence => presence.name)}\n"
+    :vetoes(zone, senders) => "vetoes {zone}{senders.map(name => " {name}").join("")}\n"
+    :unknown_zone => "error unknown-zone\n"
+    :not_local => "error not-local\n"
+  }
+}
+
 fn stamp_text(stamp: Stamp) -> Text { "{stamp.epoch} {stamp.number}" }
 
-fn zones_text<T>(zones: Map<Name, T>, text: fn(T) -> Text) -> Text {
-  zones.map((zone, value) => " {zone}={text(value)}").join("")
+fn pairs_text<T>(pairs: Map<Name, T>, text: fn(T) -> Text) -> Text {
+  pairs.map((name, value) => " {name}={text(value)}").join("")
 }
 
 fn valve_text(valve: Valve) -> Text {

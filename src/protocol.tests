@@ -39,7 +39,8 @@ test "a heartbeat with a bad or missing part is malformed" {
   expect parse(request) == :malformed
 }
 
-test "a reply is never taken for a request" (heartbeat: Heartbeat, answer: Answer) {
+test "a reply is never taken for a request" (heartbeat: Heartbeat, answer: Answer, report: Report) {
   expect parse(answer_text(heartbeat, answer)) is none
+  expect parse(report_text(report)) is none
   expect parse(malformed_reply) is none
 }

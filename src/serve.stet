@@ -9,6 +9,7 @@ import tasks
 import ./park { Park }
 import ./protocol { Request }
 import ./saved
+import ./status
 
 const max_datagram_size = 65_535
 const save_timeout = 10s
@@ -24,7 +25,7 @@ pub fn run(socket: net.Socket, edit park: Park) {
         request = protocol.parse(bytes) else continue
 
         // A reply that can't be sent is one more lost packet.
-        _ = Udp.reply(socket, peer, respond(edit park, request))
+        _ = Udp.reply(socket, peer, respond(edit park, request, peer))
       }
       :refused | :timed_out | :canceled => save(edit park, was_saved: park.is_saved())
       :closed | :malformed => fail error.other("the socket failed")
@@ -36,7 +37,7 @@ pub fn run(socket: net.Socket, edit park: Park) {
   }
 }
 
-fn respond(edit park: Park, request: Request) -> Text {
+fn respond(edit park: Park, request: Request, peer: net.Peer) -> Text {
   match request {
     :heartbeat(heartbeat) => {
       was_saved = park.is_saved()
@@ -44,6 +45,8 @@ fn respond(edit park: Park, request: Request) -> Text {
       save(edit park, was_saved)
       protocol.answer_text(heartbeat, park.answer(heartbeat, was_fresh, Clock.monotonic()))
     }
+    :status(query) =>
+      protocol.report_text(status.report(park, query, peer.endpoint()?.address, Clock.monotonic()))
     :malformed => protocol.malformed_reply
   }
 }
