@@ -1,4 +1,5 @@
 // These tests run the real main on a simulated network, disk and clock.
+import tasks
 import server/scenarios {
   checkpoint, close, kill, move_clock, power_loss, run_command, send_sigterm, set_disk_fault, start,
   udp_connect_to, wait, write_bytes, write_file,
@@ -153,6 +154,48 @@ test "changing the date neither closes a zone nor keeps it open" {
     expect send("status zones").ends_with(" meadow=open")
     wait(10s)
     expect send("status zones").ends_with(" meadow=closed:quiet")
+  })
+}
+
+// ## Senders at the same time
+
+// Sends the requests while the server is busy saving, so that it takes them as one batch.
+fn send_as_batch(requests: [Str]) -> List<Text> {
+  set_disk_fault(:slow(200ms))
+  all: List<Str> = ["safety wind 0 0"] + requests
+  replies = tasks.map_index(all.size, i => {
+    wait(10ms * i)
+    send(all[i])
+  })
+
+  copy replies[1..]
+}
+
+test "a veto in a batch closes the zone for a request that came before it" {
+  with_server(() => {
+    expect send_as_batch(["control south 1 1 meadow=open", "safety leak 1 1 meadow=veto"])
+      == ["valves south 1 1 10000 meadow=closed:vetoed", "noted leak 1 1 meadow=veto"]
+  })
+}
+
+test "a heartbeat that's superseded in its own batch is stale" {
+  with_server(() => {
+    expect send_as_batch(["control south 1 1 meadow=open", "control south 2 1 meadow=open"])
+      == ["stale south 1 1 2 1", "valves south 2 1 10000 meadow=open"]
+  })
+}
+
+test "when one device lifts its veto as another places one, the new veto stands" {
+  with_server(() => {
+    _ = send("safety leak 1 1 meadow=veto")
+    requests = [
+      "safety leak 1 2 meadow=clear",
+      "safety wind 1 1 meadow=veto",
+      "control south 1 1 meadow=open",
+    ]
+    _ = simulate(only: [], () => tasks.map(requests, request => send(request)))
+    expect send("status vetoes meadow") == "vetoes meadow wind"
+    expect send("control south 1 2 meadow=open") == "valves south 1 2 10000 meadow=closed:vetoed"
   })
 }
 

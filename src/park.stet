@@ -93,13 +93,13 @@ pub type Answer =
   | stale(latest: Stamp)
   | unknown_sender
 
-// Answers a heartbeat that `hear` has taken in. `was_fresh` is what that returned.
+// Answers a heartbeat that `hear` has taken in. `was_fresh` is what that returned. If a newer one
+// has been heard since, only that gets a full answer.
 pub fn Park.answer(self, heartbeat: Heartbeat, was_fresh: Bool, now: MonotonicTime) -> Answer {
   if not @knows(heartbeat) { return :unknown_sender }
   sender = @senders.get(heartbeat.sender) else panic("the heartbeat was heard")
-  if not was_fresh {
-    return :stale(sender.latest else panic("the heartbeat was heard"))
-  }
+  latest = sender.latest else panic("the heartbeat was heard")
+  if not was_fresh or heartbeat.stamp != latest { return :stale(latest) }
 
   match heartbeat.role {
     :control => :valves(@valves_for(heartbeat, now))

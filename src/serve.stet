@@ -1,4 +1,4 @@
-// The server's loop, which hears a heartbeat, saves what it learned, and only then replies.
+// The server's loop, which hears a batch of requests, saves what it learned, and only then replies.
 //
 // The park in memory runs ahead of the store, on purpose. If a heartbeat were a change to the
 // store, a full disk would roll back a veto. This way it takes effect at once, and is saved when it
@@ -12,24 +12,30 @@ import ./saved
 import ./status
 
 const max_datagram_size = 65_535
+const max_batch_size = 256
 const save_timeout = 10s
 const save_retry_interval = 1s
+
+data Datagram { peer: net.Peer, bytes: List<u8> }
+
+// A request that has been heard, and is waiting for its reply.
+data Pending { peer: net.Peer, request: Request, was_fresh: Bool }
 
 // Serves until the task is canceled.
 pub fn run(socket: net.Socket, edit park: Park) {
   while not tasks.is_canceled() {
-    var bytes = List<u8>()
-    patience = if park.is_saved() { forever } else { save_retry_interval }
-    match tasks.limit_waits(patience, () => Udp.receive(socket, edit bytes, max_datagram_size)) {
-      :ok(_, peer) => {
-        request = protocol.parse(bytes) else continue
-
-        // A reply that can't be sent is one more lost packet.
-        _ = Udp.reply(socket, peer, respond(edit park, request, peer))
-      }
-      :refused | :timed_out | :canceled => save(edit park, was_saved: park.is_saved())
-      :closed | :malformed => fail error.other("the socket failed")
+    was_saved = park.is_saved()
+    var batch = List<Pending>()
+    for datagram in receive_batch(socket, if was_saved { forever } else { save_retry_interval }) {
+      request = protocol.parse(datagram.bytes) else continue
+      was_fresh = request is :heartbeat(heartbeat) and park.hear(heartbeat, Clock.monotonic())
+      batch.push(Pending { peer: datagram.peer, request, was_fresh })
     }
+
+    save(edit park, was_saved)
+
+    // A reply that can't be sent is one more lost packet.
+    for pending in batch { _ = Udp.reply(socket, pending.peer, reply_to(park, pending)) }
   }
 
   if not park.is_saved() {
@@ -37,18 +43,23 @@ pub fn run(socket: net.Socket, edit park: Park) {
   }
 }
 
-fn respond(edit park: Park, request: Request, peer: net.Peer) -> Text {
-  match request {
-    :heartbeat(heartbeat) => {
-      was_saved = park.is_saved()
-      was_fresh = park.hear(heartbeat, Clock.monotonic())
-      save(edit park, was_saved)
-      protocol.answer_text(heartbeat, park.answer(heartbeat, was_fresh, Clock.monotonic()))
-    }
-    :status(query) =>
-      protocol.report_text(status.report(park, query, peer.endpoint()?.address, Clock.monotonic()))
-    :malformed => protocol.malformed_reply
+// Waits for a datagram, and returns it with those that are queued behind it, so that one sync of
+// the disk covers them all. The batch is empty if nothing came in time.
+fn receive_batch(socket: net.Socket, patience: Duration) -> List<Datagram> {
+  var batch = List<Datagram>(), bytes = List<u8>()
+  match tasks.limit_waits(patience, () => Udp.receive(socket, edit bytes, max_datagram_size)) {
+    :ok(_, peer) => batch.push(Datagram { peer, bytes })
+    :refused | :timed_out | :canceled => return []
+    :closed | :malformed => fail error.other("the socket failed")
   }
+
+  while batch.size < max_batch_size {
+    var more = List<u8>()
+    :ok(_, peer) = Udp.receive_now(socket, edit more, max_datagram_size) else break
+    batch.push(Datagram { peer, bytes: more })
+  }
+
+  batch
 }
 
 // `was_saved` says whether the previous save worked, so that an outage is only logged once.
@@ -61,4 +72,15 @@ fn save(edit park: Park, was_saved: Bool) {
 
   park.mark_saved()
   if not was_saved { Log.line("saving works again") }
+}
+
+fn reply_to(park: Park, pending: Pending) -> Text {
+  now = Clock.monotonic()
+  match pending.request {
+    :heartbeat(heartbeat) =>
+      protocol.answer_text(heartbeat, park.answer(heartbeat, pending.was_fresh, now))
+    :status(query) =>
+      protocol.report_text(status.report(park, query, pending.peer.endpoint()?.address, now))
+    :malformed => protocol.malformed_reply
+  }
 }
