@@ -137,6 +137,18 @@ test "the status says why each zone is closed, who vetoes it, and who has gone q
   })
 }
 
+test "a veto is logged when it's placed and when it's lifted" {
+  with_server(() => {
+    since = checkpoint()
+    for number, verdict in ["clear", "veto", "veto", "clear", "clear"] {
+      _ = send("safety leak 1 {number} lawn={verdict}")
+    }
+
+    expect since.log_lines().filter(line => line.contains("veto"))
+      == ["veto on lawn placed by leak", "veto on lawn lifted by leak"]
+  })
+}
+
 test "after a restart, a zone waits for a fresh request" {
   with_server(() => {
     expect send("control south 1 1 meadow=open") == "valves south 1 1 10000 meadow=open"
