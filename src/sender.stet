@@ -10,6 +10,7 @@ pub type Sender {
   pub readonly latest: Stamp? = none,
   pub readonly verdicts: Map<Name, Verdict> = Map(),  // By zone.
 }
+  claim every _, verdict in @verdicts { @latest is some(latest) and verdict.stamp <= latest }
 
 pub Sender is store.Row, Equal
 
@@ -17,27 +18,63 @@ pub fn Sender.new() -> Sender { Sender {} }
 
 // A heartbeat is fresh if it's newer than every other that has arrived. Any other is stale.
 pub fn Sender.is_fresh(self, stamp: Stamp) -> Bool {
+  claim result == match @latest {
+    some(latest) =>
+      stamp.epoch > latest.epoch or (stamp.epoch == latest.epoch and stamp.number > latest.number)
+    none => true
+  }
+
   if @latest is some(latest) { stamp > latest } else { true }
 }
 
-pub fn Sender.vetoes(self, zone: Name) -> Bool { @verdicts.get(zone)?.wish == :forbid }
+pub fn Sender.vetoes(self, zone: Name) -> Bool {
+  claim result == (@verdicts.get(zone) is some(verdict) and verdict.wish is :forbid)
+
+  @verdicts.get(zone)?.wish == :forbid
+}
 
 // Only a fresh heartbeat can lift a veto. But a late one can still place one, unless the device has
 // spoken of that zone since, or a veto that was sent just before a restart could be lost.
-fn Sender.heeds(self, zone: Name, verdict: Verdict) -> Bool {
+fn replaces(verdict: Verdict, last: Verdict?, is_fresh: Bool) -> Bool {
   match verdict.wish {
-    :allow => @is_fresh(verdict.stamp)
-    :forbid => if @verdicts.get(zone) is some(last) { verdict.stamp >= last.stamp } else { true }
+    :allow => is_fresh
+    :forbid => if last is some(earlier) { verdict.stamp >= earlier.stamp } else { true }
   }
 }
 
+// Whether this is a safety device's heartbeat that says so about one of the park's zones.
+pub spec fn says(heartbeat: Heartbeat, wish: Wish, zone: Name, park_layout: Layout) -> Bool {
+  heartbeat.role is :safety and heartbeat.wishes.get(zone) == wish and park_layout.zones.has(zone)
+}
+
 pub fn Sender.hear(edit self, heartbeat: Heartbeat, park_layout: Layout) {
-  if heartbeat.role is :safety {
-    for zone, wish in heartbeat.wishes {
-      verdict = Verdict { wish, stamp: heartbeat.stamp }
-      if park_layout.zones.has(zone) and @heeds(zone, verdict) { @verdicts[zone] = verdict }
+  spec was_fresh = (old self).is_fresh(heartbeat.stamp)
+
+  claim @latest == if was_fresh { some(heartbeat.stamp) } else { old @latest }
+
+  // A veto ends exactly when a fresh heartbeat clears its zone.
+  claim every zone: Name {
+    if (old self).vetoes(zone) {
+      @vetoes(zone) == not (was_fresh and says(heartbeat, :allow, zone, park_layout))
     }
   }
 
-  if @is_fresh(heartbeat.stamp) { @latest = heartbeat.stamp }
+  // A fresh veto always counts, and there's no veto that wasn't sent.
+  claim every zone: Name {
+    if says(heartbeat, :forbid, zone, park_layout) {
+      if was_fresh { @vetoes(zone) }
+    } else {
+      if @vetoes(zone) { (old self).vetoes(zone) }
+    }
+  }
+
+  is_fresh = @is_fresh(heartbeat.stamp)
+  if is_fresh { @latest = heartbeat.stamp }
+  if heartbeat.role is not :safety { return }
+  for zone, wish in heartbeat.wishes {
+    verdict = Verdict { wish, stamp: heartbeat.stamp }
+    if park_layout.zones.has(zone) and replaces(verdict, @verdicts.get(zone), is_fresh) {
+      @verdicts[zone] = verdict
+    }
+  }
 }
