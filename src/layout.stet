@@ -22,6 +22,11 @@ pub Layout is Json
 pub fn read(file: Path) -> Layout { settings.json_file<Layout>(file) }
 
 pub fn Layout.role_of(self, name: Name) -> Role? {
+  claim (result == :safety) == @safety_devices.has(name)
+  claim every _, controller in @zones {
+    if controller == name { result == :control }
+  }
+
   if @safety_devices.has(name) { return :safety }
   if @zones.any((_, controller) => controller == name) { :control } else { none }
 }

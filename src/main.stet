@@ -1,6 +1,8 @@
 // irrigation --park FILE --listen HOST:PORT --data FOLDER
 //
 // A UDP server that decides which of a park's valves may run. README.md describes its protocol.
+must only panic explicitly
+
 import cli
 import net
 import serving

@@ -2,7 +2,7 @@
 // waits or reads the clock.
 import ./heartbeat { Heartbeat, Name, Stamp }
 import ./layout { Layout }
-import ./sender { Sender }
+import ./sender { Sender, says }
 
 // A sender is quiet once this long has passed since its last fresh heartbeat.
 pub const timeout = 10s
@@ -20,9 +20,22 @@ pub type Park {
   // The senders that have changed since they were last saved.
   pub readonly unsaved: Set<Name> = Set(),
 }
+  // The request that counts is always the newest one that has been heard from its sender.
+  claim every name, contact in @contacts { @latest(name) == contact.heartbeat.stamp }
+
+spec fn Park.latest(self, name: Name) -> Stamp? { @senders.get(name)?.latest }
+
+spec fn Park.has_veto(self, name: Name, zone: Name) -> Bool {
+  @senders.get(name) is some(sender) and sender.vetoes(zone)
+}
 
 // Starts from the senders that were saved.
 pub fn Park.new(take park_layout: Layout, take senders: Map<Name, Sender>) -> Park {
+  claim identical(result.senders, old senders)
+
+  // No zone is open after a restart, until a heartbeat arrives.
+  claim result.contacts.is_empty()
+
   Park { layout: park_layout, senders }
 }
 
@@ -33,6 +46,55 @@ fn Park.knows(self, heartbeat: Heartbeat) -> Bool {
 
 // Takes in a heartbeat, and returns whether it was fresh.
 pub fn Park.hear(edit self, heartbeat: Heartbeat, now: MonotonicTime) -> Bool {
+  spec name = heartbeat.sender
+  spec is_newest = if (old self).latest(name) is some(latest) {
+    heartbeat.stamp > latest
+  } else {
+    true
+  }
+
+  claim result == (@knows(heartbeat) and is_newest)
+  claim identical(@layout, old @layout)
+  claim if result {
+    @contacts.get(name) is some(contact)
+      and identical(contact.heartbeat, heartbeat)
+      and contact.at == now
+  } else {
+    identical(@contacts, old @contacts) and @latest(name) == (old self).latest(name)
+  }
+
+  // One sender can't affect what's held for another.
+  claim every other: Name {
+    if other != name {
+      identical(@senders.get(other), (old @senders).get(other))
+        and identical(@contacts.get(other), (old @contacts).get(other))
+    }
+  }
+
+  // A fresh veto always counts.
+  claim every zone: Name {
+    if result and says(heartbeat, :forbid, zone, @layout) { @has_veto(name, zone) }
+  }
+
+  // A veto ends exactly when its own sender clears the zone in a fresh heartbeat.
+  claim every device: Name, zone: Name {
+    if (old self).has_veto(device, zone) {
+      @has_veto(device, zone)
+        == not (result and device == name and says(heartbeat, :allow, zone, @layout))
+    }
+  }
+
+  // A late or repeated heartbeat opens no zone, either now or at any later time.
+  claim every zone: Name, time: MonotonicTime {
+    if not result and @may_run(zone, time) { (old self).may_run(zone, time) }
+  }
+
+  // Whatever changes is due to be saved.
+  claim every other: Name {
+    @unsaved.has(other)
+      or (not (old @unsaved).has(other) and @senders.get(other) == (old @senders).get(other))
+  }
+
   if not @knows(heartbeat) { return false }
   before = @senders.get(heartbeat.sender) else Sender()
   is_fresh = before.is_fresh(heartbeat.stamp)
@@ -52,6 +114,8 @@ pub fn Park.hear(edit self, heartbeat: Heartbeat, now: MonotonicTime) -> Bool {
 pub fn Park.is_saved(self) -> Bool { @unsaved.is_empty() }
 
 pub fn Park.unsaved_senders(self) -> Map<Name, Sender> {
+  claim every name in @unsaved { result.get(name) == @senders.get(name) }
+
   @senders.filter((name, _) => @unsaved.has(name))
 }
 
@@ -63,6 +127,18 @@ pub fn Park.mark_saved(edit self) { @unsaved.clear() }
 // Every case but the first is a reason to be closed.
 pub type Valve = open | vetoed | quiet | idle | unsaved | unknown
 
+// **Watering.** A zone may run if nobody vetoes it, its own controller asked for that less than ten
+// seconds ago, and everything is saved.
+spec fn Park.may_run(self, zone: Name, now: MonotonicTime) -> Bool {
+  @layout.zones.get(zone) is some(controller)
+    and @contacts.get(controller) is some(contact)
+    and contact.heartbeat.role is :control
+    and contact.heartbeat.wishes.get(zone) == :allow
+    and now - contact.at < 10s
+    and @unsaved.is_empty()
+    and every _, sender in @senders { not sender.vetoes(zone) }
+}
+
 pub fn Park.is_quiet(self, name: Name, now: MonotonicTime) -> Bool {
   contact = @contacts.get(name) else return true
   now - contact.at >= timeout
@@ -72,6 +148,8 @@ pub fn Park.is_quiet(self, name: Name, now: MonotonicTime) -> Bool {
 pub fn Park.is_vetoed(self, zone: Name) -> Bool { @senders.any((_, sender) => sender.vetoes(zone)) }
 
 pub fn Park.valve(self, zone: Name, now: MonotonicTime) -> Valve {
+  claim (result is :open) == @may_run(zone, now)
+
   controller = @layout.zones.get(zone) else return :unknown
   if @is_vetoed(zone) { return :vetoed }
   if @is_quiet(controller, now) { return :quiet }
@@ -96,6 +174,20 @@ pub type Answer =
 // Answers a heartbeat that `hear` has taken in. `was_fresh` is what that returned. If a newer one
 // has been heard since, only that gets a full answer.
 pub fn Park.answer(self, heartbeat: Heartbeat, was_fresh: Bool, now: MonotonicTime) -> Answer {
+  spec is_current = @knows(heartbeat) and was_fresh and @latest(heartbeat.sender) == heartbeat.stamp
+
+  // A controller is told to open a zone exactly when it's the controller's own, it may run, and the
+  // heartbeat is the newest.
+  claim every zone: Name {
+    (result is :valves(valves) and valves.get(zone) == :open)
+      == (is_current
+        and heartbeat.role is :control
+        and @layout.zones.get(zone) == heartbeat.sender
+        and @may_run(zone, now))
+  }
+
+  claim if result is :noted(_) { @unsaved.is_empty() }
+
   if not @knows(heartbeat) { return :unknown_sender }
   sender = @senders.get(heartbeat.sender) else panic("the heartbeat was heard")
   latest = sender.latest else panic("the heartbeat was heard")
@@ -110,6 +202,11 @@ pub fn Park.answer(self, heartbeat: Heartbeat, was_fresh: Bool, now: MonotonicTi
 // Lists all of a controller's zones, and then any others that it named, so that it sees its
 // mistake.
 fn Park.valves_for(self, heartbeat: Heartbeat, now: MonotonicTime) -> Map<Name, Valve> {
+  claim every zone: Name {
+    (result.get(zone) == :open)
+      == (@layout.zones.get(zone) == heartbeat.sender and @may_run(zone, now))
+  }
+
   var valves = Map<Name, Valve>()
   for zone, controller in @layout.zones {
     if controller == heartbeat.sender { valves[zone] = @valve(zone, now) }
