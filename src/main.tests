@@ -242,6 +242,19 @@ test "a new epoch that can't be saved still supersedes the old one" {
   })
 }
 
+test "no zone opens while syncs fail or stall, and watering goes on afterward" {
+  with_server(() => {
+    set_disk_fault(each(:error, :slow(30s)))
+    for number in 1..=40 {
+      expect not send("control south 1 {number} meadow=open").contains("=open")
+    }
+
+    set_disk_fault(:ok)
+    wait(2m)
+    expect send("control south 1 41 meadow=open") == "valves south 1 41 10000 meadow=open"
+  })
+}
+
 test "stopping with a veto unsaved is reported as a failure" {
   with_server(() => {
     set_disk_fault(:full)
