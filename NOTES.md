@@ -2,6 +2,7 @@
 
 ## Open questions about the spec
 - **Can the network be trusted?** The spec has packets that are late, repeated or lost, but none that are forged. So senders don't sign in, and anyone who can reach the port can speak in a sender's name, which includes lifting its veto. The port has to be on a private network.
+- **What if the server hasn't heard of the newer epoch yet?** Then it can't know that a delayed open is superseded, and the status shows the zone as open for up to ten seconds. The water stays off because the reply repeats the old epoch, which the restarted controller has to ignore (README.md).
 - **Does restarting lift a device's vetoes?** Taken as no, since a device that has just started may not have measured anything yet. It has to lift each veto by name.
 - **Does a quiet safety device that has no veto stop the water?** Taken as no. The spec only says that a veto stands. The status shows that the device is quiet.
 - **Can a zone have several controllers?** Taken as no, from "its controller". Another controller's request for it counts for nothing.
@@ -15,3 +16,8 @@
 
 ## Other rules
 - If one heartbeat says both things about a zone, `closed` or `veto` wins.
+- A late veto still counts, though its reply is `stale`, unless the device has cleared that zone in a newer heartbeat. A late clear never counts.
+- Taking a device or a zone out of the park file doesn't lift a veto. To lift a dead device's veto, keep it listed, and send a clear in its name with a higher epoch.
+- A device that replaces another under the same name has to use a higher epoch. A `stale` reply gives the latest.
+- While the disk fails, vetoes and new epochs still take effect, and every zone is closed. The server tries to save each second. If it's stopped first, it exits with 1, and what wasn't saved is lost as if it had never arrived.
+- The log has a line for each veto that's placed or lifted, written once that's saved.

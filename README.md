@@ -1,2 +1,77 @@
 # Park irrigation veto network
-A UDP server that decides which of a park's irrigation valves may run. SPEC.md describes it.
+A UDP server that decides which of a park's sprinkler valves may run. Controllers send heartbeats that ask for water, safety devices send heartbeats that can veto it, and the server tells each controller what its valves should do.
+
+## Running it
+    stet build
+    tmp/main --park park.json --listen 127.0.0.1:7400 --data data
+
+park.json gives each zone's controller, and lists the safety devices, any of which may veto any zone. It's read at startup. A park can have 500 zones and 500 safety devices, and a name is 1 to 32 of `a-z`, `0-9` and `-`.
+
+The data folder keeps the epochs and the vetoes. After the first run, set `DATA_THERE=1`, so that the server refuses to start if it's missing. **Senders don't sign in, so listen only on a private network.**
+
+Then paste this into bash, in another terminal:
+
+    ask() { { echo "$*" >&3; timeout 2 dd bs=64k count=1 status=none <&3; } 3<> /dev/udp/127.0.0.1/7400; }
+    ask control north 1 1 lawn=open   # valves north 1 1 10000 lawn=open roses=closed:idle
+    ask safety leak 1 1 lawn=veto     # noted leak 1 1 lawn=veto
+    ask control north 2 1 lawn=open   # valves north 2 1 10000 lawn=closed:vetoed roses=closed:idle
+    ask status vetoes lawn            # vetoes lawn leak
+    ask safety leak 1 2 lawn=clear    # noted leak 1 2 lawn=clear
+    ask control north 1 2 lawn=open   # stale north 1 2 2 1
+    ask control north 2 2 lawn=open   # valves north 2 2 10000 lawn=open roses=closed:idle
+    ask status zones                  # zones lawn=open roses=closed:idle meadow=closed:quiet
+
+## The protocol
+A request is one datagram of words, and so is its reply.
+
+| Request | Reply |
+|-|-|
+| `control NAME EPOCH NUMBER ZONE=open ZONE=closed …` | `valves NAME EPOCH NUMBER LEASE_MS ZONE=VALVE …`, for all of the controller's zones and any others that it named |
+| `safety NAME EPOCH NUMBER ZONE=veto ZONE=clear …` | `noted NAME EPOCH NUMBER ZONE=veto ZONE=clear ZONE=unknown …` once it's on disk, for the zones that it named and any others that it vetoes |
+| `status zones` | `zones ZONE=VALVE …` |
+| `status senders` | `senders NAME=live NAME=quiet …` |
+| `status vetoes ZONE` | `vetoes ZONE NAME …`, or `error unknown-zone` |
+
+EPOCH and NUMBER are unsigned 64-bit numbers. A heartbeat is *fresh* if it has a higher epoch than any other from its sender, or the highest epoch and a higher number. A sender is *quiet* ten seconds after its last fresh heartbeat. A heartbeat may name up to 500 zones. A zone that a controller leaves out is closed, and one that a safety device leaves out stays as it was.
+
+| VALVE | Meaning |
+|-|-|
+| `open` | The water may run |
+| `closed:vetoed` | At least one veto stands |
+| `closed:quiet` | Its controller is quiet, or hasn't been heard since the server started |
+| `closed:idle` | Its controller isn't asking for water |
+| `closed:unsaved` | The server can't write to its disk |
+| `closed:unknown` | It isn't one of this controller's zones |
+
+| Other reply | Meaning |
+|-|-|
+| `stale NAME EPOCH NUMBER LATEST_EPOCH LATEST_NUMBER` | The heartbeat is a repeat, or a newer one has arrived |
+| `unsaved NAME EPOCH NUMBER` | A safety heartbeat has taken effect, but isn't on disk yet |
+| `unknown NAME EPOCH NUMBER` | The park file has no such sender in that role |
+| `error malformed` | The request was ignored. A datagram that doesn't begin as a request does gets no reply |
+| `error not-local` | Only the server's own machine may ask for the status |
+
+### What a sender has to do
+The server can't reach a valve, and replies can be late too, so the last step is up to the senders.
+- **Every sender** saves a higher epoch each time it starts, before it sends anything. It sends a heartbeat about every two seconds, each with a higher number.
+- **A controller** starts with its valves closed, and obeys only the `valves` reply to the last heartbeat that it sent, with that epoch and number. It closes its valves LEASE_MS after it *sent* the last heartbeat whose reply it obeyed. So a veto that has reached the server stops the water at the next heartbeat, and within ten seconds whatever is lost.
+- **A safety device** repeats each veto, and each clear, in every heartbeat.
+
+## How it's checked
+**Proved,** of the rules in src/park.stet and src/sender.stet:
+- A controller is answered `open` exactly when the zone is its own, nobody vetoes it, the heartbeat was fresh and is still its newest, it asked for water less than ten seconds ago, and nothing is waiting to be saved.
+- A fresh veto from a listed device on a listed zone always counts. It ends exactly when the same device clears that zone in a fresh heartbeat.
+- A heartbeat that isn't fresh opens no zone, and keeps none open for longer.
+- A heartbeat changes nothing that's held for another sender.
+- The server starts with the epochs and vetoes that it loaded, and with every zone closed.
+
+It's also proved that the server's loop marks changes as saved only after a save has succeeded.
+
+**Checked on every save:** a sender's epoch and number never go back, and only a newer clear ends a veto.
+
+**Only tested:** reading requests and writing replies, that the loop passes the rules the right heartbeat and time, that epochs and vetoes survive a kill, a power loss and a bad disk, that a late veto counts, and the status. The tests run the real server on a simulated network and disk, compare the rules with a model, and run the largest park through the built program.
+
+What a sender has to do isn't checked, since no sender is part of this program.
+
+## The code
+The rules are in park.stet, with what's saved about each sender in sender.stet. heartbeat.stet, layout.stet and protocol.stet define the messages, the park file and their text, and status.stet the reports. serve.stet is the loop around them, and saved.stet the store.
