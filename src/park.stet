@@ -29,6 +29,10 @@ spec fn Park.has_veto(self, name: Name, zone: Name) -> Bool {
   @senders.get(name) is some(sender) and sender.vetoes(zone)
 }
 
+spec fn Park.has_cleared_since(self, name: Name, zone: Name, stamp: Stamp) -> Bool {
+  @senders.get(name) is some(sender) and sender.has_cleared_since(zone, stamp)
+}
+
 // Starts from the senders that were saved.
 pub fn Park.new(take park_layout: Layout, take senders: Map<Name, Sender>) -> Park {
   claim identical(result.senders, old senders)
@@ -41,6 +45,11 @@ pub fn Park.new(take park_layout: Layout, take senders: Map<Name, Sender>) -> Pa
 
 // Whether the park file lists the heartbeat's sender, in the role that it speaks in.
 fn Park.knows(self, heartbeat: Heartbeat) -> Bool {
+  claim result == match heartbeat.role {
+    :control => any _, controller in @layout.zones { controller == heartbeat.sender }
+    :safety => @layout.safety_devices.has(heartbeat.sender)
+  }
+
   @layout.role_of(heartbeat.sender) == heartbeat.role
 }
 
@@ -74,6 +83,29 @@ pub fn Park.hear(edit self, heartbeat: Heartbeat, now: MonotonicTime) -> Bool {
   // A fresh veto always counts.
   claim every zone: Name {
     if result and says(heartbeat, :forbid, zone, @layout) { @has_veto(name, zone) }
+  }
+
+  // A late one counts too, and exactly when its sender hasn't cleared the zone since.
+  claim every zone: Name {
+    if @knows(heartbeat) and says(heartbeat, :forbid, zone, @layout) {
+      @has_veto(name, zone) == not (old self).has_cleared_since(name, zone, heartbeat.stamp)
+    }
+  }
+
+  // A fresh clear shuts out every older veto, and goes on doing so until a veto is placed again.
+  claim every zone: Name, stamp: Stamp {
+    if not @has_veto(name, zone) {
+      @has_cleared_since(name, zone, stamp)
+        == ((old self).has_cleared_since(name, zone, stamp)
+          or (result and says(heartbeat, :allow, zone, @layout) and heartbeat.stamp > stamp))
+    }
+  }
+
+  // There's no veto that a listed device didn't send.
+  claim every zone: Name {
+    if @has_veto(name, zone) and not (old self).has_veto(name, zone) {
+      @knows(heartbeat) and says(heartbeat, :forbid, zone, @layout)
+    }
   }
 
   // A veto ends exactly when its own sender clears the zone in a fresh heartbeat.

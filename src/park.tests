@@ -86,6 +86,25 @@ test "a late veto counts, unless its sender has cleared the zone since" {
   expect park.lawn() == :vetoed
 }
 
+test "a clear that's late itself doesn't shut out an older veto" {
+  var park = new_park()
+  park.send("control north 1 1 lawn=open")
+  park.send("safety leak 2 0")
+  park.send("safety leak 1 2 lawn=clear")
+  park.send("safety leak 1 1 lawn=veto")
+  expect park.lawn() == :vetoed
+}
+
+test "a veto wins over a clear with the same epoch and number, in either order" {
+  var park = new_park()
+  park.send("control north 1 1 lawn=open")
+  for verdict in each(["clear", "veto"], ["veto", "clear"]) {
+    park.send("safety leak 1 1 lawn={verdict}")
+  }
+
+  expect park.lawn() == :vetoed
+}
+
 test "a quiet safety device with no veto doesn't stop the water" {
   var park = new_park()
   park.send("safety leak 1 1 lawn=clear")

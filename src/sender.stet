@@ -47,6 +47,11 @@ pub spec fn says(heartbeat: Heartbeat, wish: Wish, zone: Name, park_layout: Layo
   heartbeat.role is :safety and heartbeat.wishes.get(zone) == wish and park_layout.zones.has(zone)
 }
 
+// Whether the device's last word about the zone is a clear that's newer than this stamp.
+pub spec fn Sender.has_cleared_since(self, zone: Name, stamp: Stamp) -> Bool {
+  @verdicts.get(zone) is some(verdict) and verdict.wish is :allow and verdict.stamp > stamp
+}
+
 pub fn Sender.hear(edit self, heartbeat: Heartbeat, park_layout: Layout) {
   spec was_fresh = (old self).is_fresh(heartbeat.stamp)
 
@@ -68,10 +73,46 @@ pub fn Sender.hear(edit self, heartbeat: Heartbeat, park_layout: Layout) {
     }
   }
 
+  // However late a veto is, it counts exactly when the zone hasn't been cleared since.
+  claim every zone: Name {
+    if says(heartbeat, :forbid, zone, park_layout) {
+      @vetoes(zone) == not (old self).has_cleared_since(zone, heartbeat.stamp)
+    }
+  }
+
+  // A fresh clear is remembered, even where there's no veto yet, since one may be on its way.
+  claim every zone: Name {
+    if was_fresh and says(heartbeat, :allow, zone, park_layout) {
+      @verdicts.get(zone) == Verdict { wish: :allow, stamp: heartbeat.stamp }
+    }
+  }
+
+  // Nothing else is written down, so a late clear can't shut a veto out.
+  claim every zone: Name {
+    @verdicts.get(zone) == (old @verdicts).get(zone)
+      or (@verdicts.get(zone) is some(verdict)
+        and verdict.stamp == heartbeat.stamp
+        and says(heartbeat, verdict.wish, zone, park_layout)
+        and (was_fresh or verdict.wish is :forbid))
+  }
+
   is_fresh = @is_fresh(heartbeat.stamp)
   if is_fresh { @latest = heartbeat.stamp }
   if heartbeat.role is not :safety { return }
   for zone, wish in heartbeat.wishes {
+    // Each zone is visited once. The prover can find this out, but it takes a long search.
+    invariant every other: Name {
+      spec last = (old @verdicts).get(other)
+      if not _rest.has(other)
+          and heartbeat.wishes.get(other) is some(said)
+          and park_layout.zones.has(other)
+          and replaces(Verdict { wish: said, stamp: heartbeat.stamp }, last, is_fresh) {
+        @verdicts.get(other) == Verdict { wish: said, stamp: heartbeat.stamp }
+      } else {
+        @verdicts.get(other) == last
+      }
+    }
+
     verdict = Verdict { wish, stamp: heartbeat.stamp }
     if park_layout.zones.has(zone) and replaces(verdict, @verdicts.get(zone), is_fresh) {
       @verdicts[zone] = verdict
