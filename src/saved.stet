@@ -17,9 +17,9 @@ pub State is saved_state.Stored {
       after.senders.all_changes(before.senders, (_, was, now) => stamp_moves_forward(was, now))
     tx.guard_rule("a sender's epoch and number never go back", moves_forward)
 
-    keeps_vetoes =
-      after.senders.all_changes(before.senders, (_, was, now) => vetoes_are_kept(was, now))
-    tx.guard_rule("only a newer clear ends a veto", keeps_vetoes)
+    keeps_verdicts =
+      after.senders.all_changes(before.senders, (_, was, now) => verdicts_are_kept(was, now))
+    tx.guard_rule("a veto or a clear only gives way to a newer one", keeps_verdicts)
   }
 }
 
@@ -28,12 +28,15 @@ fn stamp_moves_forward(was: Sender?, now: Sender?) -> Bool {
   now?.latest is some(later) and later >= earlier
 }
 
-fn vetoes_are_kept(was: Sender?, now: Sender?) -> Bool {
+// If a veto's stamp went back, an older clear could end it. If a clear were forgotten, an older
+// veto could come back. Of a veto and a clear with the same stamp, the veto counts as the newer.
+fn verdicts_are_kept(was: Sender?, now: Sender?) -> Bool {
   earlier = was else return true
   earlier.verdicts.all((zone, verdict) => {
-    verdict.wish is :allow
-      or (now?.verdicts.get(zone) is some(later)
-        and (later.wish is :forbid or later.stamp > verdict.stamp))
+    now?.verdicts.get(zone) is some(later)
+      and (later == verdict
+        or later.stamp > verdict.stamp
+        or (later.stamp == verdict.stamp and later.wish is :forbid))
   })
 }
 

@@ -2,13 +2,17 @@
 import ./layout { Layout }
 import ./protocol
 
-// Returns the state of a server that has only ever heard this heartbeat.
-fn state_after(request: Str) -> State {
-  some(:heartbeat(heartbeat)) = protocol.parse(request) else panic("it isn't a heartbeat")
-  zones = Map<Name, Name>.of_pairs([("lawn", "north")])
-  var sender = Sender(), state = State {}
-  sender.hear(heartbeat, Layout { zones, safety_devices: Set<Name>() })
-  state.senders.put(heartbeat.sender, sender)
+// Returns the state of a server that has only ever heard these heartbeats, one on each line.
+fn state_after(requests: Str) -> State {
+  zones = Map<Name, Name>.of_pairs([("lawn", "north"), ("roses", "north")])
+  var state = State {}
+  for request in requests.lines() {
+    some(:heartbeat(heartbeat)) = protocol.parse(request) else panic("it isn't a heartbeat")
+    var sender = state.senders.get(heartbeat.sender) else Sender()
+    sender.hear(heartbeat, Layout { zones, safety_devices: Set<Name>() })
+    state.senders.put(heartbeat.sender, sender)
+  }
+
   state
 }
 
@@ -29,4 +33,18 @@ test "a veto can't end without a newer clear" {
   before = state_after("safety leak 1 1 lawn=veto")
   expect is_allowed(before, state_after("safety leak 1 2 lawn={each("veto", "clear")}"))
   expect not is_allowed(before, state_after(each("safety leak 1 1 lawn=clear", "safety leak 2 1")))
+}
+
+test "a standing veto's stamp can't go back" {
+  before = state_after("safety leak 1 5 lawn=veto")
+  expect is_allowed(before, state_after("safety leak 1 5 lawn=veto\nsafety leak 2 0"))
+  expect not is_allowed(before, state_after("safety leak 1 4 lawn=veto\nsafety leak 2 0"))
+}
+
+test "a clear can't be forgotten, go back or give way to an older veto" {
+  before = state_after("safety leak 1 5 lawn=clear")
+  fair = each("1 5 lawn=clear", "1 5 lawn=veto", "1 6 lawn=clear", "1 6 lawn=veto")
+  expect is_allowed(before, state_after("safety leak {fair}\nsafety leak 2 0"))
+  unfair = each("1 5", "1 4 lawn=clear", "1 4 lawn=veto")
+  expect not is_allowed(before, state_after("safety leak {unfair}\nsafety leak 2 0"))
 }
