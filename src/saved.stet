@@ -3,7 +3,7 @@ import server/rules
 import server/saved_state
 import server/store
 import ./heartbeat { Name }
-import ./sender { Sender }
+import ./sender { Sender, follows }
 
 pub type State { senders: store.Table<Name, Sender> = store.Table() }
 pub State is store.Tables
@@ -15,11 +15,13 @@ pub State is saved_state.Stored {
   fn rules(before: State, after: State, edit tx: saved_state.Tx) {
     moves_forward =
       after.senders.all_changes(before.senders, (_, was, now) => stamp_moves_forward(was, now))
-    tx.guard_rule("a sender's epoch and number never go back", moves_forward)
+    kept_moves_forward = tx.keeps_rule("a sender's epoch and number never go back", moves_forward)
+    proved require kept_moves_forward
 
     keeps_verdicts =
       after.senders.all_changes(before.senders, (_, was, now) => verdicts_are_kept(was, now))
-    tx.guard_rule("a veto or a clear only gives way to a newer one", keeps_verdicts)
+    kept_verdicts = tx.keeps_rule("a veto or a clear only gives way to a newer one", keeps_verdicts)
+    proved require kept_verdicts
   }
 }
 
@@ -47,10 +49,36 @@ pub fn save_senders(senders: Map<Name, Sender>) {
   database.change(rules.no_caller(), (state, tx) => {
     for name, sender in senders {
       log_vetoes(edit tx, name, state.senders.get(name) else Sender(), sender)
-      state.senders.put(name, sender)
     }
+
+    state.put_senders(senders)
   })
 }
+
+// The park is never behind the store, so catching up changes nothing. But it means that the rules
+// hold whatever this is given, and whatever an earlier save that failed has left behind.
+pub fn State.put_senders(edit self, senders: Map<Name, Sender>) {
+  claim every name: Name {
+    follows(@row(name), (old self).row(name)) and follows(@row(name), senders.get(name))
+  }
+
+  // A sender that isn't behind the store is saved just as it is, and other rows are left alone.
+  claim every name: Name {
+    if senders.get(name) is some(sender) {
+      if follows(sender, (old self).row(name)) { identical(@row(name), some(sender)) }
+    } else {
+      identical(@row(name), (old self).row(name))
+    }
+  }
+
+  for name, sender in senders {
+    var row = copy sender
+    if @senders.get(name) is some(stored) { row.catch_up(stored) }
+    @senders.put(name, row)
+  }
+}
+
+pub spec fn State.row(self, name: Name) -> Sender? { @senders.row(name) }
 
 fn log_vetoes(edit tx: saved_state.Tx, name: Name, was: Sender, now: Sender) {
   for zone, _ in now.verdicts {

@@ -48,3 +48,10 @@ test "a clear can't be forgotten, go back or give way to an older veto" {
   unfair = each("1 5", "1 4 lawn=clear", "1 4 lawn=veto")
   expect not is_allowed(before, state_after("safety leak {unfair}\nsafety leak 2 0"))
 }
+
+test "saving an older record of a sender loses nothing from either" {
+  var state = state_after("safety leak 1 3 lawn=veto\nsafety leak 2 0")
+  state.put_senders(state_after("safety leak 1 2 lawn=clear roses=veto").senders.all().to_map())
+  both = "safety leak 1 2 lawn=clear roses=veto\nsafety leak 1 3 lawn=veto\nsafety leak 2 0"
+  expect state.senders.get("leak") == state_after(both).senders.get("leak")
+}

@@ -56,6 +56,7 @@ pub fn Sender.hear(edit self, heartbeat: Heartbeat, park_layout: Layout) {
   spec was_fresh = (old self).is_fresh(heartbeat.stamp)
 
   claim @latest == if was_fresh { some(heartbeat.stamp) } else { old @latest }
+  claim @follows(old self)
 
   // A veto ends exactly when a fresh heartbeat clears its zone.
   claim every zone: Name {
@@ -117,5 +118,36 @@ pub fn Sender.hear(edit self, heartbeat: Heartbeat, park_layout: Layout) {
     if park_layout.zones.has(zone) and replaces(verdict, @verdicts.get(zone), is_fresh) {
       @verdicts[zone] = verdict
     }
+  }
+}
+
+// ## Earlier and later records
+
+// Whether this record is at least as new as another, in its stamp and about every zone.
+pub spec fn Sender.follows(self, earlier: Sender) -> Bool {
+  (if earlier.latest is some(stamp) { @latest is some(latest) and latest >= stamp } else { true })
+    and every zone, verdict in earlier.verdicts {
+      @verdicts.get(zone) is some(own) and not verdict.outranks(own)
+    }
+}
+
+// The same, where a sender that has never been heard has no record.
+pub spec fn follows(later: Sender?, earlier: Sender?) -> Bool {
+  if earlier is some(was) { later is some(now) and now.follows(was) } else { true }
+}
+
+fn Verdict.outranks(self, other: Verdict) -> Bool {
+  @stamp > other.stamp or (@stamp == other.stamp and @wish is :forbid and other.wish is :allow)
+}
+
+// Takes on whatever is newer in another record of the same sender.
+pub fn Sender.catch_up(edit self, other: Sender) {
+  claim @follows(other) and @follows(old self)
+  claim if (old self).follows(other) { identical(self, old self) }
+
+  if other.latest is some(stamp) and @is_fresh(stamp) { @latest = stamp }
+  for zone, verdict in other.verdicts {
+    if @verdicts.get(zone) is some(own) and not verdict.outranks(own) { continue }
+    @verdicts[zone] = verdict
   }
 }
