@@ -14,6 +14,17 @@ import ./park { Park }
 import ./saved { database }
 import ./serve
 
+// The server starts from all that's in the store, and never starts afresh while it runs.
+claim before serve.run(_, park) {
+  last saved.load_senders returned loaded and identical(park.senders, loaded)
+}
+
+claim before Park.new(_, _) { not Park.new called }
+
+// There's one way to change the store, and one way for the park to count as saved.
+claim never uses saved_state.Database.change except [saved.save_senders]
+claim never uses Park.mark_saved except [serve.save]
+
 data Options is cli.Cli {
   park: cli.File,       // the JSON file that lists the zones and the senders
   listen: net.Address,  // where heartbeats arrive

@@ -2,7 +2,7 @@
 // waits or reads the clock.
 import ./heartbeat { Heartbeat, Name, Stamp }
 import ./layout { Layout }
-import ./sender { Sender, says }
+import ./sender { Sender, follows, says }
 
 // A sender is quiet once this long has passed since its last fresh heartbeat.
 pub const timeout = 10s
@@ -23,6 +23,11 @@ pub type Park {
   // The request that counts is always the newest one that has been heard from its sender.
   claim every name, contact in @contacts { @latest(name) == contact.heartbeat.stamp }
 
+  // Nothing that's known of a sender goes back or is forgotten.
+  claim every method {
+    every name: Name { follows(@senders.get(name), (old @senders).get(name)) }
+  }
+
 spec fn Park.latest(self, name: Name) -> Stamp? { @senders.get(name)?.latest }
 
 spec fn Park.has_veto(self, name: Name, zone: Name) -> Bool {
@@ -35,7 +40,8 @@ spec fn Park.has_cleared_since(self, name: Name, zone: Name, stamp: Stamp) -> Bo
 
 // Starts from the senders that were saved.
 pub fn Park.new(take park_layout: Layout, take senders: Map<Name, Sender>) -> Park {
-  claim identical(result.senders, old senders)
+  claim identical(result.senders, old senders) and result.unsaved.is_empty()
+  claim identical(result.layout, old park_layout)
 
   // No zone is open after a restart, until a heartbeat arrives.
   claim result.contacts.is_empty()
@@ -124,7 +130,8 @@ pub fn Park.hear(edit self, heartbeat: Heartbeat, now: MonotonicTime) -> Bool {
   // Whatever changes is due to be saved.
   claim every other: Name {
     @unsaved.has(other)
-      or (not (old @unsaved).has(other) and @senders.get(other) == (old @senders).get(other))
+      or (not (old @unsaved).has(other)
+        and identical(@senders.get(other), (old @senders).get(other)))
   }
 
   if not @knows(heartbeat) { return false }
@@ -146,13 +153,24 @@ pub fn Park.hear(edit self, heartbeat: Heartbeat, now: MonotonicTime) -> Bool {
 pub fn Park.is_saved(self) -> Bool { @unsaved.is_empty() }
 
 pub fn Park.unsaved_senders(self) -> Map<Name, Sender> {
-  claim every name in @unsaved { result.get(name) == @senders.get(name) }
+  claim every name: Name {
+    if @unsaved.has(name) {
+      identical(result.get(name), @senders.get(name))
+    } else {
+      not result.has(name)
+    }
+  }
 
   @senders.filter((name, _) => @unsaved.has(name))
 }
 
 // Call this once all of `unsaved_senders` are on disk.
-pub fn Park.mark_saved(edit self) { @unsaved.clear() }
+pub fn Park.mark_saved(edit self) {
+  claim @unsaved.is_empty() and identical(@senders, old @senders)
+  claim identical(@contacts, old @contacts) and identical(@layout, old @layout)
+
+  @unsaved.clear()
+}
 
 // ## Valves
 

@@ -42,11 +42,29 @@ fn verdicts_are_kept(was: Sender?, now: Sender?) -> Bool {
   })
 }
 
-pub fn load_senders() -> Map<Name, Sender> { database.state().senders.all().to_map() }
+pub fn load_senders() -> Map<Name, Sender> {
+  claim any saved_state.Database<State>.state(_) returned state { state.holds_exactly(result) }
+
+  database.state().all_senders()
+}
+
+pub fn State.all_senders(self) -> Map<Name, Sender> {
+  claim @holds_exactly(result)
+
+  @senders.all().to_map()
+}
+
+pub spec fn State.holds_exactly(self, senders: Map<Name, Sender>) -> Bool {
+  every name: Name { identical(@row(name), senders.get(name)) }
+}
 
 // Returns once the senders are on disk.
 pub fn save_senders(senders: Map<Name, Sender>) {
+  claim if succeeds { saved_state.Database.change returned _ }
+
   database.change(rules.no_caller(), (state, tx) => {
+    claim state.has_taken(senders, old state)
+
     for name, sender in senders {
       log_vetoes(edit tx, name, state.senders.get(name) else Sender(), sender)
     }
@@ -62,19 +80,24 @@ pub fn State.put_senders(edit self, senders: Map<Name, Sender>) {
     follows(@row(name), (old self).row(name)) and follows(@row(name), senders.get(name))
   }
 
-  // A sender that isn't behind the store is saved just as it is, and other rows are left alone.
-  claim every name: Name {
-    if senders.get(name) is some(sender) {
-      if follows(sender, (old self).row(name)) { identical(@row(name), some(sender)) }
-    } else {
-      identical(@row(name), (old self).row(name))
-    }
-  }
+  claim @has_taken(senders, old self)
 
   for name, sender in senders {
     var row = copy sender
     if @senders.get(name) is some(stored) { row.catch_up(stored) }
     @senders.put(name, row)
+  }
+}
+
+// Whether each sender that wasn't behind the store is saved just as it is, and no other row
+// changed.
+spec fn State.has_taken(self, senders: Map<Name, Sender>, before: State) -> Bool {
+  every name: Name {
+    if senders.get(name) is some(sender) {
+      if follows(sender, before.row(name)) { identical(@row(name), some(sender)) }
+    } else {
+      identical(@row(name), before.row(name))
+    }
   }
 }
 

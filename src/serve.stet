@@ -23,8 +23,6 @@ data Pending { peer: net.Peer, request: Request, was_fresh: Bool }
 
 // Serves until the task is canceled.
 pub fn run(socket: net.Socket, edit park: Park) {
-  claim never uses Park.mark_saved except [save]
-
   while not tasks.is_canceled() {
     was_saved = park.is_saved()
     var batch = List<Pending>()
@@ -66,7 +64,10 @@ fn receive_batch(socket: net.Socket, patience: Duration) -> List<Datagram> {
 
 // `was_saved` says whether the previous save worked, so that an outage is only logged once.
 fn save(edit park: Park, was_saved: Bool) {
-  claim before Park.mark_saved(_) { saved.save_senders returned _ }
+  // The park is only marked as saved once the store has taken the very senders that were unsaved.
+  claim before Park.mark_saved(marked) {
+    last saved.save_senders(written) returned _ and identical(written, marked.unsaved_senders())
+  }
 
   if park.is_saved() { return }
   tasks.uncanceled(save_timeout, () => saved.save_senders(park.unsaved_senders())) catch e {
