@@ -8,6 +8,8 @@ import ./sender { Sender, follows }
 pub type State { senders: store.Table<Name, Sender> = store.Table() }
 pub State is store.Tables
 
+pub fn State.new() -> State { State {} }
+
 pub const database = saved_state.Database<State>.new()
 
 pub State is saved_state.Stored {

@@ -1,0 +1,79 @@
+// The server across any number of saves, failures and restarts. It's made of the real park and the
+// real store's state, and takes the steps that serve.stet takes, but in any order.
+import /src/heartbeat { Heartbeat, Name }
+import /src/layout { Layout }
+import /src/park { Answer, Park }
+import /src/saved { State }
+import /src/sender { Sender, follows }
+
+pub type Server {
+  pub readonly park: Park,
+  pub readonly disk: State,
+
+  // The senders as they were at the last answer that opened a valve or noted a safety heartbeat.
+  pub readonly answered: Map<Name, Sender> = Map(),
+}
+  // The disk is only behind the park about the senders that are due to be saved.
+  claim every name: Name {
+    follows(@park.senders.get(name), @disk.row(name))
+      and (@park.unsaved.has(name) or identical(@park.senders.get(name), @disk.row(name)))
+  }
+
+  // Whatever has failed since, nothing that such an answer rested on has been lost.
+  claim every name: Name {
+    follows(@disk.row(name), @answered.get(name))
+      and follows(@park.senders.get(name), @answered.get(name))
+  }
+
+pub fn Server.new(take park_layout: Layout, take disk: State) -> Server {
+  Server { park: Park(park_layout, disk.all_senders()), disk }
+}
+
+pub fn Server.hear(edit self, heartbeat: Heartbeat, now: MonotonicTime) -> Bool {
+  @park.hear(heartbeat, now)
+}
+
+// A save that fails or times out may still reach the disk.
+pub type SaveOutcome = succeeded | failed | failed_but_written
+
+pub fn Server.save(edit self, outcome: SaveOutcome) {
+  claim if outcome is :succeeded { @disk.holds_exactly(@park.senders) }
+
+  if outcome is not :failed { @disk.put_senders(@park.unsaved_senders()) }
+  if outcome is :succeeded { @park.mark_saved() }
+}
+
+pub fn Server.answer(
+  edit self,
+  heartbeat: Heartbeat,
+  was_fresh: Bool,
+  now: MonotonicTime,
+) -> Answer {
+  claim if is_promise(result) {
+    @disk.holds_exactly(@park.senders) and identical(@answered, @park.senders)
+  }
+
+  answer = @park.answer(heartbeat, was_fresh, now)
+  if is_promise(answer) { @answered = @park.senders }
+  answer
+}
+
+fn is_promise(answer: Answer) -> Bool {
+  match answer {
+    :valves(valves) => valves.any((_, valve) => valve is :open)
+    :noted(_) => true
+    :unsaved | :stale(_) | :unknown_sender => false
+  }
+}
+
+// The server is stopped or killed, and starts again, perhaps with another park file.
+pub fn Server.restart(edit self, take park_layout: Layout) {
+  // It comes back knowing just what it knew of each sender, unless that was waiting to be saved.
+  claim every name: Name {
+    if not (old @park).unsaved.has(name) {
+      identical(@park.senders.get(name), (old @park).senders.get(name))
+    }
+  }
+
+  @park = Park(park_layout, @disk.all_senders())
+}
