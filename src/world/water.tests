@@ -1,0 +1,58 @@
+// The claims would also hold of a world in which little can happen. These show that it does.
+const start = MonotonicTime.distant_past()
+
+fn sample_layout(controller: Name = "north") -> Layout {
+  Layout {
+    zones: Map<Name, Name>.of_pairs([("lawn", controller), ("roses", "north")]),
+    safety_devices: Set<Name>.of(["leak"]),
+  }
+}
+
+fn new_world() -> World { World("lawn", "north", sample_layout(), start) }
+
+fn lawn(wish: Wish) -> Map<Name, Wish> { Map<Name, Wish>.of_pairs([("lawn", wish)]) }
+
+// The heartbeat reaches the server, whose reply is then on its way.
+fn World.serve(edit self, heartbeat: Heartbeat, outcome: SaveOutcome = :succeeded) {
+  was_fresh = @deliver_heartbeat(heartbeat)
+  @save(outcome)
+  @answer(heartbeat, was_fresh)
+}
+
+fn World.exchange(edit self, wishes: Map<Name, Wish>) {
+  @serve(@send(wishes))
+  @deliver_reply(@replies.size - 1)
+}
+
+test "the server may answer a delayed open from before a restart, but the valve stays shut" {
+  var world = new_world()
+  delayed = world.send(lawn(:allow))
+  world.restart_controller()
+  if each(false, true) { _ = world.send(lawn(:allow)) }  // It has the same number, and is lost.
+  world.serve(delayed)
+  expect world.replies[0].opens("lawn")
+  world.deliver_reply(0)
+  expect not world.is_watering()
+
+  world.exchange(lawn(:allow))
+  expect world.is_watering()
+}
+
+test "a lease runs from when its heartbeat was sent, however late or often the reply comes" {
+  var world = new_world()
+  world.serve(world.send(lawn(:allow)))
+  for time in [6s, 10s - 1us, 10s, 1h] {
+    world.wait_until(start + time)
+    world.deliver_reply(0)
+    expect world.is_watering() == (time < 10s)
+  }
+}
+
+test "a zone that moves to another controller closes, though replies no longer list it" {
+  var world = new_world()
+  world.exchange(lawn(:allow))
+  world.restart_server(sample_layout("south"))
+  expect world.is_watering()
+  world.exchange(Map())
+  expect not world.replies[1].valves.has("lawn") and not world.is_watering()
+}
