@@ -2,7 +2,7 @@
 // waits or reads the clock.
 import ./heartbeat { Heartbeat, Name, Stamp }
 import ./layout { Layout }
-import ./sender { Sender, follows, says }
+import ./sender { Sender, Verdict, follows, says }
 
 // A sender is quiet once this long has passed since its last fresh heartbeat.
 pub const timeout = 10s
@@ -29,6 +29,10 @@ pub type Park {
   }
 
 spec fn Park.latest(self, name: Name) -> Stamp? { @senders.get(name)?.latest }
+
+spec fn Park.verdict(self, name: Name, zone: Name) -> Verdict? {
+  @senders.get(name)?.verdicts.get(zone)
+}
 
 spec fn Park.has_veto(self, name: Name, zone: Name) -> Bool {
   @senders.get(name) is some(sender) and sender.vetoes(zone)
@@ -95,6 +99,8 @@ pub fn Park.hear(edit self, heartbeat: Heartbeat, now: MonotonicTime) -> Bool {
   claim every zone: Name {
     if @knows(heartbeat) and says(heartbeat, :forbid, zone, @layout) {
       @has_veto(name, zone) == not (old self).has_cleared_since(name, zone, heartbeat.stamp)
+        and @verdict(name, zone) is some(verdict)
+        and verdict.stamp >= heartbeat.stamp
     }
   }
 
@@ -107,11 +113,13 @@ pub fn Park.hear(edit self, heartbeat: Heartbeat, now: MonotonicTime) -> Bool {
     }
   }
 
-  // There's no veto that a listed device didn't send.
+  // There's no veto or clear that a listed device didn't send.
   claim every zone: Name {
-    if @has_veto(name, zone) and not (old self).has_veto(name, zone) {
-      @knows(heartbeat) and says(heartbeat, :forbid, zone, @layout)
-    }
+    @verdict(name, zone) == (old self).verdict(name, zone)
+      or (@knows(heartbeat)
+        and @verdict(name, zone) is some(verdict)
+        and verdict.stamp == heartbeat.stamp
+        and says(heartbeat, verdict.wish, zone, @layout))
   }
 
   // A veto ends exactly when its own sender clears the zone in a fresh heartbeat.

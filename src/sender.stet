@@ -78,6 +78,8 @@ pub fn Sender.hear(edit self, heartbeat: Heartbeat, park_layout: Layout) {
   claim every zone: Name {
     if says(heartbeat, :forbid, zone, park_layout) {
       @vetoes(zone) == not (old self).has_cleared_since(zone, heartbeat.stamp)
+        and @verdicts.get(zone) is some(verdict)
+        and verdict.stamp >= heartbeat.stamp
     }
   }
 

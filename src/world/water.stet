@@ -8,10 +8,14 @@ import /src/heartbeat { Heartbeat, Name, Stamp, Wish }
 import /src/layout { Layout }
 import /src/park { timeout }
 import /src/saved { State }
+import /src/sender { Sender }
 import ./controller { Controller, Reply }
 import ./server { SaveOutcome, Server }
 
 data Request { wishes: Map<Name, Wish>, sent_at: MonotonicTime }
+
+// A veto on the zone that has reached the server, whether it was fresh or late.
+data Veto { device: Name, stamp: Stamp, heard_at: MonotonicTime }
 
 pub type World {
   zone: Name,
@@ -22,7 +26,26 @@ pub type World {
   // All that the controller has ever sent, and all that the server has sent to any controller.
   requests: Map<Stamp, Request> = Map(),
   replies: List<Reply> = [],
+
+  // The vetoes that have arrived, oldest first. A restart loses all but the first `saved_vetoes`.
+  vetoes: List<Veto> = [],
+  saved_vetoes: Size = 0,
+
+  // Each device's newest clear of the zone that has arrived.
+  clears: Map<Name, Stamp> = Map(),
 }
+  // **Ten seconds after a veto arrives, the water is off, whatever is lost.**
+  claim every veto in @vetoes {
+    if @stands(veto) and @now - veto.heard_at >= 10s { not @is_watering() }
+  }
+
+  // **It's off sooner if the controller gets a reply to a heartbeat that it sent after that.**
+  claim every veto in @vetoes {
+    if @stands(veto) and @controller.lease is some(lease) and lease.start > veto.heard_at {
+      not @is_watering()
+    }
+  }
+
   // **Water only runs on a request that the controller sent since it last restarted, and less than
   // ten seconds ago.** That holds even if the server has never heard of the restart.
   claim if @is_watering() {
@@ -33,7 +56,7 @@ pub type World {
     }
   }
 
-  // The rest say why each step keeps that true.
+  // The rest say why each step keeps those true.
   claim every stamp, request in @requests { stamp <= @controller.stamp and request.sent_at <= @now }
   claim if @controller.sent_at is some(time) { @requests.get(@controller.stamp)?.sent_at == time }
   claim if @server.park.contacts.get(@controller.name) is some(contact) {
@@ -47,12 +70,43 @@ pub type World {
       and lease.reply.stamp.epoch == @controller.stamp.epoch
       and @requests.get(lease.reply.stamp)?.sent_at == lease.start
   }
+  claim @saved_vetoes <= @vetoes.size
+  claim every index, veto in @vetoes {
+    if @stands(veto) {
+      @holds(@server.park.senders.get(veto.device), veto)
+        and (index >= @saved_vetoes or @holds(@server.disk.row(veto.device), veto))
+    }
+  }
+  claim every device: Name {
+    @has_no_other_clear(@server.park.senders.get(device), device)
+      and @has_no_other_clear(@server.disk.row(device), device)
+  }
+
+// A veto stands until a newer clear arrives from the same device.
+spec fn World.stands(self, veto: Veto) -> Bool {
+  if @clears.get(veto.device) is some(clear) { clear <= veto.stamp } else { true }
+}
+
+spec fn World.holds(self, record: Sender?, veto: Veto) -> Bool {
+  record?.verdicts.get(@zone) is some(verdict)
+    and verdict.wish is :forbid
+    and verdict.stamp >= veto.stamp
+}
+
+spec fn World.has_no_other_clear(self, record: Sender?, device: Name) -> Bool {
+  if record?.verdicts.get(@zone) is some(verdict) and verdict.wish is :allow {
+    @clears.get(device) is some(clear) and verdict.stamp <= clear
+  } else {
+    true
+  }
+}
 
 spec fn World.is_sound(self, reply: Reply) -> Bool {
   if reply.opens(@zone) {
     reply.lease <= 10s
       and @requests.get(reply.stamp) is some(request)
       and request.wishes.get(@zone) == :allow
+      and every veto in @vetoes { not @stands(veto) or request.sent_at <= veto.heard_at }
   } else {
     true
   }
@@ -86,15 +140,42 @@ pub fn World.send(edit self, wishes: Map<Name, Wish>) -> Heartbeat {
 }
 
 pub fn World.deliver_heartbeat(edit self, heartbeat: Heartbeat) -> Bool {
-  @was_sent(heartbeat) and @server.hear(heartbeat, @now)
+  if not @was_sent(heartbeat) { return false }
+  said = @said_by_device(heartbeat)
+  was_fresh = @server.hear(heartbeat, @now)
+  device = heartbeat.sender
+  match said {
+    some(:forbid) => @vetoes.push(Veto { device, stamp: heartbeat.stamp, heard_at: @now })
+    some(:allow) => @clears[device] = max(@clears.get(device) else heartbeat.stamp, heartbeat.stamp)
+    none => {}
+  }
+
+  was_fresh
 }
 
-pub fn World.save(edit self, outcome: SaveOutcome) { @server.save(outcome) }
+// What a safety heartbeat says about the zone, if the park file lists both it and the device.
+fn World.said_by_device(self, heartbeat: Heartbeat) -> Wish? {
+  listed = @server.park.layout
+  is_listed = listed.safety_devices.has(heartbeat.sender) and listed.zones.has(@zone)
+  if heartbeat.role is :safety and is_listed { heartbeat.wishes.get(@zone) } else { none }
+}
+
+pub fn World.save(edit self, outcome: SaveOutcome) {
+  @server.save(outcome)
+  if outcome is :succeeded { @saved_vetoes = @vetoes.size }
+}
 
 // Nothing here relies on the server's loop to pass the right `was_fresh`.
 pub fn World.answer(edit self, heartbeat: Heartbeat, was_fresh: Bool) {
-  if @server.answer(heartbeat, was_fresh, @now) is :valves(valves) {
-    @replies.push(Reply { name: heartbeat.sender, stamp: heartbeat.stamp, lease: timeout, valves })
+  match @server.answer(heartbeat, was_fresh, @now) {
+    :valves(valves) => @replies.push(Reply {
+      name: heartbeat.sender,
+      stamp: heartbeat.stamp,
+      lease: timeout,
+      valves,
+    })
+    :noted(_) => @saved_vetoes = @vetoes.size
+    :unsaved | :stale(_) | :unknown_sender => {}
   }
 }
 
@@ -104,4 +185,7 @@ pub fn World.deliver_reply(edit self, index: Int) {
 
 pub fn World.restart_controller(edit self) { @controller.restart() }
 
-pub fn World.restart_server(edit self, take park_layout: Layout) { @server.restart(park_layout) }
+pub fn World.restart_server(edit self, take park_layout: Layout) {
+  @server.restart(park_layout)
+  @vetoes.truncate(@saved_vetoes)
+}

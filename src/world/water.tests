@@ -19,6 +19,10 @@ fn World.serve(edit self, heartbeat: Heartbeat, outcome: SaveOutcome = :succeede
   @answer(heartbeat, was_fresh)
 }
 
+fn leak(number: u64, wish: Wish) -> Heartbeat {
+  Heartbeat { role: :safety, sender: "leak", stamp: Stamp { epoch: 1, number }, wishes: lawn(wish) }
+}
+
 fn World.exchange(edit self, wishes: Map<Name, Wish>) {
   @serve(@send(wishes))
   @deliver_reply(@replies.size - 1)
@@ -55,4 +59,41 @@ test "a zone that moves to another controller closes, though replies no longer l
   expect world.is_watering()
   world.exchange(Map())
   expect not world.replies[1].valves.has("lawn") and not world.is_watering()
+}
+
+test "an open that a veto overtakes can run the water for the rest of its ten seconds" {
+  var world = new_world()
+  world.serve(world.send(lawn(:allow)))
+  world.serve(leak(1, :forbid))
+  world.restart_server(sample_layout())
+  expect world.vetoes.size == 1
+
+  world.wait_until(start + 10s - 1us)
+  world.deliver_reply(0)
+  expect world.is_watering()
+  world.wait_until(start + 10s)
+  expect not world.is_watering()
+}
+
+test "a veto stops the water at the next reply, until it's cleared" {
+  var world = new_world()
+  world.exchange(lawn(:allow))
+  world.serve(leak(1, :forbid))
+  expect world.is_watering()
+  world.exchange(lawn(:allow))
+  expect not world.is_watering()
+  world.serve(leak(2, :allow))
+  world.exchange(lawn(:allow))
+  expect world.is_watering()
+}
+
+test "a veto that was never saved is lost in a restart, until its device repeats it" {
+  var world = new_world()
+  world.serve(leak(1, :forbid), :failed)
+  world.restart_server(sample_layout())
+  world.exchange(lawn(:allow))
+  expect world.is_watering()
+  world.serve(leak(2, :forbid))
+  world.exchange(lawn(:allow))
+  expect not world.is_watering()
 }
