@@ -34,7 +34,7 @@ spec fn Park.verdict(self, name: Name, zone: Name) -> Verdict? {
   @senders.get(name)?.verdicts.get(zone)
 }
 
-spec fn Park.has_veto(self, name: Name, zone: Name) -> Bool {
+pub spec fn Park.has_veto(self, name: Name, zone: Name) -> Bool {
   @senders.get(name) is some(sender) and sender.vetoes(zone)
 }
 
@@ -187,7 +187,7 @@ pub type Valve = open | vetoed | quiet | idle | unsaved | unknown
 
 // **Watering.** A zone may run if nobody vetoes it, its own controller asked for that less than ten
 // seconds ago, and everything is saved.
-spec fn Park.may_run(self, zone: Name, now: MonotonicTime) -> Bool {
+pub spec fn Park.may_run(self, zone: Name, now: MonotonicTime) -> Bool {
   @layout.zones.get(zone) is some(controller)
     and @contacts.get(controller) is some(contact)
     and contact.heartbeat.role is :control
@@ -244,6 +244,7 @@ pub fn Park.answer(self, heartbeat: Heartbeat, was_fresh: Bool, now: MonotonicTi
         and @may_run(zone, now))
   }
 
+  claim (result is :valves(_)) == (is_current and heartbeat.role is :control)
   claim if result is :noted(_) { @unsaved.is_empty() }
 
   if not @knows(heartbeat) { return :unknown_sender }

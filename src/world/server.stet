@@ -37,7 +37,7 @@ pub fn Server.hear(edit self, heartbeat: Heartbeat, now: MonotonicTime) -> Bool 
 pub type SaveOutcome = succeeded | failed | failed_but_written
 
 pub fn Server.save(edit self, outcome: SaveOutcome) {
-  claim if outcome is :succeeded { @disk.holds_exactly(@park.senders) }
+  claim if outcome is :succeeded { @park.is_saved() and @disk.holds_exactly(@park.senders) }
 
   if outcome is not :failed { @disk.put_senders(@park.unsaved_senders()) }
   if outcome is :succeeded { @park.mark_saved() }

@@ -189,3 +189,57 @@ pub fn World.restart_server(edit self, take park_layout: Layout) {
   @server.restart(park_layout)
   @vetoes.truncate(@saved_vetoes)
 }
+
+// ## When nothing is lost
+
+// One heartbeat goes to the server, and its reply comes back.
+pub fn World.exchange(edit self, wishes: Map<Name, Wish>) {
+  spec park = old @server.park
+  spec before = old @controller
+  spec is_ahead = if park.senders.get(before.name)?.latest is some(latest) {
+    before.stamp >= latest
+  } else {
+    true
+  }
+
+  spec is_heard = is_ahead and park.layout.zones.get(old @zone) == before.name
+  spec is_clear = every device: Name { not park.has_veto(device, old @zone) }
+  spec should_run = wishes.get(old @zone) == :allow and is_clear
+
+  // **The water then runs exactly when the controller asks for it, and nobody vetoes it.**
+  claim if is_heard { @is_watering() == should_run }
+
+  heartbeat = @send(wishes)
+  prove @was_sent(heartbeat)
+  was_fresh = @deliver_heartbeat(heartbeat)
+  prove if is_heard { was_fresh }
+  prove every name: Name {
+    @server.park.has_veto(name, @zone) == park.has_veto(name, @zone)
+  }
+
+  @save(:succeeded)
+  prove every name, sender in @server.park.senders {
+    sender.vetoes(@zone) == park.has_veto(name, @zone)
+  }
+
+  prove is_clear == every _, sender in @server.park.senders { not sender.vetoes(@zone) }
+  prove if is_heard {
+    @server.park.contacts.get(before.name) is some(contact)
+      and identical(contact.heartbeat, heartbeat)
+      and contact.at == @now
+  }
+
+  prove if is_heard { @server.park.may_run(@zone, @now) == should_run }
+  spec count = @replies.size
+  @answer(heartbeat, was_fresh)
+  prove if is_heard { @replies.size == count + 1 }
+  prove if is_heard { @replies[count].opens(@zone) == should_run }
+  prove if is_heard {
+    @replies[count].name == @controller.name
+      and @replies[count].stamp == @controller.stamp
+      and @replies[count].lease == 10s
+  }
+
+  prove @controller.sent_at == @now
+  @deliver_reply(@replies.size - 1)
+}

@@ -23,11 +23,6 @@ fn leak(number: u64, wish: Wish) -> Heartbeat {
   Heartbeat { role: :safety, sender: "leak", stamp: Stamp { epoch: 1, number }, wishes: lawn(wish) }
 }
 
-fn World.exchange(edit self, wishes: Map<Name, Wish>) {
-  @serve(@send(wishes))
-  @deliver_reply(@replies.size - 1)
-}
-
 test "the server may answer a delayed open from before a restart, but the valve stays shut" {
   var world = new_world()
   delayed = world.send(lawn(:allow))
