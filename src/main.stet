@@ -21,7 +21,9 @@ claim before serve.run(_, park) {
 
 claim before Park.new(_, _) { not Park.new called }
 
-// There's one way to change the store, and one way for the park to count as saved.
+// There's one way to reply, one to change the store, and one for the park to count as saved.
+claim never uses Udp.reply except [serve.run]
+claim never uses Udp.send
 claim never uses saved_state.Database.change except [saved.save_senders]
 claim never uses Park.mark_saved except [serve.save]
 

@@ -247,6 +247,14 @@ pub fn Park.answer(self, heartbeat: Heartbeat, was_fresh: Bool, now: MonotonicTi
   claim (result is :valves(_)) == (is_current and heartbeat.role is :control)
   claim if result is :noted(_) { @unsaved.is_empty() }
 
+  // A device is told of just those vetoes on the park's zones that the server holds for it.
+  claim every zone: Name {
+    if result is :noted(standings) {
+      (standings.get(zone) == :veto)
+        == (@layout.zones.has(zone) and @has_veto(heartbeat.sender, zone))
+    }
+  }
+
   if not @knows(heartbeat) { return :unknown_sender }
   sender = @senders.get(heartbeat.sender) else panic("the heartbeat was heard")
   latest = sender.latest else panic("the heartbeat was heard")
@@ -280,8 +288,14 @@ fn Park.valves_for(self, heartbeat: Heartbeat, now: MonotonicTime) -> Map<Name, 
 
 // Lists the zones that a device named, and then its other vetoes, which it may have forgotten.
 fn Park.standings_for(self, heartbeat: Heartbeat, sender: Sender) -> Map<Name, Standing> {
+  claim every zone: Name {
+    (result.get(zone) == :veto) == (@layout.zones.has(zone) and sender.vetoes(zone))
+  }
+
   var standings = Map<Name, Standing>()
   for zone, _ in heartbeat.wishes {
+    invariant every other: Name { standings.get(other) != :veto }
+
     standings[zone] = if @layout.zones.has(zone) { :clear } else { :unknown }
   }
 

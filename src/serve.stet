@@ -23,13 +23,18 @@ data Pending { peer: net.Peer, request: Request, was_fresh: Bool }
 
 // Serves until the task is canceled.
 pub fn run(socket: net.Socket, edit park: Park) {
+  claim before Udp.reply(_, peer, bytes) {
+    last reply_to(_, pending) returned text
+      and bytes == text.bytes
+      and identical(peer, pending.peer)
+  }
+
   while not tasks.is_canceled() {
     was_saved = park.is_saved()
     var batch = List<Pending>()
     for datagram in receive_batch(socket, if was_saved { forever } else { save_retry_interval }) {
       request = protocol.parse(datagram.bytes) else continue
-      was_fresh = request is :heartbeat(heartbeat) and park.hear(heartbeat, Clock.monotonic())
-      batch.push(Pending { peer: datagram.peer, request, was_fresh })
+      batch.push(hear(edit park, datagram.peer, request))
     }
 
     save(edit park, was_saved)
@@ -62,6 +67,21 @@ fn receive_batch(socket: net.Socket, patience: Duration) -> List<Datagram> {
   batch
 }
 
+fn hear(edit park: Park, peer: net.Peer, take request: Request) -> Pending {
+  // The rules get every heartbeat as it was read, with the time, and their verdict is kept with it.
+  claim identical(result.request, old request)
+  claim if result.request is :heartbeat(heartbeat) {
+    last Park.hear(_, heard, now) returned was_fresh
+      and identical(heard, heartbeat)
+      and result.was_fresh == was_fresh
+      and last Clock.monotonic returned time
+      and time == now
+  }
+
+  was_fresh = request is :heartbeat(heartbeat) and park.hear(heartbeat, Clock.monotonic())
+  Pending { peer, request, was_fresh }
+}
+
 // `was_saved` says whether the previous save worked, so that an outage is only logged once.
 fn save(edit park: Park, was_saved: Bool) {
   // The park is only marked as saved once the store has taken the very senders that were unsaved.
@@ -80,6 +100,11 @@ fn save(edit park: Park, was_saved: Bool) {
 }
 
 fn reply_to(park: Park, pending: Pending) -> Text {
+  claim if pending.request is :heartbeat(heartbeat) {
+    last Clock.monotonic returned time
+      and result == protocol.answer_text(heartbeat, park.answer(heartbeat, pending.was_fresh, time))
+  }
+
   now = Clock.monotonic()
   match pending.request {
     :heartbeat(heartbeat) =>
