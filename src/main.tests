@@ -1,44 +1,11 @@
 // These tests run the real main on a simulated network, disk and clock.
 import tasks
 import server/scenarios {
-  checkpoint, close, kill, move_clock, power_loss, run_command, send_sigterm, set_disk_fault, start,
-  udp_connect_to, wait, write_bytes, write_file,
+  checkpoint, move_clock, run_command, send_sigterm, set_disk_fault, wait, write_file,
 }
+import ./scene { Stop, arguments, park_file, restart_after, send, with_server }
 
 with scenarios
-
-const arguments = "--park park.json --listen 127.0.0.1:8090 --data data"
-const park_file: Str = embed "../park.json"
-
-fn with_server(scenario: fn()) {
-  scenarios.run(
-    main,
-    settings: arguments.words().list(),
-    files: [("park.json", park_file)],
-    scenario,
-  )
-}
-
-// Sends one datagram, and returns the reply, which is empty if none comes within a second. Each has
-// a socket of its own, so a late reply isn't taken for the next one's.
-fn send(request: Str) -> Text {
-  udp_connect_to(request, 8090)
-  reply = write_bytes(request, request, 1s)
-  close(request)
-  reply.bytes().utf8_lossy().trim_end()
-}
-
-type Stop = sigterm | kill | power_loss
-
-fn restart_after(stop: Stop) {
-  match stop {
-    :sigterm => send_sigterm()
-    :kill => kill()
-    :power_loss => power_loss()
-  }
-
-  start([])
-}
 
 // ## Valves
 

@@ -1,0 +1,38 @@
+// Helpers for the tests that run the real main on a simulated network, disk and clock.
+import server/scenarios {
+  close, kill, power_loss, send_sigterm, start, udp_connect_to, write_bytes,
+}
+import ./main
+
+pub const arguments = "--park park.json --listen 127.0.0.1:8090 --data data"
+pub const park_file: Str = embed "../park.json"
+
+pub fn with_server(scenario: fn()) {
+  scenarios.run(
+    main.main,
+    settings: arguments.words().list(),
+    files: [("park.json", park_file)],
+    scenario,
+  )
+}
+
+// Sends one datagram, and returns the reply, which is empty if none comes within a second. Each has
+// a socket of its own, so a late reply isn't taken for the next one's.
+pub fn send(request: Str) -> Text {
+  udp_connect_to(request, 8090)
+  reply = write_bytes(request, request, 1s)
+  close(request)
+  reply.bytes().utf8_lossy().trim_end()
+}
+
+pub type Stop = sigterm | kill | power_loss
+
+pub fn restart_after(stop: Stop) {
+  match stop {
+    :sigterm => send_sigterm()
+    :kill => kill()
+    :power_loss => power_loss()
+  }
+
+  start([])
+}
