@@ -288,6 +288,50 @@ test "taking a device out of the park file doesn't lift its veto" {
   })
 }
 
+fn restart_with(text: Str) {
+  write_file("park.json", text)
+  restart_after(:sigterm)
+}
+
+test "a zone takes its veto to a new controller, and the old one can't open it" {
+  with_server(() => {
+    _ = send("control south 1 1 meadow=open")
+    _ = send("safety leak 1 1 meadow=veto")
+    restart_with(`{"zones": {"lawn": "south", "meadow": "north"}, "safety_devices": ["leak"]}`)
+    expect send("control north 1 1 meadow=open") == "valves north 1 1 10000 meadow=closed:vetoed"
+    _ = send("safety leak 1 2 meadow=clear")
+    expect send("control north 1 2 meadow=open") == "valves north 1 2 10000 meadow=open"
+    expect send("control south 1 2 meadow=open")
+      == "valves south 1 2 10000 lawn=closed:idle meadow=closed:unknown"
+  })
+}
+
+test "a zone that leaves the park file comes back with its veto, and its controller's epoch" {
+  with_server(() => {
+    _ = send("control south 2 1")
+    _ = send("safety leak 1 1 meadow=veto")
+    restart_with(`{"zones": {"lawn": "north"}, "safety_devices": ["leak"]}`)
+    expect send("safety leak 1 2 meadow=clear") == "noted leak 1 2 meadow=unknown"
+    restart_with(park_file)
+    expect send("control south 1 9 meadow=open") == "stale south 1 9 2 1"
+    expect send("control south 2 2 meadow=open") == "valves south 2 2 10000 meadow=closed:vetoed"
+  })
+}
+
+test "a device that becomes a controller keeps its epoch, and can't lift its veto with an open" {
+  with_server(() => {
+    _ = send("safety leak 2 1 meadow=veto")
+    restart_with(`{"zones": {"meadow": "leak"}, "safety_devices": []}`)
+    expect send("control leak 1 9 meadow=open") == "stale leak 1 9 2 1"
+    expect send("control leak 3 1 meadow=open") == "valves leak 3 1 10000 meadow=closed:vetoed"
+    expect send("safety leak 3 2 meadow=clear") == "unknown leak 3 2"
+
+    restart_with(park_file)
+    expect send("safety leak 3 2 meadow=clear") == "noted leak 3 2 meadow=clear"
+    expect send("control south 1 1 meadow=open") == "valves south 1 1 10000 meadow=open"
+  })
+}
+
 test "the server doesn't start with a bad park file" {
   text = each(
     "",

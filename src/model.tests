@@ -10,20 +10,46 @@ import ./sender { Sender }
 type Small = Int where 0 <= it <= 2
 type Word = yes | no | nothing
 
-table Who | verb: Str | yes: Str | no: Str {
-  north   | "control" | "open"   | "closed"
-  south   | "control" | "open"   | "closed"
-  leak    | "safety"  | "clear"  | "veto"
-  wind    | "safety"  | "clear"  | "veto"
+table Role   | verb: Str | yes: Str | no: Str {
+  controller | "control" | "open"   | "closed"
+  device     | "safety"  | "clear"  | "veto"
 }
 
-table Zone | controller: Who {
-  lawn     | :north
-  meadow   | :south
+table Who | usual_role: Role | other_role: Role {
+  north   | :controller      | :device
+  south   | :controller      | :device
+  leak    | :device          | :controller
+  wind    | :device          | :controller
+}
+
+type Zone = lawn | meadow
+
+// The park files that the server can be restarted with, by each zone's controller and the devices.
+table ParkFile  | lawn: Who? | meadow: Who? | devices: List<Who> {
+  usual         | :north     | :south       | [:leak, :wind]
+  zones_swapped | :south     | :north       | [:leak, :wind]
+  without_north | :south     | :south       | [:leak, :wind]
+  without_lawn  | none       | :south       | [:leak, :wind]
+  without_leak  | :north     | :south       | [:wind]
+  roles_swapped | :leak      | :south       | [:north, :wind]
+}
+
+fn ParkFile.controller(self, zone: Zone) -> Who? {
+  if zone is :lawn { @lawn } else { @meadow }
+}
+
+fn ParkFile.lists(self, who: Who, role: Role) -> Bool {
+  if role is :device { @devices.has(who) } else { @lawn == who or @meadow == who }
 }
 
 data Packet { who: Who, epoch: Small, number: Small, lawn: Word, meadow: Word }
-type Step = deliver(Packet) | wait_five_seconds | restart
+
+type Step =
+  | deliver(Packet)
+  | deliver_in_other_role(Packet)
+  | wait_five_seconds
+  | restart
+  | restart_with(ParkFile)
 
 fn Packet.word(self, zone: Zone) -> Word {
   if zone is :lawn { @lawn } else { @meadow }
@@ -33,11 +59,11 @@ fn Packet.supersedes(self, other: Packet) -> Bool {
   @who == other.who and (@epoch > other.epoch or (@epoch == other.epoch and @number > other.number))
 }
 
-fn Packet.text(self) -> Text {
-  var text = "{@who.verb} {@who.name} {@epoch} {@number}"
+fn Packet.text(self, role: Role) -> Text {
+  var text = "{role.verb} {@who.name} {@epoch} {@number}"
   for zone in Zone.all {
-    if @word(zone) is :yes { text.add(" {zone.name}={@who.yes}") }
-    if @word(zone) is :no { text.add(" {zone.name}={@who.no}") }
+    if @word(zone) is :yes { text.add(" {zone.name}={role.yes}") }
+    if @word(zone) is :no { text.add(" {zone.name}={role.no}") }
   }
 
   text
@@ -45,69 +71,129 @@ fn Packet.text(self) -> Text {
 
 // ## The model
 
-data Arrival { packet: Packet, was_newest: Bool, second: Int, restarts: Int }
-type Model { arrivals: List<Arrival> = [], second: Int = 0, restarts: Int = 0 }
+data Arrival {
+  packet: Packet,
+  role: Role,
+  was_newest: Bool,
+  second: Int,
+  restarts: Int,
+  file: ParkFile,
+}
 
-fn Model.deliver(edit self, packet: Packet) {
+type Model {
+  arrivals: List<Arrival> = [],
+  second: Int = 0,
+  restarts: Int = 0,
+  file: ParkFile = :usual,
+}
+
+// Returns the first word of the reply.
+fn Model.deliver(edit self, packet: Packet, role: Role) -> Text {
+  if not @file.lists(packet.who, role) { return "unknown" }
   was_newest = @arrivals.all(it => it.packet.who != packet.who or packet.supersedes(it.packet))
-  @arrivals.push(Arrival { packet, was_newest, second: @second, restarts: @restarts })
+  @arrivals.push(Arrival {
+    packet,
+    role,
+    was_newest,
+    second: @second,
+    restarts: @restarts,
+    file: @file,
+  })
+
+  if not was_newest { "stale" } else if role is :device { "noted" } else { "valves" }
+}
+
+// A device's word only counts for a zone that was in the park file when it arrived.
+fn Arrival.verdict(self, zone: Zone) -> Word {
+  if @role is :device and @file.controller(zone) is not none {
+    @packet.word(zone)
+  } else {
+    :nothing
+  }
 }
 
 fn Model.is_lifted(self, veto: Packet, zone: Zone) -> Bool {
-  @arrivals.any(it => it.was_newest and it.packet.supersedes(veto) and it.packet.word(zone) is :yes)
+  @arrivals.any(it => it.was_newest and it.packet.supersedes(veto) and it.verdict(zone) is :yes)
+}
+
+fn Model.vetoes(self, who: Who, zone: Zone) -> Bool {
+  @arrivals.any(
+    it => it.packet.who == who and it.verdict(zone) is :no and not @is_lifted(it.packet, zone)
+  )
 }
 
 fn Model.is_open(self, zone: Zone) -> Bool {
-  for arrival in @arrivals {
-    is_veto = arrival.packet.who.no == "veto" and arrival.packet.word(zone) is :no
-    if is_veto and not @is_lifted(arrival.packet, zone) { return false }
-  }
-
-  last =
-    @arrivals.last_where(it => it.was_newest and it.packet.who == zone.controller) else return false
+  if Who.all.any(who => @vetoes(who, zone)) { return false }
+  controller = @file.controller(zone) else return false
+  last = @arrivals.last_where(it => it.was_newest and it.packet.who == controller) else return false
   last.packet.word(zone) is :yes and last.restarts == @restarts and @second - last.second < 10
 }
 
 // ## The comparison
 
-fn start_park(disk: Map<Name, Sender>) -> Park {
-  zones = Map<Name, Name>.of_pairs([("lawn", "north"), ("meadow", "south")])
-  Park(Layout { zones, safety_devices: Set<Name>.of(["leak", "wind"]) }, disk)
+fn name_of(text: Str) -> Name { Name.of(text) else panic("it's a name") }
+
+fn start_park(file: ParkFile, disk: Map<Name, Sender>) -> Park {
+  var zones = Map<Name, Name>()
+  for zone in Zone.all {
+    if file.controller(zone) is some(who) { zones[name_of(zone.name)] = name_of(who.name) }
+  }
+
+  Park(
+    Layout { zones, safety_devices: Set<Name>.of(file.devices.map(who => name_of(who.name))) },
+    disk,
+  )
+}
+
+type Comparison {
+  model: Model = Model {},
+  real: Park,
+  disk: Map<Name, Sender> = Map(),
+  now: MonotonicTime,
+}
+
+fn Comparison.deliver(edit self, packet: Packet, role: Role) {
+  kind = @model.deliver(packet, role)
+  some(:heartbeat(heard)) = protocol.parse(packet.text(role)) else panic("it's a heartbeat")
+  was_fresh = @real.hear(heard, @now)
+  for name, changed in @real.unsaved_senders() { @disk[name] = changed }
+  @real.mark_saved()
+
+  reply = protocol.answer_text(heard, @real.answer(heard, was_fresh, @now))
+  expect reply.starts_with("{kind} ")
+  for zone in Zone.all {
+    controller = @model.file.controller(zone)
+    should_open = kind == "valves" and controller == packet.who and @model.is_open(zone)
+    expect reply.contains("{zone.name}=open") == should_open
+    should_veto = kind == "noted" and controller is not none and @model.vetoes(packet.who, zone)
+    expect reply.contains("{zone.name}=veto") == should_veto
+  }
+}
+
+fn Comparison.restart(edit self, file: ParkFile) {
+  @model.restarts += 1
+  @model.file = file
+  @real = start_park(file, @disk)
 }
 
 fn compare(steps: [Step]) {
-  var model = Model {}, disk = Map<Name, Sender>(), now = Clock.monotonic()
-  var real = start_park(disk)
+  var both = Comparison { real: start_park(:usual, Map()), now: Clock.monotonic() }
   for step in steps {
     match step {
-      :deliver(packet) => {
-        model.deliver(packet)
-        some(:heartbeat(heard)) = protocol.parse(packet.text()) else panic("it's a heartbeat")
-        was_fresh = real.hear(heard, now)
-        for name, changed in real.unsaved_senders() { disk[name] = changed }
-        real.mark_saved()
-
-        reply = protocol.answer_text(heard, real.answer(heard, was_fresh, now))
-        is_newest = model.arrivals.last()?.was_newest == true
-        expect reply.starts_with("stale") == not is_newest
-        for zone in Zone.all {
-          should_open = is_newest and packet.who == zone.controller and model.is_open(zone)
-          expect reply.contains("{zone.name}=open") == should_open
-        }
-      }
+      :deliver(packet) => both.deliver(packet, packet.who.usual_role)
+      :deliver_in_other_role(packet) => both.deliver(packet, packet.who.other_role)
       :wait_five_seconds => {
-        model.second += 5
-        now += 5s
+        both.model.second += 5
+        both.now += 5s
       }
-      :restart => {
-        model.restarts += 1
-        real = start_park(disk)
-      }
+      :restart => both.restart(both.model.file)
+      :restart_with(file) => both.restart(file)
     }
 
     for zone in Zone.all {
-      name = Name.of(zone.name) else panic("it's a name")
-      expect (real.valve(name, now) is :open) == model.is_open(zone)
+      name = name_of(zone.name)
+      expect (both.real.valve(name, both.now) is :open) == both.model.is_open(zone)
+      expect both.real.is_vetoed(name) == Who.all.any(who => both.model.vetoes(who, zone))
     }
   }
 }
@@ -134,4 +220,41 @@ test "the park agrees with the model on every three packets from one sender" {
       }
     }
   }
+}
+
+// One packet arrives before the park file changes, one while it's changed, and one after it's put
+// back. Each time, every sender then asks for the lawn, as if it were the controller.
+test "the park agrees with the model when the park file changes, and changes back" {
+  who = each(Who.north, Who.leak)
+  file = each(ParkFile.all)
+  var packets = List<Packet>()
+  for (epoch, number) in [(1, 1), (1, 2), (2, 0)] {
+    for lawn in Word.all {
+      packets.push(Packet { who, epoch, number, lawn, meadow: :nothing })
+    }
+  }
+
+  for first in packets {
+    for second in packets {
+      for third in packets {
+        compare(
+          asks_for_lawn(0)
+            + [:deliver(first), :restart_with(file)]
+            + [:deliver(second), :deliver_in_other_role(second)]
+            + asks_for_lawn(1)
+            + [:restart_with(:usual), :deliver(third)]
+            + asks_for_lawn(2)
+        )
+      }
+    }
+  }
+}
+
+fn asks_for_lawn(number: Small) -> List<Step> {
+  ask = Packet { who: :north, epoch: 0, number, lawn: :yes, meadow: :nothing }
+  [
+    :deliver(ask),
+    :deliver(Packet { ..ask, who: :south }),
+    :deliver_in_other_role(Packet { ..ask, who: :leak }),
+  ]
 }
