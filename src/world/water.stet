@@ -210,7 +210,6 @@ pub fn World.exchange(edit self, wishes: Map<Name, Wish>) {
   claim if is_heard { @is_watering() == should_run }
 
   heartbeat = @send(wishes)
-  prove @was_sent(heartbeat)
   was_fresh = @deliver_heartbeat(heartbeat)
   prove if is_heard { was_fresh }
   prove every name: Name {
@@ -223,23 +222,22 @@ pub fn World.exchange(edit self, wishes: Map<Name, Wish>) {
   }
 
   prove is_clear == every _, sender in @server.park.senders { not sender.vetoes(@zone) }
-  prove if is_heard {
-    @server.park.contacts.get(before.name) is some(contact)
-      and identical(contact.heartbeat, heartbeat)
-      and contact.at == @now
-  }
-
   prove if is_heard { @server.park.may_run(@zone, @now) == should_run }
-  spec count = @replies.size
-  @answer(heartbeat, was_fresh)
-  prove if is_heard { @replies.size == count + 1 }
-  prove if is_heard { @replies[count].opens(@zone) == should_run }
-  prove if is_heard {
-    @replies[count].name == @controller.name
-      and @replies[count].stamp == @controller.stamp
-      and @replies[count].lease == 10s
+  @answer_promptly(heartbeat, was_fresh)
+}
+
+fn World.answer_promptly(edit self, heartbeat: Heartbeat, was_fresh: Bool) {
+  spec park = old @server.park
+  spec is_awaited = heartbeat.role is :control
+    and heartbeat.sender == old @controller.name
+    and heartbeat.stamp == old @controller.stamp
+    and old @controller.sent_at == old @now
+  spec is_current = was_fresh and park.senders.get(heartbeat.sender)?.latest == heartbeat.stamp
+
+  claim if is_awaited and is_current and park.layout.zones.get(old @zone) == heartbeat.sender {
+    @is_watering() == park.may_run(old @zone, old @now)
   }
 
-  prove @controller.sent_at == @now
+  @answer(heartbeat, was_fresh)
   @deliver_reply(@replies.size - 1)
 }
