@@ -20,4 +20,4 @@
 - Taking a device or a zone out of the park file doesn't lift a veto. To lift a dead device's veto, keep it listed, and send a clear in its name with a higher epoch.
 - A device that replaces another under the same name has to use a higher epoch. A `stale` reply gives the latest.
 - While the disk fails, vetoes and new epochs still take effect, and every zone is closed. The server tries to save each second. If it's stopped first, it exits with 1, and what wasn't saved is lost as if it had never arrived.
-- The log has a line for each veto that's placed or lifted, written once that's saved.
+- The log has a line for each veto that's placed or lifted, written once that's saved. One that's placed and lifted between two saves is never saved, and gets no line.

@@ -164,6 +164,15 @@ test "a heartbeat that's superseded in its own batch is stale" {
   })
 }
 
+test "a veto that's placed and lifted in one batch is never saved, or logged" {
+  with_server(() => {
+    since = checkpoint()
+    expect send_as_batch(["safety leak 1 1 meadow=veto", "safety leak 1 2 meadow=clear"])
+      == ["stale leak 1 1 1 2", "noted leak 1 2 meadow=clear"]
+    expect not since.was_logged("veto")
+  })
+}
+
 test "when one device lifts its veto as another places one, the new veto stands" {
   with_server(() => {
     _ = send("safety leak 1 1 meadow=veto")
