@@ -54,24 +54,47 @@ EPOCH and NUMBER are unsigned 64-bit numbers. A heartbeat is *fresh* if it has a
 ### What a sender has to do
 The server can't reach a valve, and replies can be late too, so the last step is up to the senders.
 - **Every sender** saves a higher epoch each time it starts, before it sends anything. It sends a heartbeat about every two seconds, each with a higher number.
-- **A controller** starts with its valves closed, and obeys only the `valves` reply to the last heartbeat that it sent, with that epoch and number. It closes its valves LEASE_MS after it *sent* the last heartbeat whose reply it obeyed. So a veto that has reached the server stops the water at the next heartbeat, and within ten seconds whatever is lost.
+- **A controller** starts with its valves closed, and obeys only the `valves` reply to the last heartbeat that it sent, with its own name and that epoch and number. It closes any valve that the reply doesn't list as `open`, since a zone that has left its care may not be listed at all. It closes all its valves LEASE_MS after it *sent* the last heartbeat whose reply it obeyed. src/world/controller.stet is such a controller.
 - **A safety device** repeats each veto, and each clear, in every heartbeat.
 
+So a veto that has reached the server stops the water at the next heartbeat, and within ten seconds whatever packets are lost. If the server stops before it has saved the veto, those ten seconds start again when a repeat arrives.
+
 ## How it's checked
-**Proved,** of the rules in src/park.stet and src/sender.stet:
+### Proved of the water
+src/world/ joins the server's real rules and saved data to a controller that does what's asked above. Requests and replies may be late, repeated or lost, saves may fail, either side may restart, and the park file may change. For any zone and any controller:
+- Water only runs on a request that the controller sent since it last restarted, and less than ten seconds ago. That holds even if the server has never heard of the new epoch.
+- Ten seconds after the server hears a veto, fresh or late, the water is off. It's off sooner if the controller obeys the reply to a heartbeat that it sent after that. It stays off until a newer clear arrives from the same device. The device and the zone have to be in the park file when the veto arrives, and a veto is lost if the server stops before saving it.
+- If a fresh heartbeat from the zone's controller is saved and answered at once, the water runs exactly when it asks for that and nobody vetoes the zone.
+- A restart brings back each sender's epoch, number, vetoes and clears just as they were, unless that sender was waiting to be saved. They're never older than at the last reply that said `open` or `noted`.
+
+These proofs stop at values, and don't cover the text of a packet. They're about a stand-in for the server's loop, which takes the same steps in any order. They suppose that nobody forges the controller's packets, that it saves its epoch, that its clock keeps time, and that the data folder isn't lost. **No real controller or valve is checked,** since none is part of this program.
+
+### Proved of the server
+The rules, in src/park.stet and src/sender.stet:
 - A controller is answered `open` exactly when the zone is its own, nobody vetoes it, the heartbeat was fresh and is still its newest, it asked for water less than ten seconds ago, and nothing is waiting to be saved.
-- A fresh veto from a listed device on a listed zone always counts. It ends exactly when the same device clears that zone in a fresh heartbeat.
+- A fresh veto from a listed device on a listed zone always counts. A late one counts exactly when the server holds no newer clear of that zone from that device, and a fresh clear is held until it's replaced. A veto ends exactly when the same device clears that zone in a fresh heartbeat, while both are listed.
+- There's no veto or clear that a listed device didn't send.
 - A heartbeat that isn't fresh opens no zone, and keeps none open for longer.
 - A heartbeat changes nothing that's held for another sender.
-- The server starts with the epochs and vetoes that it loaded, and with every zone closed.
+- `noted` is only answered when nothing is waiting to be saved, and lists just the device's vetoes on the park's zones.
 
-It's also proved that the server's loop marks changes as saved only after a save has succeeded.
+The store, in src/saved.stet. These two are also checked on every save:
+- No change makes a sender's epoch and number go back.
+- No change forgets a veto or a clear, or replaces it with an older one. A clear only replaces a veto if it's newer.
 
-**Checked on every save:** a sender's epoch and number never go back, and only a newer clear ends a veto.
+The loop, in src/main.stet and src/serve.stet:
+- The server starts with all the senders that are in the store, and with every zone closed.
+- Changes only count as saved once a save of those very changes has succeeded.
+- The rules get a heartbeat with the clock's time, and a reply to it is the text of their answer.
 
-**Only tested:** reading requests and writing replies, that the loop passes the rules the right heartbeat and time, that epochs and vetoes survive a kill, a power loss and a bad disk, that a late veto counts, and the status. The tests run the real server on a simulated network and disk, compare the rules with a model, and run the largest park through the built program.
+The proofs take Stet's store at its word, that a change which succeeds is on disk and is there at the next start.
 
-What a sender has to do isn't checked, since no sender is part of this program.
+### Only tested
+- Reading requests and writing replies, and that the loop hears and answers every request that arrives.
+- That the store really keeps epochs and vetoes through a kill, a power loss and a bad disk.
+- Reading the park file, the reason that's given for a closed valve, the status and the log.
+
+The tests run the real server on a simulated network and disk. src/valve.tests has the controller from the proofs talk to it in the real text, and watches the valve while packets are delayed, repeated and lost. src/model.tests compares the rules with a model, across restarts and changes to the park file. A script runs the largest park through the built program.
 
 ## The code
-The rules are in park.stet, with what's saved about each sender in sender.stet. heartbeat.stet, layout.stet and protocol.stet define the messages, the park file and their text, and status.stet the reports. serve.stet is the loop around them, and saved.stet the store.
+The rules are in park.stet, with what's saved about each sender in sender.stet. heartbeat.stet, layout.stet and protocol.stet define the messages, the park file and their text, and status.stet the reports. serve.stet is the loop around them, and saved.stet the store. src/world/ is only there for the proofs and tests, and isn't built into the server.
