@@ -57,15 +57,15 @@ The server can't reach a valve, and replies can be late too, so the last step is
 - **A controller** starts with its valves closed, and obeys only the `valves` reply to the last heartbeat that it sent, with its own name and that epoch and number. It closes any valve that the reply doesn't list as `open`, since a zone that has left its care may not be listed at all. It closes all its valves LEASE_MS after it *sent* the last heartbeat whose reply it obeyed. src/world/controller.stet is such a controller.
 - **A safety device** repeats each veto, and each clear, in every heartbeat.
 
-So a veto that has reached the server stops the water at the next heartbeat, and within ten seconds whatever packets are lost. If the server stops before it has saved the veto, those ten seconds start again when a repeat arrives.
+So a veto that has reached the server stops the water at the next heartbeat, and within ten seconds whatever packets are lost. But if the server stops before it has saved the veto, the water may run until the device's repeat arrives, and for up to ten seconds more.
 
 ## How it's checked
 ### Proved of the water
 src/world/ joins the server's real rules and saved data to a controller that does what's asked above. Requests and replies may be late, repeated or lost, saves may fail, either side may restart, and the park file may change. For any zone and any controller:
-- Water only runs on a request that the controller sent since it last restarted, and less than ten seconds ago. That holds even if the server has never heard of the new epoch.
+- Water only runs on a request for it that the controller sent since it last restarted, and less than ten seconds ago. That holds even if the server has never heard of the new epoch.
 - Ten seconds after the server hears a veto, fresh or late, the water is off. It's off sooner if the controller obeys the reply to a heartbeat that it sent after that. It stays off until a newer clear arrives from the same device. The device and the zone have to be in the park file when the veto arrives, and a veto is lost if the server stops before saving it.
 - If a fresh heartbeat from the zone's controller is saved and answered at once, the water runs exactly when it asks for that and nobody vetoes the zone.
-- A restart brings back each sender's epoch, number, vetoes and clears just as they were, unless that sender was waiting to be saved. They're never older than at the last reply that said `open` or `noted`.
+- A restart brings back each sender's epoch, number, vetoes and clears just as they were, unless that sender was waiting to be saved. They're never older than when a heartbeat was last answered `open` or `noted`.
 
 These proofs stop at values, and don't cover the text of a packet. They're about a stand-in for the server's loop, which takes the same steps in any order. They suppose that nobody forges the controller's packets, that it saves its epoch, that its clock keeps time, and that the data folder isn't lost. **No real controller or valve is checked,** since none is part of this program.
 
