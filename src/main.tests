@@ -62,6 +62,26 @@ test "a veto outlasts a restart, and a clear that it overtook can't lift it afte
   })
 }
 
+// ## Lifting a veto by hand
+
+// Does what NOTES.md tells an operator to do about a dead device's veto.
+fn lift_by_hand(device: Str, zone: Str) {
+  reply = send("safety {device} 0 0")
+  ["stale", _, _, _, epoch, _] = reply.words().list() else panic("the device has been heard")
+  stamp = "{(epoch.to_u64() else panic("it's a number")) + 1} 0"
+  expect send("safety {device} {stamp} {zone}=clear") == "noted {device} {stamp} {zone}=clear"
+}
+
+test "a device that was taken for dead can veto when it comes back" {
+  with_server(() => {
+    _ = send("safety leak 1 1 meadow=veto")
+    lift_by_hand("leak", "meadow")
+    expect send("control south 1 1 meadow=open") == "valves south 1 1 10000 meadow=open"
+    _ = send("safety leak 1 500 meadow=veto")
+    expect send("control south 1 2 meadow=open") == "valves south 1 2 10000 meadow=closed:vetoed"
+  })
+}
+
 // ## Epochs and numbers
 
 test "a heartbeat is stale unless it's its sender's newest" {
