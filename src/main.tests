@@ -82,6 +82,23 @@ test "a device that was taken for dead can veto when it comes back" {
   })
 }
 
+// The operator can't know what the device has done while it wasn't heard.
+test "after a veto is lifted by hand, any newer veto from its device counts" {
+  with_server(() => {
+    (epoch, number) = each((0, 0), (3, 7))
+    _ = send("safety leak {epoch} {number} meadow=veto")
+    lift_by_hand("leak", "meadow")
+    if each(false, true) { restart_after(:power_loss) }
+    expect send("control south 1 1 meadow=open") == "valves south 1 1 10000 meadow=open"
+
+    restarts = each(0..=2)
+    next_number = if restarts == 0 { number + 1 } else { 0 }
+    lost_heartbeats = each(0, 1, 500)
+    _ = send("safety leak {epoch + restarts} {next_number + lost_heartbeats} meadow=veto")
+    expect send("control south 1 2 meadow=open") == "valves south 1 2 10000 meadow=closed:vetoed"
+  })
+}
+
 // ## Epochs and numbers
 
 test "a heartbeat is stale unless it's its sender's newest" {
