@@ -18,7 +18,8 @@
 - If one heartbeat says both things about a zone, `closed` or `veto` wins.
 - A late veto still counts, though its reply is `stale`, unless the device has cleared that zone in a newer heartbeat. A late clear never counts.
 - A name keeps its epoch, number and vetoes when it leaves the park file or changes its role. A heartbeat that's answered `unknown` leaves no trace, and nor does a veto or a clear for a zone that isn't listed.
-- Taking a device or a zone out of the park file doesn't lift a veto. To lift a dead device's veto, keep it listed, and send a clear in its name with a higher epoch.
+- Taking a device or a zone out of the park file doesn't lift a veto.
+- To lift a dead device's veto, keep it listed, and send `safety NAME 0 0`, whose `stale` reply gives its latest epoch and number. Then send a clear in its name with that same epoch and the next number. Go no higher, or if the device comes back, its vetoes on that zone are ignored until it catches up.
 - A device that replaces another under the same name has to use a higher epoch. A `stale` reply gives the latest.
 - While the disk fails, vetoes and new epochs still take effect, and every zone is closed. The server tries to save each second. If it's stopped first, it exits with 1, and what wasn't saved is lost as if it had never arrived.
 - The log has a line for each veto that's placed or lifted, written once that's saved. One that's placed and lifted between two saves is never saved, and gets no line.

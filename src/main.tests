@@ -67,8 +67,8 @@ test "a veto outlasts a restart, and a clear that it overtook can't lift it afte
 // Does what NOTES.md tells an operator to do about a dead device's veto.
 fn lift_by_hand(device: Str, zone: Str) {
   reply = send("safety {device} 0 0")
-  ["stale", _, _, _, epoch, _] = reply.words().list() else panic("the device has been heard")
-  stamp = "{(epoch.to_u64() else panic("it's a number")) + 1} 0"
+  ["stale", _, _, _, epoch, number] = reply.words().list() else panic("the device has been heard")
+  stamp = "{epoch} {(number.to_u64() else panic("it's a number")) + 1}"
   expect send("safety {device} {stamp} {zone}=clear") == "noted {device} {stamp} {zone}=clear"
 }
 
