@@ -1,4 +1,11 @@
+import fake_net
+import net
+import sockets { InterfaceAddress }
+import tasks
+import server/scenarios { TestHost, host, main_host }
 import ./layout { Layout }
+import ./main
+import ./scene { park_file }
 
 fn report_for(asker: Str) -> Report {
   empty = Park(Layout { zones: Map<Name, Name>(), safety_devices: Set<Name>() }, Map())
@@ -8,4 +15,44 @@ fn report_for(asker: Str) -> Report {
 test "only this machine gets a report" {
   expect report_for(each("127.0.0.1", "::1", "::ffff:127.0.0.1")) is :zones(_)
   expect report_for(each("192.168.1.7", "8.8.8.8", "fe80::1", "no address")) == :not_local
+}
+
+// ## On a private network
+
+// Runs the real main on a machine that has an address on the network, as well as loopback.
+fn with_server_on(listen: Str, scenario: fn()) {
+  settings = "--park park.json --listen {listen}:8090 --data data"
+  scenarios.run(
+    main.main,
+    settings: settings.words().list(),
+    files: [("park.json", park_file)],
+    () => {
+      fake_net.Network.set_interfaces([[interface("127.0.0.1"), interface(main_host().address())]])
+      scenario()
+    },
+  )
+}
+
+fn interface(text: Str) -> InterfaceAddress {
+  address = addr.parse(text) else panic("it's an address")
+  InterfaceAddress { device: 1, name: "any", address, prefix_bits: 8 }
+}
+
+// Sends a request to the server's address on the network, and returns the reply.
+fn send_from(machine: TestHost, request: Str) -> Text {
+  reply = machine.run_function(() => {
+    :ok(socket) = Udp.connect(net.any_host(main_host().address()), 8090) else panic("it connects")
+    _ = Udp.write(socket, request)
+    var bytes = List<u8>()
+    _ = tasks.limit_waits(1s, () => Udp.receive(socket, edit bytes, 65_535))
+    bytes
+  })
+
+  reply.utf8_lossy().trim_end()
+}
+
+test "a server that listens on the network gives its own machine the status" with scenarios {
+  with_server_on("10.0.0.1", () => {
+    expect send_from(main_host(), "status vetoes lawn") == "vetoes lawn"
+  })
 }
