@@ -56,3 +56,19 @@ test "a server that listens on the network gives its own machine the status" wit
     expect send_from(main_host(), "status vetoes lawn") == "vetoes lawn"
   })
 }
+
+test "wherever the server listens, any machine is heard, and just its own gets a report"
+    with scenarios {
+  with_server_on(each("10.0.0.1", "0.0.0.0", "[::]"), () => {
+    is_own = each(false, true)
+    machine = if is_own { main_host() } else { host("desk") }
+    expect send_from(machine, "safety leak 1 1 lawn=veto") == "noted leak 1 1 lawn=veto"
+    for (query, text) in [
+      ("status zones", "zones lawn=closed:vetoed roses=closed:quiet meadow=closed:quiet"),
+      ("status senders", "senders north=quiet south=quiet leak=live wind=quiet"),
+      ("status vetoes lawn", "vetoes lawn leak"),
+    ] {
+      expect send_from(machine, query) == if is_own { text } else { "error not-local" }
+    }
+  })
+}
