@@ -49,7 +49,7 @@ EPOCH and NUMBER are unsigned 64-bit numbers. A heartbeat is *fresh* if it has a
 | `unsaved NAME EPOCH NUMBER` | A safety heartbeat has taken effect, but isn't on disk yet |
 | `unknown NAME EPOCH NUMBER` | The park file has no such sender in that role |
 | `error malformed` | The request was ignored. A datagram that doesn't begin as a request does gets no reply |
-| `error not-local` | Only the server's own machine may ask for the status |
+| `error not-local` | Only the server's own machine may ask for the status, from any of its addresses |
 
 ### What a sender has to do
 The server can't reach a valve, and replies can be late too, so the last step is up to the senders.

@@ -1,5 +1,6 @@
 // The reports that an operator can ask for.
 import addr
+import sockets
 import ./heartbeat { Name }
 import ./park { Park, Valve }
 
@@ -13,10 +14,24 @@ pub type Report =
   | unknown_zone
   | not_local
 
+// A query that this machine sends to one of its addresses comes from that address, and not from
+// loopback.
+fn is_this_machine(asker: addr.Addr?) -> Bool {
+  address = asker?.unmapped() else return false
+  if address.scope() is :loopback { return true }
+  match Sockets.interfaces() {
+    :ok(interfaces) => interfaces.any(interface => interface.address == address)
+    :failed(e) => {
+      Log.line("can't list this machine's addresses, so only loopback gets the status: {e}")
+      false
+    }
+  }
+}
+
 // Only this machine may ask. A report can be thousands of times the size of its query, so with a
 // forged address, a stranger could use it to flood someone else.
 pub fn report(park: Park, query: Query, asker: addr.Addr?, now: MonotonicTime) -> Report {
-  if asker?.unmapped().scope() != :loopback { return :not_local }
+  if not is_this_machine(asker) { return :not_local }
   match query {
     :zones => :zones(Map.of(park.layout.zones.keys(), zone => (zone, park.valve(zone, now))))
     :senders => {

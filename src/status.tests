@@ -12,9 +12,17 @@ fn report_for(asker: Str) -> Report {
   report(empty, :zones, addr.parse(asker), Clock.monotonic())
 }
 
-test "only this machine gets a report" {
+test "only this machine gets a report" with fake_net {
+  fake_net.Network.set_interfaces([[interface("192.168.1.5"), interface("fd00::5")]])
   expect report_for(each("127.0.0.1", "::1", "::ffff:127.0.0.1")) is :zones(_)
+  expect report_for(each("192.168.1.5", "fd00::5", "::ffff:192.168.1.5")) is :zones(_)
   expect report_for(each("192.168.1.7", "8.8.8.8", "fe80::1", "no address")) == :not_local
+}
+
+test "if the machine's addresses can't be listed, only loopback gets a report" with fake_net {
+  fake_net.Network.set_interfaces([[]])
+  expect report_for("127.0.0.1") is :zones(_)
+  expect report_for("192.168.1.5") == :not_local
 }
 
 // ## On a private network
