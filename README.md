@@ -76,7 +76,8 @@ The rules, in src/park.stet and src/sender.stet:
 - There's no veto or clear that a listed device didn't send.
 - A heartbeat that isn't fresh opens no zone, and keeps none open for longer.
 - A heartbeat changes nothing that's held for another sender.
-- `noted` is only answered when nothing is waiting to be saved, and lists just the device's vetoes on the park's zones.
+- A device is answered `noted` exactly when its heartbeat was fresh and is still its newest, and nothing is waiting to be saved. The vetoes in that answer are exactly its own on the park's zones.
+- A listed sender is answered `stale` exactly when its heartbeat was a repeat or a newer one has arrived, and is given its latest epoch and number.
 
 The store, in src/saved.stet. These two are also checked on every save:
 - No change makes a sender's epoch and number go back.

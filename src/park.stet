@@ -245,7 +245,11 @@ pub fn Park.answer(self, heartbeat: Heartbeat, was_fresh: Bool, now: MonotonicTi
   }
 
   claim (result is :valves(_)) == (is_current and heartbeat.role is :control)
-  claim if result is :noted(_) { @unsaved.is_empty() }
+  claim (result is :noted(_)) == (is_current and heartbeat.role is :safety and @unsaved.is_empty())
+
+  // Any other heartbeat from a listed sender is told where that sender has got to.
+  claim (result is :stale(_)) == (@knows(heartbeat) and not is_current)
+  claim if result is :stale(stamp) { @latest(heartbeat.sender) == stamp }
 
   // A device is told of just those vetoes on the park's zones that the server holds for it.
   claim every zone: Name {
