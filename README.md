@@ -9,6 +9,8 @@ park.json gives each zone's controller, and lists the safety devices, any of whi
 
 The data folder keeps the epochs and the vetoes. After the first run, set `DATA_THERE=1`, so that the server refuses to start if it's missing. **Senders don't sign in, so listen only on a private network.**
 
+Every fresh heartbeat is synced to disk before it's answered, so the disk has to sync in well under a second. The largest park, with every device naming every zone, writes about 15 MB a second. Give it 256 MB of memory: it uses 85 MB, and twice that while the disk is failing.
+
 Then paste this into bash, in another terminal:
 
     ask() { { echo "$*" >&3; timeout 2 dd bs=64k count=1 status=none <&3; } 3<> /dev/udp/127.0.0.1/7400; }
@@ -57,13 +59,13 @@ The server can't reach a valve, and replies can be late too, so the last step is
 - **A controller** starts with its valves closed, and obeys only the `valves` reply to the last heartbeat that it sent, with its own name and that epoch and number. It closes any valve that the reply doesn't list as `open`, since a zone that has left its care may not be listed at all. It closes all its valves LEASE_MS after it *sent* the last heartbeat whose reply it obeyed. src/world/controller.stet is such a controller.
 - **A safety device** repeats each veto, and each clear, in every heartbeat.
 
-So a veto that has reached the server stops the water at the next heartbeat, and within ten seconds whatever packets are lost. But if the server stops before it has saved the veto, the water may run until the device's repeat arrives, and for up to ten seconds more.
+So a veto that has reached the server stops the water at the next heartbeat that's answered in time, and within ten seconds whatever packets are lost. But if the server stops before it has saved the veto, the water may run until the device's repeat arrives, and for up to ten seconds more. If the device has died meanwhile, that veto is gone.
 
 ## How it's checked
 ### Proved of the water
 src/world/ joins the server's real rules and saved data to a controller that does what's asked above. Requests and replies may be late, repeated or lost, saves may fail, either side may restart, and the park file may change. For any zone and any controller:
 - Water only runs on a request for it that the controller sent since it last restarted, and less than ten seconds ago. That holds even if the server has never heard of the new epoch.
-- Ten seconds after the server hears a veto, fresh or late, the water is off. It's off sooner if the controller obeys the reply to a heartbeat that it sent after that. It stays off until a newer clear arrives from the same device. The device and the zone have to be in the park file when the veto arrives, and a veto is lost if the server stops before saving it.
+- Ten seconds after the server hears a veto, fresh or late, the water is off. It's off sooner if the controller obeys the reply to a heartbeat that it sent after that. It stays off until a newer clear arrives in the same device's name. This doesn't cover a veto that's older than a clear which has already arrived, one whose device or zone isn't in the park file, or one that the server stopped before saving.
 - If a fresh heartbeat from the zone's controller is saved and answered at once, the water runs exactly when it asks for that and nobody vetoes the zone.
 - A restart brings back each sender's epoch, number, vetoes and clears just as they were, unless that sender was waiting to be saved. They're never older than when a heartbeat was last answered `open` or `noted`.
 
@@ -91,9 +93,10 @@ The loop, in src/main.stet and src/serve.stet:
 The proofs take Stet's store at its word, that a change which succeeds is on disk and is there at the next start.
 
 ### Only tested
-- Reading requests and writing replies, and that the loop hears and answers every request that arrives.
+- Reading requests and writing replies.
+- That the loop hears and answers every request that arrives, and carries all that it has heard from one request to the next.
 - That the store really keeps epochs and vetoes through a kill, a power loss and a bad disk.
-- Reading the park file, the reason that's given for a closed valve, the status and the log.
+- Reading the park file, the reason that's given for a closed valve, the status and who may ask for it, and the log.
 
 The tests run the real server on a simulated network and disk. src/valve.tests has the controller from the proofs talk to it in the real text, and watches the valve while packets are delayed, repeated and lost. src/model.tests compares the rules with a model, across restarts and changes to the park file. A script runs the largest park through the built program.
 
