@@ -1,6 +1,10 @@
 # Notes
 
 ## Open questions about the spec
+- **Should a veto count when its device's epoch has gone back?** Taken as no, if the zone was cleared in a higher epoch, since it looks just like a delayed packet. So a replacement device that starts again from epoch 1 can't stop the water, and the only signs are its `stale` replies and `quiet` in the status. The alternative is to count every veto from a device that's otherwise quiet, which would let a very late packet close a zone.
+- **Should a veto count in a heartbeat that's partly malformed?** Taken as no. `lawn=veto Pond=veto` is answered `error malformed` and the lawn gets its water, so one bad name in a device's settings disables all its vetoes. The alternative is to take the vetoes that can be read.
+- **What if the server stops with a veto unsaved, and its device never repeats it?** The veto is lost, and the log doesn't say which it was. The alternative is to keep every zone closed after a start until each device has been heard, which would let one dead device stop all watering.
+- **Should an operator have a way of their own to lift a veto?** Taken as no, so they speak in the device's name (see below). A veto with the highest possible epoch and number can then only be lifted by deleting the data folder.
 - **Can the network be trusted?** The spec has packets that are late, repeated or lost, but none that are forged. So senders don't sign in, and anyone who can reach the port can speak in a sender's name, which includes lifting its veto. The port has to be on a private network.
 - **What if the server hasn't heard of the newer epoch yet?** Then it can't know that a delayed open is superseded, and the status shows the zone as open for up to ten seconds. The water stays off because the reply repeats the old epoch, which the restarted controller has to ignore (README.md).
 - **Does restarting lift a device's vetoes?** Taken as no, since a device that has just started may not have measured anything yet. It has to lift each veto by name.
@@ -22,4 +26,5 @@
 - To lift a dead device's veto, keep it listed, and send `safety NAME 0 0`, whose `stale` reply gives its latest epoch and number. Then send a clear in its name with that same epoch and the next number. Go no higher, or if the device comes back, its vetoes on that zone are ignored until it catches up.
 - A device that replaces another under the same name has to use a higher epoch. A `stale` reply gives the latest.
 - While the disk fails, vetoes and new epochs still take effect, and every zone is closed. The server tries to save each second. If it's stopped first, it exits with 1, and what wasn't saved is lost as if it had never arrived.
+- While a sync hangs, the server answers nothing, not even the status, and valves close as their leases run out.
 - The log has a line for each veto that's placed or lifted, written once that's saved. One that's placed and lifted between two saves is never saved, and gets no line.
