@@ -62,6 +62,16 @@ test "a veto outlasts a restart, and a clear that it overtook can't lift it afte
   })
 }
 
+test "a replacement device with a lower epoch stops the water, once the old one is quiet" {
+  with_server(() => {
+    _ = send("safety leak 5 40 lawn=clear")
+    wait(11s)
+    expect send("safety leak 1 1 lawn=veto") == "stale leak 1 1 5 40"
+    expect send("control north 1 1 lawn=open")
+      == "valves north 1 1 10000 lawn=closed:vetoed roses=closed:idle"
+  })
+}
+
 // ## Lifting a veto by hand
 
 // Does what NOTES.md tells an operator to do about a dead device's veto.
