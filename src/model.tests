@@ -75,6 +75,7 @@ data Arrival {
   packet: Packet,
   role: Role,
   was_newest: Bool,
+  was_quiet: Bool,
   second: Int,
   restarts: Int,
   file: ParkFile,
@@ -87,6 +88,12 @@ type Model {
   file: ParkFile = :usual,
 }
 
+fn Model.is_quiet(self, who: Who) -> Bool {
+  not @arrivals.any(it => {
+    it.packet.who == who and it.was_newest and it.restarts == @restarts and @second - it.second < 10
+  })
+}
+
 // Returns the first word of the reply.
 fn Model.deliver(edit self, packet: Packet, role: Role) -> Text {
   if not @file.lists(packet.who, role) { return "unknown" }
@@ -95,6 +102,7 @@ fn Model.deliver(edit self, packet: Packet, role: Role) -> Text {
     packet,
     role,
     was_newest,
+    was_quiet: @is_quiet(packet.who),
     second: @second,
     restarts: @restarts,
     file: @file,
@@ -112,14 +120,24 @@ fn Arrival.verdict(self, zone: Zone) -> Word {
   }
 }
 
-fn Model.is_lifted(self, veto: Packet, zone: Zone) -> Bool {
-  @arrivals.any(it => it.was_newest and it.packet.supersedes(veto) and it.verdict(zone) is :yes)
+// A veto gives way to a newer clear that was fresh. If its device was quiet, the clear has to have
+// come after it.
+fn Model.is_lifted(self, index: Int, zone: Zone) -> Bool {
+  veto = @arrivals[index]
+  first = if veto.was_quiet { index } else { 0 }
+  @arrivals[first..].any(
+    it => it.was_newest and it.packet.supersedes(veto.packet) and it.verdict(zone) is :yes
+  )
 }
 
 fn Model.vetoes(self, who: Who, zone: Zone) -> Bool {
-  @arrivals.any(
-    it => it.packet.who == who and it.verdict(zone) is :no and not @is_lifted(it.packet, zone)
-  )
+  for index, it in @arrivals {
+    if it.packet.who == who and it.verdict(zone) is :no and not @is_lifted(index, zone) {
+      return true
+    }
+  }
+
+  false
 }
 
 fn Model.is_open(self, zone: Zone) -> Bool {

@@ -72,6 +72,9 @@ pub fn Park.hear(edit self, heartbeat: Heartbeat, now: MonotonicTime) -> Bool {
     true
   }
 
+  // Nothing fresh has come in its name for ten seconds, or since the server started.
+  spec was_quiet = not ((old @contacts).get(name) is some(last) and now - last.at < 10s)
+
   claim result == (@knows(heartbeat) and is_newest)
   claim identical(@layout, old @layout)
   claim if result {
@@ -95,16 +98,17 @@ pub fn Park.hear(edit self, heartbeat: Heartbeat, now: MonotonicTime) -> Bool {
     if result and says(heartbeat, :forbid, zone, @layout) { @has_veto(name, zone) }
   }
 
-  // A late one counts too, and exactly when its sender hasn't cleared the zone since.
+  // So does any other, except when its device is live and has cleared the zone since.
   claim every zone: Name {
     if @knows(heartbeat) and says(heartbeat, :forbid, zone, @layout) {
-      @has_veto(name, zone) == not (old self).has_cleared_since(name, zone, heartbeat.stamp)
+      @has_veto(name, zone)
+          == (was_quiet or not (old self).has_cleared_since(name, zone, heartbeat.stamp))
         and @verdict(name, zone) is some(verdict)
         and verdict.stamp >= heartbeat.stamp
     }
   }
 
-  // A fresh clear shuts out every older veto, and goes on doing so until a veto is placed again.
+  // A fresh clear is held against older vetoes, until a veto is placed again.
   claim every zone: Name, stamp: Stamp {
     if not @has_veto(name, zone) {
       @has_cleared_since(name, zone, stamp)

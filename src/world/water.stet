@@ -15,7 +15,15 @@ import ./server { SaveOutcome, Server }
 data Request { wishes: Map<Name, Wish>, sent_at: MonotonicTime }
 
 // A veto on the zone that has reached the server, whether it was fresh or late.
-data Veto { device: Name, stamp: Stamp, heard_at: MonotonicTime }
+data Veto {
+  device: Name,
+  stamp: Stamp,
+  heard_at: MonotonicTime,
+
+  // Whether its device was quiet then, and how many fresh clears had come from it.
+  was_quiet: Bool,
+  fresh_clears: Int,
+}
 
 pub type World {
   zone: Name,
@@ -31,8 +39,9 @@ pub type World {
   vetoes: List<Veto> = [],
   saved_vetoes: Size = 0,
 
-  // Each device's newest clear of the zone that has arrived.
+  // Each device's newest clear of the zone that has arrived, and how many of them were fresh.
   clears: Map<Name, Stamp> = Map(),
+  fresh_clears: Map<Name, Int> = Map(),
 }
   // **Ten seconds after a veto arrives, the water is off, whatever is lost.**
   claim every veto in @vetoes {
@@ -71,6 +80,7 @@ pub type World {
       and @requests.get(lease.reply.stamp)?.sent_at == lease.start
   }
   claim @saved_vetoes <= @vetoes.size
+  claim every veto in @vetoes { veto.fresh_clears <= @fresh_clears_from(veto.device) }
   claim every index, veto in @vetoes {
     if @stands(veto) {
       @holds(@server.park.senders.get(veto.device), veto)
@@ -82,10 +92,14 @@ pub type World {
       and @has_no_other_clear(@server.disk.row(device), device)
   }
 
-// A veto stands until a newer clear arrives from the same device.
+// A veto stands until a newer clear arrives from the same device. One from a quiet device also
+// stands until that device's next fresh clear, whatever its stamp and whatever came before it.
 spec fn World.stands(self, veto: Veto) -> Bool {
+  if veto.was_quiet and veto.fresh_clears == @fresh_clears_from(veto.device) { return true }
   if @clears.get(veto.device) is some(clear) { clear <= veto.stamp } else { true }
 }
+
+fn World.fresh_clears_from(self, device: Name) -> Int { @fresh_clears.get(device) else 0 }
 
 spec fn World.holds(self, record: Sender?, veto: Veto) -> Bool {
   record?.verdicts.get(@zone) is some(verdict)
@@ -142,11 +156,17 @@ pub fn World.send(edit self, wishes: Map<Name, Wish>) -> Heartbeat {
 pub fn World.deliver_heartbeat(edit self, heartbeat: Heartbeat) -> Bool {
   if not @was_sent(heartbeat) { return false }
   said = @said_by_device(heartbeat)
-  was_fresh = @server.hear(heartbeat, @now)
   device = heartbeat.sender
+  stamp = heartbeat.stamp
+  was_quiet = @server.park.is_quiet(device, @now)
+  fresh_clears = @fresh_clears_from(device)
+  was_fresh = @server.hear(heartbeat, @now)
   match said {
-    some(:forbid) => @vetoes.push(Veto { device, stamp: heartbeat.stamp, heard_at: @now })
-    some(:allow) => @clears[device] = max(@clears.get(device) else heartbeat.stamp, heartbeat.stamp)
+    some(:forbid) => @vetoes.push(Veto { device, stamp, heard_at: @now, was_quiet, fresh_clears })
+    some(:allow) => {
+      @clears[device] = max(@clears.get(device) else stamp, stamp)
+      if was_fresh { @fresh_clears[device] = fresh_clears + 1 }
+    }
     none => {}
   }
 
