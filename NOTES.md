@@ -1,7 +1,6 @@
 # Notes
 
 ## Open questions about the spec
-- **Should a veto count when its device's epoch has gone back?** Taken as no, if the zone was cleared in a higher epoch, since it looks just like a delayed packet. So a replacement device that starts again from epoch 1 can't stop the water, and the only signs are its `stale` replies and `quiet` in the status. The alternative is to count every veto from a device that's otherwise quiet, which would let a very late packet close a zone.
 - **Should a veto count in a heartbeat that's partly malformed?** Taken as no. `lawn=veto Pond=veto` is answered `error malformed` and the lawn gets its water, so one bad name in a device's settings disables all its vetoes. The alternative is to take the vetoes that can be read.
 - **What if the server stops with a veto unsaved, and its device never repeats it?** The veto is lost, and the log doesn't say which it was. The alternative is to keep every zone closed after a start until each device has been heard, which would let one dead device stop all watering.
 - **Should an operator have a way of their own to lift a veto?** Taken as no, so they speak in the device's name (see below). A veto with the highest possible epoch and number can then only be lifted by deleting the data folder.
@@ -13,18 +12,19 @@
 
 ## Rules that must always hold
 1. A zone under a veto gets no water, however many requests say open.
-2. A veto stands until its own sender lifts it in a newer message. Silence doesn't lift it, and nor does another sender, a late packet or a restart.
+2. A veto stands until its own sender lifts it with a fresh clear. Silence doesn't lift it, and nor does another sender, a late packet or a restart.
 3. A late or repeated request never turns the water on, or keeps it on for longer, even after the server restarts.
 4. A zone closes when its controller goes quiet.
 5. When nothing stands in the way, a zone whose controller asks for water gets it.
+6. A readable veto from a listed device closes its listed zone, unless that device is live and has cleared the zone in a newer heartbeat.
+7. A sender's latest epoch and number never go back.
 
 ## Other rules
 - If one heartbeat says both things about a zone, `closed` or `veto` wins.
-- A late veto still counts, though its reply is `stale`, unless the device has cleared that zone in a newer heartbeat. A late clear never counts.
+- Whether a device is live is judged as its veto arrives. A veto that was ignored doesn't begin to count when the device goes quiet, but its next repeat does.
 - A name keeps its epoch, number and vetoes when it leaves the park file or changes its role. A heartbeat that's answered `unknown` leaves no trace, and nor does a veto or a clear for a zone that isn't listed.
 - Taking a device or a zone out of the park file doesn't lift a veto.
-- To lift a dead device's veto, keep it listed, and send `safety NAME 0 0`, whose `stale` reply gives its latest epoch and number. Then send a clear in its name with that same epoch and the next number. Go no higher, or if the device comes back, its vetoes on that zone are ignored until it catches up.
-- A device that replaces another under the same name has to use a higher epoch. A `stale` reply gives the latest.
+- To lift a dead device's veto, keep it listed, and send `safety NAME 0 0`, whose `stale` reply gives its latest epoch and number. Then send a clear in its name with that same epoch and the next number. Go no higher, or if the device comes back, it can lift nothing until it catches up, and its vetoes on that zone are ignored for ten seconds after that clear.
 - While the disk fails, vetoes and new epochs still take effect, and every zone is closed. The server tries to save each second. If it's stopped first, it exits with 1, and what wasn't saved is lost as if it had never arrived.
 - While a sync hangs, the server answers nothing, not even the status, and valves close as their leases run out.
 - The log has a line for each veto that's placed or lifted, written once that's saved. One that's placed and lifted between two saves is never saved, and gets no line.

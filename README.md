@@ -34,7 +34,7 @@ A request is one datagram of words, and so is its reply.
 | `status senders` | `senders NAME=live NAME=quiet …` |
 | `status vetoes ZONE` | `vetoes ZONE NAME …`, or `error unknown-zone` |
 
-EPOCH and NUMBER are unsigned 64-bit numbers. A heartbeat is *fresh* if it has a higher epoch than any other from its sender, or the highest epoch and a higher number. A sender is *quiet* ten seconds after its last fresh heartbeat. A heartbeat may name up to 500 zones. A zone that a controller leaves out is closed, and one that a safety device leaves out stays as it was.
+EPOCH and NUMBER are unsigned 64-bit numbers. A heartbeat is *fresh* if it has a higher epoch than any other from its sender, or the highest epoch and a higher number. A sender is *quiet* ten seconds after its last fresh heartbeat, or if it has sent none since the server started. A heartbeat may name up to 500 zones. A zone that a controller leaves out is closed, and one that a safety device leaves out stays as it was.
 
 | VALVE | Meaning |
 |-|-|
@@ -53,19 +53,25 @@ EPOCH and NUMBER are unsigned 64-bit numbers. A heartbeat is *fresh* if it has a
 | `error malformed` | The request was ignored. A datagram that doesn't begin as a request does gets no reply |
 | `error not-local` | Only the server's own machine may ask for the status, from any of its addresses |
 
+### Vetoes in a stale heartbeat
+A veto counts even in a stale heartbeat, unless its device is live and has cleared that zone in a newer one. So while a device is quiet, every veto in its name counts, whatever its epoch and number, and a replacement that starts from a lower epoch can stop the water. The reply is still `stale`, the device stays quiet, and its latest epoch and number don't move. Only a fresh clear lifts a veto. That leaves three limits:
+- A replacement's veto may be ignored for ten seconds after the last fresh heartbeat in that name.
+- A replacement can lift nothing until its heartbeats are fresh, so give it a higher epoch. A `stale` reply gives the latest.
+- A very late packet can close a quiet device's zone.
+
 ### What a sender has to do
 The server can't reach a valve, and replies can be late too, so the last step is up to the senders.
 - **Every sender** saves a higher epoch each time it starts, before it sends anything. It sends a heartbeat about every two seconds, each with a higher number.
 - **A controller** starts with its valves closed, and obeys only the `valves` reply to the last heartbeat that it sent, with its own name and that epoch and number. It closes any valve that the reply doesn't list as `open`, since a zone that has left its care may not be listed at all. It closes all its valves LEASE_MS after it *sent* the last heartbeat whose reply it obeyed. src/world/controller.stet is such a controller.
 - **A safety device** repeats each veto, and each clear, in every heartbeat.
 
-So a veto that has reached the server stops the water at the next heartbeat that's answered in time, and within ten seconds whatever packets are lost. But if the server stops before it has saved the veto, the water may run until the device's repeat arrives, and for up to ten seconds more. If the device has died meanwhile, that veto is gone.
+So a veto that counts stops the water at the next heartbeat that's answered in time, and within ten seconds whatever packets are lost. But if the server stops before it has saved the veto, the water may run until the device's repeat arrives, and for up to ten seconds more. If the device has died meanwhile, that veto is gone.
 
 ## How it's checked
 ### Proved of the water
 src/world/ joins the server's real rules and saved data to a controller that does what's asked above. Requests and replies may be late, repeated or lost, saves may fail, either side may restart, and the park file may change. For any zone and any controller:
 - Water only runs on a request for it that the controller sent since it last restarted, and less than ten seconds ago. That holds even if the server has never heard of the new epoch.
-- Ten seconds after the server hears a veto, fresh or late, the water is off. It's off sooner if the controller obeys the reply to a heartbeat that it sent after that. It stays off until a newer clear arrives in the same device's name. This doesn't cover a veto that's older than a clear which has already arrived, one whose device or zone isn't in the park file, or one that the server stopped before saving.
+- Ten seconds after the server hears a veto, fresh or late, the water is off. It's off sooner if the controller obeys the reply to a heartbeat that it sent after that. It stays off until a newer clear arrives in the same device's name. If the device was quiet, that holds whatever the veto's epoch and number, and until its next fresh clear. This doesn't cover a live device's veto that's older than a clear which has already arrived, a veto whose device or zone isn't in the park file, or one that the server stopped before saving.
 - If a fresh heartbeat from the zone's controller is saved and answered at once, the water runs exactly when it asks for that and nobody vetoes the zone.
 - A restart brings back each sender's epoch, number, vetoes and clears just as they were, unless that sender was waiting to be saved. They're never older than when a heartbeat was last answered `open` or `noted`.
 
@@ -74,7 +80,7 @@ These proofs stop at values, and don't cover the text of a packet. They're about
 ### Proved of the server
 The rules, in src/park.stet and src/sender.stet:
 - A controller is answered `open` exactly when the zone is its own, nobody vetoes it, the heartbeat was fresh and is still its newest, it asked for water less than ten seconds ago, and nothing is waiting to be saved.
-- A fresh veto from a listed device on a listed zone always counts. A late one counts exactly when the server holds no newer clear of that zone from that device, and a fresh clear is held until it's replaced. A veto ends exactly when the same device clears that zone in a fresh heartbeat, while both are listed.
+- A fresh veto from a listed device on a listed zone always counts. A late one counts exactly when the device is quiet or the server holds no newer clear of that zone from it, and a fresh clear is held until it's replaced. A veto ends exactly when the same device clears that zone in a fresh heartbeat, while both are listed.
 - There's no veto or clear that a listed device didn't send.
 - A heartbeat that isn't fresh opens no zone, and keeps none open for longer.
 - A heartbeat changes nothing that's held for another sender.

@@ -72,6 +72,40 @@ test "a replacement device with a lower epoch stops the water, once the old one 
   })
 }
 
+test "a quiet device's old veto is saved and logged, and only a fresh clear lifts it" {
+  with_server(() => {
+    stop = each(Stop.all)
+
+    // While the device is live, it's ignored.
+    expect send("safety leak 5 40 lawn=clear") == "noted leak 5 40 lawn=clear"
+    expect send("safety leak 1 1 lawn=veto") == "stale leak 1 1 5 40"
+    expect send("control north 1 1 lawn=open")
+      == "valves north 1 1 10000 lawn=open roses=closed:idle"
+
+    wait(11s)
+    since = checkpoint()
+    expect send("safety leak 1 6 lawn=veto") == "stale leak 1 6 5 40"
+    expect since.was_logged("veto on lawn placed by leak")
+    expect send("control north 1 2 lawn=open")
+      == "valves north 1 2 10000 lawn=closed:vetoed roses=closed:idle"
+    expect send("status senders") == "senders north=live south=quiet leak=quiet wind=quiet"
+
+    restart_after(stop)
+    expect send("safety leak 1 7 lawn=clear") == "stale leak 1 7 5 40"
+    expect send("safety leak 5 40 lawn=clear") == "stale leak 5 40 5 40"
+    expect send("status vetoes lawn") == "vetoes lawn leak"
+    expect send("safety leak 6 1 lawn=clear") == "noted leak 6 1 lawn=clear"
+    expect send("control north 1 3 lawn=open")
+      == "valves north 1 3 10000 lawn=open roses=closed:idle"
+
+    // Every device is quiet after a restart.
+    restart_after(stop)
+    expect send("safety leak 1 6 lawn=veto") == "stale leak 1 6 6 1"
+    expect send("status vetoes lawn") == "vetoes lawn leak"
+    expect send("safety leak 6 2 lawn=clear") == "noted leak 6 2 lawn=clear"
+  })
+}
+
 // ## Lifting a veto by hand
 
 // Does what NOTES.md tells an operator to do about a dead device's veto.

@@ -2,7 +2,7 @@
 // waits or reads the clock.
 import ./heartbeat { Heartbeat, Name, Stamp }
 import ./layout { Layout }
-import ./sender { Sender, Verdict, follows, says }
+import ./sender { Sender, Verdict, follows, newest, says }
 
 // A sender is quiet once this long has passed since its last fresh heartbeat.
 pub const timeout = 10s
@@ -122,7 +122,7 @@ pub fn Park.hear(edit self, heartbeat: Heartbeat, now: MonotonicTime) -> Bool {
     @verdict(name, zone) == (old self).verdict(name, zone)
       or (@knows(heartbeat)
         and @verdict(name, zone) is some(verdict)
-        and verdict.stamp == heartbeat.stamp
+        and verdict.stamp == newest(heartbeat.stamp, (old self).verdict(name, zone))
         and says(heartbeat, verdict.wish, zone, @layout))
   }
 
@@ -150,7 +150,7 @@ pub fn Park.hear(edit self, heartbeat: Heartbeat, now: MonotonicTime) -> Bool {
   before = @senders.get(heartbeat.sender) else Sender()
   is_fresh = before.is_fresh(heartbeat.stamp)
   var after = copy before
-  after.hear(heartbeat, @layout)
+  after.hear(heartbeat, @layout, @is_quiet(heartbeat.sender, now))
   if after != before {
     @senders[heartbeat.sender] = after
     @unsaved.add(heartbeat.sender)

@@ -75,7 +75,7 @@ test "a clear from a superseded epoch lifts nothing, even if it's newer than the
   expect park.lawn() == :vetoed
 }
 
-test "a late veto counts, unless its sender has cleared the zone since" {
+test "a live device's late veto counts, unless it has cleared the zone since" {
   var park = new_park()
   park.send("control north 1 1 lawn=open")
   park.send("safety leak 1 2 lawn=clear")
@@ -84,6 +84,17 @@ test "a late veto counts, unless its sender has cleared the zone since" {
   expect park.lawn() == :open
   park.send("safety leak 1 3 lawn=veto")
   expect park.lawn() == :vetoed
+}
+
+test "any veto counts from ten seconds after its device's last fresh heartbeat" {
+  var park = new_park()
+  park.send("safety leak 5 40 lawn=clear")
+  park.send("control north 1 1 lawn=open", after: 5s)
+  veto = "safety leak {each("0 0", "1 99", "5 39")} lawn=veto"
+  park.send(veto, after: 10s - 1us)
+  expect park.lawn(after: 10s) == :open
+  park.send(veto, after: 10s)
+  expect park.lawn(after: 10s) == :vetoed
 }
 
 test "a clear that's late itself doesn't shut out an older veto" {

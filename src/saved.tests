@@ -9,7 +9,7 @@ fn state_after(requests: Str) -> State {
   for request in requests.lines() {
     some(:heartbeat(heartbeat)) = protocol.parse(request) else panic("it isn't a heartbeat")
     var sender = state.senders.get(heartbeat.sender) else Sender()
-    sender.hear(heartbeat, Layout { zones, safety_devices: Set<Name>() })
+    sender.hear(heartbeat, Layout { zones, safety_devices: Set<Name>() }, false)
     state.senders.put(heartbeat.sender, sender)
   }
 

@@ -3,7 +3,7 @@ import server/store
 import ./heartbeat { Heartbeat, Name, Stamp, Wish }
 import ./layout { Layout }
 
-// A safety device's last word about a zone, and the heartbeat that it came in.
+// A safety device's last word about a zone, and the newest heartbeat whose word on it has counted.
 pub data Verdict { wish: Wish, stamp: Stamp }
 
 pub type Sender {
@@ -33,13 +33,20 @@ pub fn Sender.vetoes(self, zone: Name) -> Bool {
   @verdicts.get(zone)?.wish == :forbid
 }
 
-// Only a fresh heartbeat can lift a veto. But a late one can still place one, unless the device has
-// spoken of that zone since, or a veto that was sent just before a restart could be lost.
-fn replaces(verdict: Verdict, last: Verdict?, is_fresh: Bool) -> Bool {
-  match verdict.wish {
-    :allow => is_fresh
-    :forbid => if last is some(earlier) { verdict.stamp >= earlier.stamp } else { true }
+// What takes the place of a zone's last verdict when a device says this, or none if it's ignored.
+fn replacement(said: Verdict, last: Verdict?, is_fresh: Bool, is_quiet: Bool) -> Verdict? {
+  // Only a fresh heartbeat can lift a veto.
+  if said.wish is :allow {
+    return if is_fresh { said } else { none }
   }
+
+  // A late one can still place one, or a veto that was sent just before a restart could be lost.
+  held = last else return said
+  if said.stamp >= held.stamp { return said }
+
+  // The device has spoken of the zone since. But if it's quiet, this may be its replacement, so the
+  // veto counts. It takes over the newer stamp, so that a verdict never goes back.
+  if is_quiet { Verdict { wish: :forbid, stamp: held.stamp } } else { none }
 }
 
 // Whether this is a safety device's heartbeat that says so about one of the park's zones.
@@ -52,7 +59,13 @@ pub spec fn Sender.has_cleared_since(self, zone: Name, stamp: Stamp) -> Bool {
   @verdicts.get(zone) is some(verdict) and verdict.wish is :allow and verdict.stamp > stamp
 }
 
-pub fn Sender.hear(edit self, heartbeat: Heartbeat, park_layout: Layout) {
+// The newer of a heartbeat's stamp and that of a zone's last verdict.
+pub spec fn newest(stamp: Stamp, last: Verdict?) -> Stamp {
+  if last is some(verdict) and verdict.stamp > stamp { verdict.stamp } else { stamp }
+}
+
+// `is_quiet` says whether the sender was quiet when the heartbeat arrived.
+pub fn Sender.hear(edit self, heartbeat: Heartbeat, park_layout: Layout, is_quiet: Bool) {
   spec was_fresh = (old self).is_fresh(heartbeat.stamp)
 
   claim @latest == if was_fresh { some(heartbeat.stamp) } else { old @latest }
@@ -74,10 +87,10 @@ pub fn Sender.hear(edit self, heartbeat: Heartbeat, park_layout: Layout) {
     }
   }
 
-  // However late a veto is, it counts exactly when the zone hasn't been cleared since.
+  // Even a late veto counts, except when its device is live and has cleared the zone since.
   claim every zone: Name {
     if says(heartbeat, :forbid, zone, park_layout) {
-      @vetoes(zone) == not (old self).has_cleared_since(zone, heartbeat.stamp)
+      @vetoes(zone) == (is_quiet or not (old self).has_cleared_since(zone, heartbeat.stamp))
         and @verdicts.get(zone) is some(verdict)
         and verdict.stamp >= heartbeat.stamp
     }
@@ -94,13 +107,14 @@ pub fn Sender.hear(edit self, heartbeat: Heartbeat, park_layout: Layout) {
   claim every zone: Name {
     @verdicts.get(zone) == (old @verdicts).get(zone)
       or (@verdicts.get(zone) is some(verdict)
-        and verdict.stamp == heartbeat.stamp
+        and verdict.stamp == newest(heartbeat.stamp, (old @verdicts).get(zone))
         and says(heartbeat, verdict.wish, zone, park_layout)
         and (was_fresh or verdict.wish is :forbid))
   }
 
-  is_fresh = @is_fresh(heartbeat.stamp)
-  if is_fresh { @latest = heartbeat.stamp }
+  stamp = heartbeat.stamp
+  is_fresh = @is_fresh(stamp)
+  if is_fresh { @latest = stamp }
   if heartbeat.role is not :safety { return }
   for zone, wish in heartbeat.wishes {
     // Each zone is visited once. The prover can find this out, but it takes a long search.
@@ -109,15 +123,17 @@ pub fn Sender.hear(edit self, heartbeat: Heartbeat, park_layout: Layout) {
       if not _rest.has(other)
           and heartbeat.wishes.get(other) is some(said)
           and park_layout.zones.has(other)
-          and replaces(Verdict { wish: said, stamp: heartbeat.stamp }, last, is_fresh) {
-        @verdicts.get(other) == Verdict { wish: said, stamp: heartbeat.stamp }
+          and replacement(Verdict { wish: said, stamp }, last, is_fresh, is_quiet)
+            is some(verdict) {
+        @verdicts.get(other) == verdict
       } else {
         @verdicts.get(other) == last
       }
     }
 
-    verdict = Verdict { wish, stamp: heartbeat.stamp }
-    if park_layout.zones.has(zone) and replaces(verdict, @verdicts.get(zone), is_fresh) {
+    if not park_layout.zones.has(zone) { continue }
+    last = @verdicts.get(zone)
+    if replacement(Verdict { wish, stamp }, last, is_fresh, is_quiet) is some(verdict) {
       @verdicts[zone] = verdict
     }
   }

@@ -82,6 +82,20 @@ test "a veto stops the water at the next reply, until it's cleared" {
   expect world.is_watering()
 }
 
+test "a quiet device's old veto stops the water, until a fresh clear" {
+  var world = new_world()
+  world.serve(leak(5, :allow))
+  world.wait_until(start + 10s)
+  world.serve(leak(1, :forbid))
+  world.restart_server(sample_layout())
+  world.serve(leak(5, :allow))
+  world.exchange(lawn(:allow))
+  expect not world.is_watering()
+  world.serve(leak(6, :allow))
+  world.exchange(lawn(:allow))
+  expect world.is_watering()
+}
+
 test "a veto that was never saved is lost in a restart, until its device repeats it" {
   var world = new_world()
   world.serve(leak(1, :forbid), :failed)
