@@ -106,6 +106,14 @@ test "a quiet device's old veto is saved and logged, and only a fresh clear lift
   })
 }
 
+test "a veto beside a mistyped zone stops the water" {
+  with_server(() => {
+    expect send("safety wind 1 1 roses=veto Pond=veto") == "error malformed"
+    expect send("control north 1 2 roses=open")
+      == "valves north 1 2 10000 lawn=closed:idle roses=closed:vetoed"
+  })
+}
+
 // ## Lifting a veto by hand
 
 // Does what NOTES.md tells an operator to do about a dead device's veto.
