@@ -18,10 +18,12 @@ pub fn with_server(scenario: fn()) {
 
 // Sends one datagram, and returns the reply, which is empty if none comes within a second. Each has
 // a socket of its own, so a late reply isn't taken for the next one's.
-pub fn send(request: Str) -> Text {
-  udp_connect_to(request, 8090)
-  reply = write_bytes(request, request, 1s)
-  close(request)
+pub fn send(request: Str) -> Text { send_bytes(request, request) }
+
+pub fn send_bytes(socket_name: Str, datagram: [u8]) -> Text {
+  udp_connect_to(socket_name, 8090)
+  reply = write_bytes(socket_name, datagram, 1s)
+  close(socket_name)
   reply.bytes().utf8_lossy().trim_end()
 }
 
