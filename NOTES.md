@@ -1,7 +1,6 @@
 # Notes
 
 ## Open questions about the spec
-- **Should a veto count in a heartbeat that's partly malformed?** Taken as no. `lawn=veto Pond=veto` is answered `error malformed` and the lawn gets its water, so one bad name in a device's settings disables all its vetoes. The alternative is to take the vetoes that can be read.
 - **What if the server stops with a veto unsaved, and its device never repeats it?** The veto is lost, and the log doesn't say which it was. The alternative is to keep every zone closed after a start until each device has been heard, which would let one dead device stop all watering.
 - **Should an operator have a way of their own to lift a veto?** Taken as no, so they speak in the device's name (see below). A veto with the highest possible epoch and number can then only be lifted by deleting the data folder.
 - **Can the network be trusted?** The spec has packets that are late, repeated or lost, but none that are forged. So senders don't sign in, and anyone who can reach the port can speak in a sender's name, which includes lifting its veto. The port has to be on a private network.
@@ -13,7 +12,7 @@
 ## Rules that must always hold
 1. A zone under a veto gets no water, however many requests say open.
 2. A veto stands until its own sender lifts it with a fresh clear. Silence doesn't lift it, and nor does another sender, a late packet or a restart.
-3. A late or repeated request never turns the water on, or keeps it on for longer, even after the server restarts.
+3. A stale or malformed heartbeat never lifts a veto, turns the water on or keeps it on for longer, even after the server restarts.
 4. A zone closes when its controller goes quiet.
 5. When nothing stands in the way, a zone whose controller asks for water gets it.
 6. A readable veto from a listed device closes its listed zone, unless that device is live and has cleared the zone in a newer heartbeat.
@@ -22,6 +21,7 @@
 ## Other rules
 - If one heartbeat says both things about a zone, `closed` or `veto` wins.
 - Whether a device is live is judged as its veto arrives. A veto that was ignored doesn't begin to count when the device goes quiet, but its next repeat does.
+- A malformed heartbeat's vetoes are heard even if they're all on unlisted zones, so a fresh one still moves its device's epoch and number, and makes it live.
 - A name keeps its epoch, number and vetoes when it leaves the park file or changes its role. A heartbeat that's answered `unknown` leaves no trace, and nor does a veto or a clear for a zone that isn't listed.
 - Taking a device or a zone out of the park file doesn't lift a veto.
 - To lift a dead device's veto, keep it listed, and send `safety NAME 0 0`, whose `stale` reply gives its latest epoch and number. Then send a clear in its name with that same epoch and the next number. Go no higher, or if the device comes back, it can lift nothing until it catches up, and its vetoes on that zone are ignored for ten seconds after that clear.

@@ -50,7 +50,7 @@ EPOCH and NUMBER are unsigned 64-bit numbers. A heartbeat is *fresh* if it has a
 | `stale NAME EPOCH NUMBER LATEST_EPOCH LATEST_NUMBER` | The heartbeat is a repeat, or a newer one has arrived |
 | `unsaved NAME EPOCH NUMBER` | A safety heartbeat has taken effect, but isn't on disk yet |
 | `unknown NAME EPOCH NUMBER` | The park file has no such sender in that role |
-| `error malformed` | The request was ignored. A datagram that doesn't begin as a request does gets no reply |
+| `error malformed` | The request was ignored, apart from any vetoes that could be read (see below). A datagram that doesn't begin as a request does gets no reply |
 | `error not-local` | Only the server's own machine may ask for the status, from any of its addresses |
 
 ### Vetoes in a stale heartbeat
@@ -58,6 +58,9 @@ A veto counts even in a stale heartbeat, unless its device is live and has clear
 - A replacement's veto may be ignored for ten seconds after the last fresh heartbeat in that name.
 - A replacement can lift nothing until its heartbeats are fresh, so give it a higher epoch. A `stale` reply gives the latest.
 - A very late packet can close a quiet device's zone.
+
+### Vetoes in a malformed heartbeat
+A safety heartbeat is malformed if it has a bad word, or more than 500 zone words. If its name, epoch and number are good and it has at least one well-formed `ZONE=veto`, it's heard as if those vetoes were all that it listed. It's fresh or stale by the usual rule, and is saved before its reply as usual. Its clears never count. The reply is always `error malformed`, even in place of `stale`, `unsaved` or `unknown`. Any other malformed request is ignored whole.
 
 ### What a sender has to do
 The server can't reach a valve, and replies can be late too, so the last step is up to the senders.
@@ -82,7 +85,7 @@ The rules, in src/park.stet and src/sender.stet:
 - A controller is answered `open` exactly when the zone is its own, nobody vetoes it, the heartbeat was fresh and is still its newest, it asked for water less than ten seconds ago, and nothing is waiting to be saved.
 - A fresh veto from a listed device on a listed zone always counts. A late one counts exactly when the device is quiet or the server holds no newer clear of that zone from it, and a fresh clear is held until it's replaced. A veto ends exactly when the same device clears that zone in a fresh heartbeat, while both are listed.
 - There's no veto or clear that a listed device didn't send.
-- A heartbeat that isn't fresh opens no zone, and keeps none open for longer.
+- A heartbeat that isn't fresh, or that has only vetoes, lifts no veto, opens no zone, and keeps none open for longer. Vetoes are all that src/protocol.stet takes from a request that it finds malformed.
 - A heartbeat changes nothing that's held for another sender.
 - A device is answered `noted` exactly when its heartbeat was fresh and is still its newest, and nothing is waiting to be saved. The vetoes in that answer are exactly its own on the park's zones.
 - A listed sender is answered `stale` exactly when its heartbeat was a repeat or a newer one has arrived, and is given its latest epoch and number.
@@ -94,17 +97,17 @@ The store, in src/saved.stet. These two are also checked on every save:
 The loop, in src/main.stet and src/serve.stet:
 - The server starts with all the senders that are in the store, and with every zone closed.
 - Changes only count as saved once a save of those very changes has succeeded.
-- The rules get a heartbeat with the clock's time, and a reply to it is the text of their answer.
+- The rules get a heartbeat with the clock's time, and a reply to it is the text of their answer. They also get the vetoes that were read from a malformed request, whose reply is always `error malformed`.
 
 The proofs take Stet's store at its word, that a change which succeeds is on disk and is there at the next start.
 
 ### Only tested
-- Reading requests and writing replies.
+- Reading requests and writing replies. That includes telling which requests are malformed, and finding every veto in one.
 - That the loop hears and answers every request that arrives, and carries all that it has heard from one request to the next.
 - That the store really keeps epochs and vetoes through a kill, a power loss and a bad disk.
 - Reading the park file, the reason that's given for a closed valve, the status and who may ask for it, and the log.
 
-The tests run the real server on a simulated network and disk. src/valve.tests has the controller from the proofs talk to it in the real text, and watches the valve while packets are delayed, repeated and lost. src/model.tests compares the rules with a model, across restarts and changes to the park file. A script runs the largest park through the built program.
+The tests run the real server on a simulated network and disk. src/valve.tests has the controller from the proofs talk to it in the real text, and watches the valve while packets are delayed, repeated and lost. src/model.tests compares the rules with a model, across restarts and changes to the park file. src/malformed.tests checks that a heartbeat with generated mistakes has the same effect as its vetoes alone. A script runs the largest park through the built program.
 
 ## The code
 The rules are in park.stet, with what's saved about each sender in sender.stet. heartbeat.stet, layout.stet and protocol.stet define the messages, the park file and their text, and status.stet the reports. serve.stet is the loop around them, and saved.stet the store. src/world/ is only there for the proofs and tests, and isn't built into the server.

@@ -72,16 +72,25 @@ test "a replacement device with a lower epoch stops the water, once the old one 
   })
 }
 
-test "a quiet device's old veto is saved and logged, and only a fresh clear lifts it" {
+test "a veto beside a mistyped zone stops the water" {
+  with_server(() => {
+    expect send("safety wind 1 1 roses=veto Pond=veto") == "error malformed"
+    expect send("control north 1 2 roses=open")
+      == "valves north 1 2 10000 lawn=closed:idle roses=closed:vetoed"
+  })
+}
+
+test "a stale or malformed heartbeat's veto is saved, and only a fresh clear lifts it" {
   with_server(() => {
     stop = each(Stop.all)
 
-    // While the device is live, it's ignored.
+    // A live device's old veto is ignored.
     expect send("safety leak 5 40 lawn=clear") == "noted leak 5 40 lawn=clear"
     expect send("safety leak 1 1 lawn=veto") == "stale leak 1 1 5 40"
     expect send("control north 1 1 lawn=open")
       == "valves north 1 1 10000 lawn=open roses=closed:idle"
 
+    // A quiet device's counts.
     wait(11s)
     since = checkpoint()
     expect send("safety leak 1 6 lawn=veto") == "stale leak 1 6 5 40"
@@ -90,6 +99,7 @@ test "a quiet device's old veto is saved and logged, and only a fresh clear lift
       == "valves north 1 2 10000 lawn=closed:vetoed roses=closed:idle"
     expect send("status senders") == "senders north=live south=quiet leak=quiet wind=quiet"
 
+    // Only a fresh clear lifts it.
     restart_after(stop)
     expect send("safety leak 1 7 lawn=clear") == "stale leak 1 7 5 40"
     expect send("safety leak 5 40 lawn=clear") == "stale leak 5 40 5 40"
@@ -103,14 +113,31 @@ test "a quiet device's old veto is saved and logged, and only a fresh clear lift
     expect send("safety leak 1 6 lawn=veto") == "stale leak 1 6 6 1"
     expect send("status vetoes lawn") == "vetoes lawn leak"
     expect send("safety leak 6 2 lawn=clear") == "noted leak 6 2 lawn=clear"
-  })
-}
 
-test "a veto beside a mistyped zone stops the water" {
-  with_server(() => {
-    expect send("safety wind 1 1 roses=veto Pond=veto") == "error malformed"
-    expect send("control north 1 2 roses=open")
-      == "valves north 1 2 10000 lawn=closed:idle roses=closed:vetoed"
+    // A veto beside a bad word counts, and an older clear can't lift it.
+    expect send("safety wind 1 5 Pond=veto roses=veto") == "error malformed"
+    expect send("safety wind 1 4 roses=clear") == "stale wind 1 4 1 5"
+    expect send("control north 1 4 roses=open")
+      == "valves north 1 4 10000 lawn=closed:idle roses=closed:vetoed"
+
+    // A clear beside a bad word doesn't.
+    expect send("safety wind 1 6 roses=clear meadow=veto lawn=maybe") == "error malformed"
+    expect send("status zones") == "zones lawn=closed:idle roses=closed:vetoed meadow=closed:vetoed"
+
+    // These leave no trace.
+    expect send("safety wind 9 9 roses=clear Pond=veto") == "error malformed"
+    expect send("safety wind x 7 lawn=veto") == "error malformed"
+    expect send("safety frost 1 1 lawn=veto Pond=veto") == "error malformed"
+    expect send("control north 9 9 lawn=closed Pond=open") == "error malformed"
+    expect send("safety wind 1 7 roses=clear") == "noted wind 1 7 roses=clear meadow=veto"
+    expect send("control north 1 5 lawn=open roses=open")
+      == "valves north 1 5 10000 lawn=open roses=open"
+
+    // A veto counts after too many words.
+    expect send("safety wind 1 8{" meadow=clear".repeat(500)} lawn=veto") == "error malformed"
+    restart_after(stop)
+    expect send("status zones")
+      == "zones lawn=closed:vetoed roses=closed:quiet meadow=closed:vetoed"
   })
 }
 
@@ -246,6 +273,18 @@ test "a veto in a batch closes the zone for a request that came before it" {
   })
 }
 
+test "a malformed heartbeat's veto overrides a clear and an open in its batch" {
+  with_server(() => {
+    requests = [
+      "safety leak 1 1 meadow=clear",
+      "control south 1 1 meadow=open",
+      "safety leak 1 2 Pond=veto meadow=veto",
+    ]
+    expect send_as_batch(requests)
+      == ["stale leak 1 1 1 2", "valves south 1 1 10000 meadow=closed:vetoed", "error malformed"]
+  })
+}
+
 test "a heartbeat that's superseded in its own batch is stale" {
   with_server(() => {
     expect send_as_batch(["control south 1 1 meadow=open", "control south 2 1 meadow=open"])
@@ -294,6 +333,22 @@ test "a veto that can't be saved still counts, and is saved when there's room" {
     restart_after(:power_loss)
     expect send("control north 1 2 lawn=open roses=open")
       == "valves north 1 2 10000 lawn=closed:vetoed roses=open"
+  })
+}
+
+test "a replacement's malformed veto counts on a full disk, and is saved when there's room" {
+  with_server(() => {
+    _ = send("safety leak 5 40 lawn=clear")
+    wait(10s)
+    set_disk_fault(:full)
+    expect send("safety leak 1 1 Pond=veto lawn=veto") == "error malformed"
+    expect send("status vetoes lawn") == "vetoes lawn leak"
+
+    set_disk_fault(:ok)
+    wait(5s)
+    restart_after(:power_loss)
+    expect send("safety leak 5 40 lawn=clear") == "stale leak 5 40 5 40"
+    expect send("status vetoes lawn") == "vetoes lawn leak"
   })
 }
 

@@ -139,6 +139,11 @@ pub fn Park.hear(edit self, heartbeat: Heartbeat, now: MonotonicTime) -> Bool {
     if not result and @may_run(zone, time) { (old self).may_run(zone, time) }
   }
 
+  // Nor does one that has only vetoes, which is all that's heard of a malformed one.
+  claim every zone: Name, time: MonotonicTime {
+    if heartbeat.only_vetoes() and @may_run(zone, time) { (old self).may_run(zone, time) }
+  }
+
   // Whatever changes is due to be saved.
   claim every other: Name {
     @unsaved.has(other)

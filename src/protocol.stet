@@ -4,20 +4,28 @@ import ./layout { max_zones }
 import ./park { Answer, Valve, timeout }
 import ./status { Query, Report }
 
-pub type Request = heartbeat(Heartbeat) | status(Query) | malformed
+// A malformed request may still hold vetoes, which are heard as a heartbeat of their own.
+pub type Request = heartbeat(Heartbeat) | status(Query) | malformed(vetoes: Heartbeat?)
 
 // Returns none for a datagram that doesn't begin as a request does, which mustn't be answered. No
 // reply begins that way, so two servers can't be set to answering each other forever.
 pub fn parse(datagram: [u8]) -> Request? {
+  // Nothing but a safety device's vetoes is ever taken from a malformed request.
+  claim if result is some(:malformed(some(heartbeat))) { heartbeat.only_vetoes() }
+
   text = datagram.utf8_lossy()
   words = text.words().list()
   match words {
-    ["control", ..] => :heartbeat(parse_heartbeat(:control, words[1..]) else return :malformed)
-    ["safety", ..] => :heartbeat(parse_heartbeat(:safety, words[1..]) else return :malformed)
+    ["control", ..] =>
+      :heartbeat(parse_heartbeat(:control, words[1..]) else return :malformed(none))
+    ["safety", ..] => match parse_heartbeat(:safety, words[1..]) {
+      some(heartbeat) => :heartbeat(heartbeat)
+      none => :malformed(salvage_vetoes(words[1..]))
+    }
     ["status", "zones"] => :status(:zones)
     ["status", "senders"] => :status(:senders)
-    ["status", "vetoes", zone] => :status(:vetoes(Name.of(zone) else return :malformed))
-    ["status", ..] => :malformed
+    ["status", "vetoes", zone] => :status(:vetoes(Name.of(zone) else return :malformed(none)))
+    ["status", ..] => :malformed(none)
     else => none
   }
 }
@@ -28,19 +36,32 @@ fn parse_heartbeat(role: Role, words: [Str]) -> Heartbeat? {
   Heartbeat { role, sender: try Name.of(name), stamp, wishes: try parse_wishes(role, words[3..]) }
 }
 
+// Reads a malformed safety heartbeat as if it listed only its well-formed vetoes, however many.
+fn salvage_vetoes(words: [Str]) -> Heartbeat? {
+  var heartbeat = try parse_heartbeat(:safety, words.first_items(3))
+  for word in words[3..] {
+    if parse_zone_word(:safety, word) is some((zone, :forbid)) { heartbeat.wishes[zone] = :forbid }
+  }
+
+  if heartbeat.wishes.is_empty() { none } else { heartbeat }
+}
+
 fn parse_wishes(role: Role, words: [Str]) -> Map<Name, Wish>? {
   if words.size > max_zones { return none }
   var wishes = Map<Name, Wish>()
   for word in words {
-    (name, value) = word.cut('=')
-    zone = try Name.of(name)
-    wish = try parse_wish(role, try value)
+    (zone, wish) = try parse_zone_word(role, word)
 
     // If a heartbeat says both things about a zone, the safe one counts.
     if wishes.get(zone) != :forbid { wishes[zone] = wish }
   }
 
   wishes
+}
+
+fn parse_zone_word(role: Role, word: Str) -> (Name, Wish)? {
+  (name, value) = word.cut('=')
+  (try Name.of(name), try parse_wish(role, try value))
 }
 
 table parse_wish(role: Role, word: Str) -> Wish? {

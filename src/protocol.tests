@@ -19,7 +19,7 @@ test "a zone that's called both clear and vetoed is vetoed" {
 
 test "a heartbeat may name as many zones as a park has, and no more" {
   expect parse("control north 1 1{" lawn=open".repeat(500)}") is some(:heartbeat(_))
-  expect parse("control north 1 1{" lawn=open".repeat(501)}") == :malformed
+  expect parse("control north 1 1{" lawn=open".repeat(501)}") == :malformed(none)
 }
 
 test "a heartbeat with a bad or missing part is malformed" {
@@ -36,7 +36,28 @@ test "a heartbeat with a bad or missing part is malformed" {
     "control north 1 1 lawn=veto",
     "safety leak 1 1 lawn=open",
   )
-  expect parse(request) == :malformed
+  expect parse(request) == :malformed(none)
+}
+
+test "nothing is taken from a bad safety heartbeat without a good name, stamp and veto" {
+  request = each(
+    "safety",
+    "safety leak 1",
+    "safety leak 1 lawn=veto roses=veto",
+    "safety Leak 1 1 lawn=veto",
+    "safety leak x 1 lawn=veto",
+    "safety leak 1 18446744073709551616 lawn=veto",
+    "safety leak 1 1 lawn=clear Pond=veto",
+  )
+  expect parse(request) == :malformed(none)
+}
+
+test "a safety heartbeat's 501st zone word leaves just its vetoes" {
+  full = "safety leak 1 1{" lawn=clear".repeat(500)}"
+  expect parse(full) is some(:heartbeat(_))
+  expect parse("{full} lawn=clear") == :malformed(none)
+  some(:heartbeat(veto)) = parse("safety leak 1 1 lawn=veto") else panic("it's a heartbeat")
+  expect parse("{full} lawn=veto") == :malformed(veto)
 }
 
 test "a reply is never taken for a request" (heartbeat: Heartbeat, answer: Answer, report: Report) {

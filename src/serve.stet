@@ -70,7 +70,7 @@ fn receive_batch(socket: net.Socket, patience: Duration) -> List<Datagram> {
 fn hear(edit park: Park, peer: net.Peer, take request: Request) -> Pending {
   // The rules get every heartbeat as it was read, with the time, and their verdict is kept with it.
   claim identical(result.request, old request)
-  claim if result.request is :heartbeat(heartbeat) {
+  claim if result.request is :heartbeat(heartbeat) | :malformed(some(heartbeat)) {
     last Park.hear(_, heard, now) returned was_fresh
       and identical(heard, heartbeat)
       and result.was_fresh == was_fresh
@@ -78,7 +78,8 @@ fn hear(edit park: Park, peer: net.Peer, take request: Request) -> Pending {
       and time == now
   }
 
-  was_fresh = request is :heartbeat(heartbeat) and park.hear(heartbeat, Clock.monotonic())
+  was_fresh = request is :heartbeat(heartbeat) | :malformed(some(heartbeat))
+    and park.hear(heartbeat, Clock.monotonic())
   Pending { peer, request, was_fresh }
 }
 
@@ -105,12 +106,14 @@ fn reply_to(park: Park, pending: Pending) -> Text {
       and result == protocol.answer_text(heartbeat, park.answer(heartbeat, pending.was_fresh, time))
   }
 
+  claim if pending.request is :malformed(_) { result == "error malformed\n" }
+
   now = Clock.monotonic()
   match pending.request {
     :heartbeat(heartbeat) =>
       protocol.answer_text(heartbeat, park.answer(heartbeat, pending.was_fresh, now))
     :status(query) =>
       protocol.report_text(status.report(park, query, pending.peer.endpoint()?.address, now))
-    :malformed => protocol.malformed_reply
+    :malformed(_) => protocol.malformed_reply
   }
 }
