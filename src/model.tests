@@ -1,6 +1,6 @@
 // Compares the park with a model that's written from the spec, and shares no code with it. The
 // model forgets nothing, and works each answer out from every packet that has ever arrived.
-import ./heartbeat { Name }
+import ./heartbeat { Heartbeat, Name }
 import ./layout { Layout }
 import ./park { Park }
 import ./protocol
@@ -47,6 +47,7 @@ data Packet { who: Who, epoch: Small, number: Small, lawn: Word, meadow: Word }
 type Step =
   | deliver(Packet)
   | deliver_in_other_role(Packet)
+  | deliver_with_bad_word(Packet)
   | wait_five_seconds
   | restart
   | restart_with(ParkFile)
@@ -111,6 +112,14 @@ fn Model.deliver(edit self, packet: Packet, role: Role) -> Text {
   if not was_newest { "stale" } else if role is :device { "noted" } else { "valves" }
 }
 
+fn Model.deliver_with_bad_word(edit self, packet: Packet, role: Role) {
+  if role is :controller or not Zone.all.any(zone => packet.word(zone) is :no) { return }
+  var vetoes = packet
+  if vetoes.lawn is :yes { vetoes.lawn = :nothing }
+  if vetoes.meadow is :yes { vetoes.meadow = :nothing }
+  _ = @deliver(vetoes, role)
+}
+
 // A device's word only counts for a zone that was in the park file when it arrived.
 fn Arrival.verdict(self, zone: Zone) -> Word {
   if @role is :device and @file.controller(zone) is not none {
@@ -170,13 +179,17 @@ type Comparison {
   now: MonotonicTime,
 }
 
-fn Comparison.deliver(edit self, packet: Packet, role: Role) {
-  kind = @model.deliver(packet, role)
-  some(:heartbeat(heard)) = protocol.parse(packet.text(role)) else panic("it's a heartbeat")
+fn Comparison.hear_and_save(edit self, heard: Heartbeat) -> Bool {
   was_fresh = @real.hear(heard, @now)
   for name, changed in @real.unsaved_senders() { @disk[name] = changed }
   @real.mark_saved()
+  was_fresh
+}
 
+fn Comparison.deliver(edit self, packet: Packet, role: Role) {
+  kind = @model.deliver(packet, role)
+  some(:heartbeat(heard)) = protocol.parse(packet.text(role)) else panic("it's a heartbeat")
+  was_fresh = @hear_and_save(heard)
   reply = protocol.answer_text(heard, @real.answer(heard, was_fresh, @now))
   expect reply.starts_with("{kind} ")
   for zone in Zone.all {
@@ -186,6 +199,13 @@ fn Comparison.deliver(edit self, packet: Packet, role: Role) {
     should_veto = kind == "noted" and controller is not none and @model.vetoes(packet.who, zone)
     expect reply.contains("{zone.name}=veto") == should_veto
   }
+}
+
+fn Comparison.deliver_with_bad_word(edit self, packet: Packet) {
+  role = packet.who.usual_role
+  @model.deliver_with_bad_word(packet, role)
+  some(:malformed(vetoes)) = protocol.parse("{packet.text(role)} ?") else panic("it's malformed")
+  if vetoes is some(heard) { _ = @hear_and_save(heard) }
 }
 
 fn Comparison.restart(edit self, file: ParkFile) {
@@ -200,6 +220,7 @@ fn compare(steps: [Step]) {
     match step {
       :deliver(packet) => both.deliver(packet, packet.who.usual_role)
       :deliver_in_other_role(packet) => both.deliver(packet, packet.who.other_role)
+      :deliver_with_bad_word(packet) => both.deliver_with_bad_word(packet)
       :wait_five_seconds => {
         both.model.second += 5
         both.now += 5s

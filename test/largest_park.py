@@ -36,6 +36,12 @@ def start(zones):
     return server
 
 
+def restart(server, zones):
+    server.kill()
+    server.wait()
+    return start(zones)
+
+
 def pairs(keys, value):
     return "".join(f" {key}={value}" for key in keys)
 
@@ -75,10 +81,8 @@ def main():
     exchange(requests(2, "closed:vetoed"), burst=50)
 
     # After a kill, one controller has every zone, which makes for the longest reply.
-    server.kill()
-    server.wait()
     boss = CONTROLLERS[0]
-    server = start({zone: boss for zone in ZONES})
+    server = restart(server, {zone: boss for zone in ZONES})
     vetoed = pairs(ZONES, "closed:vetoed")
     exchange([
         (f"control {boss} 1 2", f"stale {boss} 1 2 1 2"),
@@ -91,6 +95,17 @@ def main():
         ),
         ("control".ljust(65507, " "), "error malformed"),
     ])
+
+    # A device clears every zone. After a kill, its replacement vetoes them all from a lower epoch,
+    # at the end of a full datagram of other vetoes and bytes that aren't text.
+    device, clears = DEVICES[0], pairs(ZONES, "clear")
+    exchange([(f"safety {device} 2 1{clears}", f"noted {device} 2 1{clears}")])
+    server = restart(server, one_each)
+    others = f"safety {device} 0 1" + pairs(range(4700), "veto") + " "
+    client.send(others.encode().ljust(65507 - len(vetoes), b"\xff") + vetoes.encode())
+    assert client.recv(65535) == b"error malformed\n"
+    server = restart(server, one_each)
+    exchange([(f"safety {device} 2 2", f"noted {device} 2 2{vetoes}")])
 
     server.terminate()
     assert server.wait(30) == 0
