@@ -69,8 +69,7 @@ fn receive_batch(socket: net.Socket, patience: Duration) -> List<Datagram> {
 
 fn hear(edit park: Park, peer: net.Peer, take request: Request) -> Pending {
   // The rules get every heartbeat as it was read, with the time, and their verdict is kept with it.
-  claim identical(result.request, old request)
-  claim if result.request is :heartbeat(heartbeat) | :malformed(some(heartbeat)) {
+  claim if (old request) is :heartbeat(heartbeat) | :malformed(some(heartbeat)) {
     last Park.hear(_, heard, now) returned was_fresh
       and identical(heard, heartbeat)
       and result.was_fresh == was_fresh
@@ -78,9 +77,21 @@ fn hear(edit park: Park, peer: net.Peer, take request: Request) -> Pending {
       and time == now
   }
 
+  claim if (old request) is :malformed(_) {
+    result.request is :malformed(none)
+  } else {
+    identical(result.request, old request)
+  }
+
   was_fresh = request is :heartbeat(heartbeat) | :malformed(some(heartbeat))
     and park.hear(heartbeat, Clock.monotonic())
-  Pending { peer, request, was_fresh }
+
+  // A malformed request can hold thousands of vetoes, which a whole batch hasn't the room to keep.
+  Pending {
+    peer,
+    request: if request is :malformed(_) { :malformed(none) } else { request },
+    was_fresh,
+  }
 }
 
 // `was_saved` says whether the previous save worked, so that an outage is only logged once.
