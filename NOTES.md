@@ -1,13 +1,7 @@
 # Notes
 
 ## Open questions about the spec
-- **What if the server stops with a veto unsaved, and its device never repeats it?** The veto is lost, and the log doesn't say which it was. The alternative is to keep every zone closed after a start until each device has been heard, which would let one dead device stop all watering.
-- **Should an operator have a way of their own to lift a veto?** Taken as no, so they speak in the device's name (see below). A veto with the highest possible epoch and number can then only be lifted by deleting the data folder.
-- **Can the network be trusted?** The spec has packets that are late, repeated or lost, but none that are forged. So senders don't sign in, and anyone who can reach the port can speak in a sender's name, which includes lifting its veto. The port has to be on a private network.
-- **What if the server hasn't heard of the newer epoch yet?** Then it can't know that a delayed open is superseded, and the status shows the zone as open for up to ten seconds. The water stays off because the reply repeats the old epoch, which the restarted controller has to ignore (README.md).
-- **Does restarting lift a device's vetoes?** Taken as no, since a device that has just started may not have measured anything yet. It has to lift each veto by name.
-- **Does a quiet safety device that has no veto stop the water?** Taken as no. The spec only says that a veto stands. The status shows that the device is quiet.
-- **Can a zone have several controllers?** Taken as no, from "its controller". Another controller's request for it counts for nothing.
+None.
 
 ## Rules that must always hold
 1. A zone under a veto gets no water, however many requests say open.
@@ -19,12 +13,17 @@
 7. A sender's latest epoch and number never go back.
 
 ## Other rules
+- The network is private, and senders don't sign in. Anyone who can reach the port can speak in a sender's name, which includes lifting its veto.
+- A zone has one controller, which has to ignore replies to an old epoch. Until the server hears of the newer epoch, a delayed open can make the status show `open` for up to ten seconds, though the water stays off.
+- A device that restarts has to lift each of its vetoes by name. A quiet device with no veto stops no water.
 - If one heartbeat says both things about a zone, `closed` or `veto` wins.
 - Whether a device is live is judged as its veto arrives. A veto that was ignored doesn't begin to count when the device goes quiet, but its next repeat does.
 - A malformed heartbeat's vetoes are heard even if they're all on unlisted zones, so a fresh one still moves its device's epoch and number, and makes it live.
 - A name keeps its epoch, number and vetoes when it leaves the park file or changes its role. A heartbeat that's answered `unknown` leaves no trace, and nor does a veto or a clear for a zone that isn't listed.
 - Taking a device or a zone out of the park file doesn't lift a veto.
+- For now, an operator lifts a veto in its device's name. So once that name has used the highest possible epoch and number, its vetoes can't be lifted.
 - To lift a dead device's veto, keep it listed, and send `safety NAME 0 0`, whose `stale` reply gives its latest epoch and number. Then send a clear in its name with that same epoch and the next number. Go no higher, or if the device comes back, it can lift nothing until it catches up, and its vetoes on that zone are ignored for ten seconds after that clear.
 - While the disk fails, vetoes and new epochs still take effect, and every zone is closed. The server tries to save each second. If it's stopped first, it exits with 1, and what wasn't saved is lost as if it had never arrived.
+- A veto that was never saved may be lost when the server stops, and the log doesn't say which it was.
 - While a sync hangs, the server answers nothing, not even the status, and valves close as their leases run out.
 - The log has a line for each veto that's placed or lifted, written once that's saved. One that's placed and lifted between two saves is never saved, and gets no line.
