@@ -1,16 +1,19 @@
 # Notes
 
 ## Open questions about the spec
-None.
+- **Does a turn run out while the disk fails?** Zones are to keep their places then, but a turn is also to end at the first fresh heartbeat after its time. For now the failure itself costs no place, and the other rules go on. So a turn that has begun still ends on time, though its zone got no water meanwhile. A turn that hasn't begun isn't used up.
 
 ## Rules that must always hold
 1. A zone under a veto gets no water, however many requests say open.
 2. A veto stands until its own sender lifts it with a fresh clear. Silence doesn't lift it, and nor does another sender, a late packet or a restart.
-3. A stale or malformed heartbeat never lifts a veto, turns the water on or keeps it on for longer, even after the server restarts.
+3. A stale or malformed heartbeat never lifts a veto, turns the water on or keeps it on for longer, even after the server restarts. The one exception is that its veto takes a zone out of its main's line, which may make room for another.
 4. A zone closes when its controller goes quiet.
 5. When nothing stands in the way, a zone whose controller asks for water gets it.
 6. A readable veto from a listed device closes its listed zone, unless that device is live and has cleared the zone in a newer heartbeat.
 7. A sender's latest epoch and number never go back.
+8. The zones that are really watering on a main never draw more than its capacity, whatever packets are late, repeated or lost, and whoever restarts.
+9. While heartbeats get through and the disk works, every zone that stays in line gets its turn.
+10. A zone that stays in line is never cut off in its turn to make room for another.
 
 ## Other rules
 - The network is private, and senders don't sign in. Anyone who can reach the port can speak in a sender's name, which includes lifting its veto.
@@ -27,3 +30,7 @@ None.
 - A veto that was never saved may be lost when the server stops, and the log doesn't say which it was.
 - While a sync hangs, the server answers nothing, not even the status, and valves close as their leases run out.
 - The log has a line for each veto that's placed or lifted, written once that's saved. One that's placed and lifted between two saves is never saved, and gets no line.
+- A zone loses its place in line even if its veto is lifted, or its controller asks again, before the next reply. A heartbeat that's overtaken before it's answered reserves nothing and begins no turn.
+- An `open` reserves its flow and begins a turn even if the reply is lost.
+- If a sync hangs for ten seconds, the server hears nobody, so controllers go quiet and their zones lose their places.
+- A main may have no zones, and may share its name with a zone or a sender.
