@@ -28,7 +28,7 @@ claim never uses saved_state.Database.change except [saved.save_senders]
 claim never uses Park.mark_saved except [serve.save]
 
 data Options is cli.Cli {
-  park: cli.File,       // the JSON file that lists the zones and the senders
+  park: cli.File,       // the JSON file that lists the zones, the senders and the mains
   listen: net.Address,  // where heartbeats arrive
   data: cli.File,       // the folder that keeps epochs and vetoes
 }

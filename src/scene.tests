@@ -7,11 +7,13 @@ import ./main
 pub const arguments = "--park park.json --listen 127.0.0.1:8090 --data data"
 pub const park_file: Str = embed "../park.json"
 
-pub fn with_server(scenario: fn()) {
+pub fn with_server(scenario: fn()) { with_park(park_file, scenario) }
+
+pub fn with_park(text: Str, scenario: fn()) {
   scenarios.run(
     main.main,
     settings: arguments.words().list(),
-    files: [("park.json", park_file)],
+    files: [("park.json", text)],
     scenario,
   )
 }
