@@ -3,6 +3,7 @@
 import ./heartbeat { Heartbeat, Name, Stamp }
 import ./layout { Layout }
 import ./sender { Sender, Verdict, follows, newest, says }
+import ./tally { Tally }
 
 // A sender is quiet once this long has passed since its last fresh heartbeat.
 pub const timeout = 10s
@@ -13,6 +14,7 @@ pub data Contact { heartbeat: Heartbeat, at: MonotonicTime }
 pub type Park {
   pub readonly layout: Layout,
   pub readonly senders: Map<Name, Sender>,
+  tally: Tally,
 
   // Each sender's latest. These aren't saved, so after a restart every sender is quiet.
   pub readonly contacts: Map<Name, Contact> = Map(),
@@ -20,6 +22,8 @@ pub type Park {
   // The senders that have changed since they were last saved.
   pub readonly unsaved: Set<Name> = Set(),
 }
+  claim @tally.is_of(@senders)
+
   // The request that counts is always the newest one that has been heard from its sender.
   claim every name, contact in @contacts { @latest(name) == contact.heartbeat.stamp }
 
@@ -50,7 +54,7 @@ pub fn Park.new(take park_layout: Layout, take senders: Map<Name, Sender>) -> Pa
   // No zone is open after a restart, until a heartbeat arrives.
   claim result.contacts.is_empty()
 
-  Park { layout: park_layout, senders }
+  Park { layout: park_layout, tally: Tally(senders), senders }
 }
 
 // Whether the park file lists the heartbeat's sender, in the role that it speaks in.
@@ -157,6 +161,8 @@ pub fn Park.hear(edit self, heartbeat: Heartbeat, now: MonotonicTime) -> Bool {
   var after = copy before
   after.hear(heartbeat, @layout, @is_quiet(heartbeat.sender, now))
   if after != before {
+    @tally.remove(before)
+    @tally.add(after)
     @senders[heartbeat.sender] = after
     @unsaved.add(heartbeat.sender)
   }
@@ -212,7 +218,11 @@ pub fn Park.is_quiet(self, name: Name, now: MonotonicTime) -> Bool {
 }
 
 // This includes senders that have left the park file, so that an edit there can't lift a veto.
-pub fn Park.is_vetoed(self, zone: Name) -> Bool { @senders.any((_, sender) => sender.vetoes(zone)) }
+pub fn Park.is_vetoed(self, zone: Name) -> Bool {
+  claim result == any _, sender in @senders { sender.vetoes(zone) }
+
+  @tally.vetoes_on(zone) > 0
+}
 
 pub fn Park.valve(self, zone: Name, now: MonotonicTime) -> Valve {
   claim (result is :open) == @may_run(zone, now)
