@@ -19,7 +19,7 @@ claim before serve.run(_, park) {
   last saved.load_senders returned loaded and identical(park.senders, loaded)
 }
 
-claim before Park.new(_, _) { not Park.new called }
+claim before Park.new(_, _, _) { not Park.new called }
 
 // There's one way to reply, one to change the store, and one for the park to count as saved.
 claim never uses Udp.reply except [serve.run]
@@ -34,7 +34,8 @@ data Options is cli.Cli {
 }
 
 fn serve_until_stopped(address: net.Address, park_layout: Layout) {
-  var park = Park(park_layout, saved.load_senders())
+  // The mains' wait begins once the store is open, since no earlier server can be answering then.
+  var park = Park(park_layout, saved.load_senders(), Clock.monotonic())
   _serving = serving.begin()
   socket = net.listen_udp(address.host, address.port)
   Console.line("ready")

@@ -3,7 +3,7 @@ import tasks
 import server/scenarios {
   checkpoint, move_clock, run_command, send_sigterm, set_disk_fault, wait, write_file,
 }
-import ./scene { Stop, arguments, park_file, restart_after, send, with_server }
+import ./scene { Stop, arguments, park_file, restart_after, send, send_as_batch, with_server }
 
 with scenarios
 
@@ -253,18 +253,6 @@ test "changing the date neither closes a zone nor keeps it open" {
 }
 
 // ## Senders at the same time
-
-// Sends the requests while the server is busy saving, so that it takes them as one batch.
-fn send_as_batch(requests: [Str]) -> List<Text> {
-  set_disk_fault(:slow(200ms))
-  all: List<Str> = ["safety wind 0 0"] + requests
-  replies = tasks.map_index(all.size, i => {
-    wait(10ms * i)
-    send(all[i])
-  })
-
-  copy replies[1..]
-}
 
 test "a veto in a batch closes the zone for a request that came before it" {
   with_server(() => {

@@ -1,7 +1,8 @@
 // These tests run the real main on a park whose zones share a water main.
-import server/scenarios { run_command }
+import tasks
+import server/scenarios { run_command, set_disk_fault, wait }
 import ./main
-import ./scene { arguments, send, with_park }
+import ./scene { Stop, arguments, restart_after, send, send_as_batch, with_park }
 
 with scenarios
 
@@ -11,6 +12,90 @@ const east_park: Str = """
    "mains": \{"east": \{"capacity": 100, "turn_seconds": 15,
                       "flows": \{"roses": 30, "lawn": 60, "meadow": 70}}}}
   """
+
+// Runs a scene from when the main can first open. `send_as_batch` needs the wind device.
+fn with_east(scenario: fn()) {
+  with_park(east_park.replace(`["leak"]`, `["leak", "wind"]`), () => {
+    wait(10s)
+    scenario()
+  })
+}
+
+// ## The line
+
+test "after any restart, a zone on a main waits ten seconds, and no other zone does" {
+  with_east(() => {
+    expect send("control north 1 1 lawn=open").contains("lawn=open")
+    restart_after(each(Stop.all))
+    wait(9s)
+    expect send("control south 1 1 meadow=open orchard=open")
+      == "valves south 1 1 10000 meadow=closed:waiting orchard=open"
+    wait(1s)
+    expect send("control south 1 2 meadow=open").contains("meadow=open")
+  })
+}
+
+test "a zone's flow stays reserved for ten seconds, whatever happens to it" {
+  with_east(() => {
+    expect send("control north 1 1 lawn=open").contains("lawn=open")
+    _ = send(each("control north 1 2", "control north 2 0", "safety leak 1 1 lawn=veto", "status"))
+    wait(9s)
+    expect send("control south 1 1 meadow=open").contains("meadow=closed:waiting")
+    wait(1s)
+    expect send("control south 1 2 meadow=open").contains("meadow=open")
+  })
+}
+
+test "a veto in a stale or malformed heartbeat lets the next zone open" {
+  with_east(() => {
+    _ = send("safety leak 5 40")
+    _ = send("control north 1 1 lawn=open")
+    _ = send("control south 1 1 meadow=open")
+    expect send("control north 1 2 lawn=open roses=open").ends_with("roses=closed:waiting")
+    _ = send(each("safety leak 1 1 meadow=veto", "safety leak 6 1 meadow=veto ?"))
+    expect send("control north 1 3 lawn=open roses=open").ends_with("lawn=open roses=open")
+  })
+}
+
+test "while the disk fails, zones keep their places, and that's the reason that's given" {
+  with_east(() => {
+    _ = send("control south 1 0 meadow=open")
+    _ = send("control north 1 0 lawn=open")
+    set_disk_fault(:full)
+    for number in 1..=3 {
+      wait(4s)
+      expect send("control north 1 {number} lawn=open").contains("lawn=closed:unsaved")
+      expect send("control south 1 {number} meadow=open").contains("meadow=closed:unsaved")
+    }
+
+    set_disk_fault(:ok)
+    expect send("control north 1 4 lawn=open").contains("lawn=closed:waiting")
+    expect send("control south 1 4 meadow=open").contains("meadow=open")
+  })
+}
+
+// ## Controllers at the same time
+
+test "of two zones that ask at once and don't both fit, just one opens" {
+  with_east(() => {
+    requests = ["control north 1 1 lawn=open", "control south 1 1 meadow=open"]
+    replies = simulate(only: [], () => tasks.map(requests, request => send(request)))
+    expect replies.count(reply => reply.contains("=open")) == 1
+    expect replies.count(reply => reply.contains("=closed:waiting")) == 1
+  })
+}
+
+test "a zone loses its place to a break that's over before the next reply" {
+  with_east(() => {
+    interruption: List<Str> = each(
+      ["control north 1 2", "control north 1 3 lawn=open"],
+      ["safety leak 1 1 lawn=veto", "safety leak 1 2 lawn=clear"],
+    )
+    first: List<Str> = ["control north 1 1 lawn=open", "control south 1 1 meadow=open"]
+    expect send_as_batch(first + interruption)[1].contains("meadow=open")
+    expect send("control north 1 4 lawn=open").contains("lawn=closed:waiting")
+  })
+}
 
 // ## The park file
 

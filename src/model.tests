@@ -160,7 +160,7 @@ fn Model.is_open(self, zone: Zone) -> Bool {
 
 fn name_of(text: Str) -> Name { Name.of(text) else panic("it's a name") }
 
-fn start_park(file: ParkFile, disk: Map<Name, Sender>) -> Park {
+fn start_park(file: ParkFile, disk: Map<Name, Sender>, now: MonotonicTime) -> Park {
   var zones = Map<Name, Name>()
   for zone in Zone.all {
     if file.controller(zone) is some(who) { zones[name_of(zone.name)] = name_of(who.name) }
@@ -169,6 +169,7 @@ fn start_park(file: ParkFile, disk: Map<Name, Sender>) -> Park {
   Park(
     Layout { zones, safety_devices: Set<Name>.of(file.devices.map(who => name_of(who.name))) },
     disk,
+    now,
   )
 }
 
@@ -211,11 +212,12 @@ fn Comparison.deliver_with_bad_word(edit self, packet: Packet) {
 fn Comparison.restart(edit self, file: ParkFile) {
   @model.restarts += 1
   @model.file = file
-  @real = start_park(file, @disk)
+  @real = start_park(file, @disk, @now)
 }
 
 fn compare(steps: [Step]) {
-  var both = Comparison { real: start_park(:usual, Map()), now: Clock.monotonic() }
+  now = Clock.monotonic()
+  var both = Comparison { real: start_park(:usual, Map(), now), now }
   for step in steps {
     match step {
       :deliver(packet) => both.deliver(packet, packet.who.usual_role)

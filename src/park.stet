@@ -2,6 +2,7 @@
 // waits or reads the clock.
 import ./heartbeat { Heartbeat, Name, Stamp }
 import ./layout { Layout }
+import ./line { Line }
 import ./sender { Sender, Verdict, follows, newest, says }
 import ./tally { Tally }
 
@@ -21,6 +22,9 @@ pub type Park {
 
   // The senders that have changed since they were last saved.
   pub readonly unsaved: Set<Name> = Set(),
+
+  // One for each main. These aren't saved either.
+  pub readonly lines: List<Line>,
 }
   claim @tally.is_of(@senders)
 
@@ -47,14 +51,19 @@ spec fn Park.has_cleared_since(self, name: Name, zone: Name, stamp: Stamp) -> Bo
 }
 
 // Starts from the senders that were saved.
-pub fn Park.new(take park_layout: Layout, take senders: Map<Name, Sender>) -> Park {
+pub fn Park.new(
+  take park_layout: Layout,
+  take senders: Map<Name, Sender>,
+  now: MonotonicTime,
+) -> Park {
   claim identical(result.senders, old senders) and result.unsaved.is_empty()
   claim identical(result.layout, old park_layout)
 
   // No zone is open after a restart, until a heartbeat arrives.
   claim result.contacts.is_empty()
 
-  Park { layout: park_layout, tally: Tally(senders), senders }
+  lines = park_layout.mains.map((name, main) => Line(name, main, park_layout, now))
+  Park { layout: park_layout, tally: Tally(senders), senders, lines }
 }
 
 // Whether the park file lists the heartbeat's sender, in the role that it speaks in.
@@ -168,7 +177,26 @@ pub fn Park.hear(edit self, heartbeat: Heartbeat, now: MonotonicTime) -> Bool {
   }
 
   if is_fresh { @contacts[heartbeat.sender] = Contact { heartbeat, at: now } }
+  for edit line in @lines {
+    line.update(zone => asked_at(zone, @layout, @contacts, @tally))
+  }
+
   is_fresh
+}
+
+// When a zone's controller was last heard, if it asked for water then, and nobody vetoes the zone.
+fn asked_at(
+  zone: Name,
+  park_layout: Layout,
+  contacts: Map<Name, Contact>,
+  tally: Tally,
+) -> MonotonicTime? {
+  contact = try contacts.get(try park_layout.zones.get(zone))
+  if contact.heartbeat.asks_to_open(zone) and tally.vetoes_on(zone) == 0 {
+    contact.at
+  } else {
+    none
+  }
 }
 
 // ## Saving
@@ -198,7 +226,7 @@ pub fn Park.mark_saved(edit self) {
 // ## Valves
 
 // Every case but the first is a reason to be closed.
-pub type Valve = open | vetoed | quiet | idle | unsaved | unknown
+pub type Valve = open | vetoed | quiet | idle | unsaved | unknown | waiting
 
 // **Watering.** A zone may run if nobody vetoes it, its own controller asked for that less than ten
 // seconds ago, and everything is saved.
@@ -224,8 +252,18 @@ pub fn Park.is_vetoed(self, zone: Name) -> Bool {
   @tally.vetoes_on(zone) > 0
 }
 
+pub spec fn Park.is_on_a_main(self, zone: Name) -> Bool {
+  any _, main in @layout.mains { main.flows.has(zone) }
+}
+
+// A zone that may run still has to wait for room on its main, if it's on one.
+pub fn Park.has_room(self, zone: Name, now: MonotonicTime) -> Bool {
+  @lines.all(line => line.has_room(zone, now))
+}
+
 pub fn Park.valve(self, zone: Name, now: MonotonicTime) -> Valve {
-  claim (result is :open) == @may_run(zone, now)
+  claim (result is :open) == (@may_run(zone, now) and @has_room(zone, now))
+  claim (result is :waiting) == (@may_run(zone, now) and not @has_room(zone, now))
 
   controller = @layout.zones.get(zone) else return :unknown
   if @is_vetoed(zone) { return :vetoed }
@@ -233,7 +271,8 @@ pub fn Park.valve(self, zone: Name, now: MonotonicTime) -> Valve {
   if not @contacts[controller].heartbeat.asks_to_open(zone) { return :idle }
 
   // Water mustn't run on a state that a restart would forget.
-  if @is_saved() { :open } else { :unsaved }
+  if not @is_saved() { return :unsaved }
+  if @has_room(zone, now) { :open } else { :waiting }
 }
 
 // ## Answers
@@ -249,19 +288,24 @@ pub type Answer =
   | unknown_sender
 
 // Answers a heartbeat that `hear` has taken in. `was_fresh` is what that returned. If a newer one
-// has been heard since, only that gets a full answer.
-pub fn Park.answer(self, heartbeat: Heartbeat, was_fresh: Bool, now: MonotonicTime) -> Answer {
-  spec is_current = @knows(heartbeat) and was_fresh and @latest(heartbeat.sender) == heartbeat.stamp
+// has been heard since, only that gets a full answer. Each `open` reserves its zone's flow.
+pub fn Park.answer(edit self, heartbeat: Heartbeat, was_fresh: Bool, now: MonotonicTime) -> Answer {
+  spec is_current = (old self).knows(heartbeat)
+    and was_fresh
+    and (old self).latest(heartbeat.sender) == heartbeat.stamp
 
-  // A controller is told to open a zone exactly when it's the controller's own, it may run, and the
-  // heartbeat is the newest.
+  // A controller is told to open a zone exactly when it's the controller's own, it may run, its
+  // main has room, and the heartbeat is the newest.
   claim every zone: Name {
     (result is :valves(valves) and valves.get(zone) == :open)
       == (is_current
         and heartbeat.role is :control
         and @layout.zones.get(zone) == heartbeat.sender
-        and @may_run(zone, now))
+        and @may_run(zone, now)
+        and (old self).has_room(zone, now))
   }
+
+  claim identical(self, Park { ..old self, lines: @lines })
 
   claim (result is :valves(_)) == (is_current and heartbeat.role is :control)
   claim (result is :noted(_)) == (is_current and heartbeat.role is :safety and @unsaved.is_empty())
@@ -284,7 +328,11 @@ pub fn Park.answer(self, heartbeat: Heartbeat, was_fresh: Bool, now: MonotonicTi
   if not was_fresh or heartbeat.stamp != latest { return :stale(latest) }
 
   match heartbeat.role {
-    :control => :valves(@valves_for(heartbeat, now))
+    :control => {
+      valves = @valves_for(heartbeat, now)
+      for edit line in @lines { line.reserve(now, zone => valves.get(zone) == :open) }
+      :valves(valves)
+    }
     :safety => if @is_saved() { :noted(@standings_for(heartbeat, sender)) } else { :unsaved }
   }
 }
@@ -294,7 +342,9 @@ pub fn Park.answer(self, heartbeat: Heartbeat, was_fresh: Bool, now: MonotonicTi
 fn Park.valves_for(self, heartbeat: Heartbeat, now: MonotonicTime) -> Map<Name, Valve> {
   claim every zone: Name {
     (result.get(zone) == :open)
-      == (@layout.zones.get(zone) == heartbeat.sender and @may_run(zone, now))
+      == (@layout.zones.get(zone) == heartbeat.sender
+        and @may_run(zone, now)
+        and @has_room(zone, now))
   }
 
   var valves = Map<Name, Valve>()

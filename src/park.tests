@@ -9,7 +9,7 @@ fn sample_layout() -> Layout {
   }
 }
 
-fn new_park() -> Park { Park(sample_layout(), Map()) }
+fn new_park() -> Park { Park(sample_layout(), Map(), start) }
 
 // Has the park hear a heartbeat, this long after the start, and save it.
 fn Park.send(edit self, request: Str, after: Duration = 0s) {

@@ -1,6 +1,7 @@
 // Helpers for the tests that run the real main on a simulated network, disk and clock.
+import tasks
 import server/scenarios {
-  close, kill, power_loss, send_sigterm, start, udp_connect_to, write_bytes,
+  close, kill, power_loss, send_sigterm, set_disk_fault, start, udp_connect_to, wait, write_bytes,
 }
 import ./main
 
@@ -27,6 +28,18 @@ pub fn send_bytes(socket_name: Str, datagram: [u8]) -> Text {
   reply = write_bytes(socket_name, datagram, 1s)
   close(socket_name)
   reply.bytes().utf8_lossy().trim_end()
+}
+
+// Sends the requests while the server is busy saving, so that it takes them as one batch.
+pub fn send_as_batch(requests: [Str]) -> List<Text> {
+  set_disk_fault(:slow(200ms))
+  all: List<Str> = ["safety wind 0 0"] + requests
+  replies = tasks.map_index(all.size, i => {
+    wait(10ms * i)
+    send(all[i])
+  })
+
+  copy replies[1..]
 }
 
 pub type Stop = sigterm | kill | power_loss

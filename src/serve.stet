@@ -40,7 +40,9 @@ pub fn run(socket: net.Socket, edit park: Park) {
     save(edit park, was_saved)
 
     // A reply that can't be sent is one more lost packet.
-    for pending in batch { _ = Udp.reply(socket, pending.peer, reply_to(park, pending)) }
+    for pending in batch {
+      _ = Udp.reply(socket, pending.peer, reply_to(edit park, pending))
+    }
   }
 
   if not park.is_saved() {
@@ -111,10 +113,14 @@ fn save(edit park: Park, was_saved: Bool) {
   if not was_saved { Log.line("saving works again") }
 }
 
-fn reply_to(park: Park, pending: Pending) -> Text {
+fn reply_to(edit park: Park, pending: Pending) -> Text {
   claim if pending.request is :heartbeat(heartbeat) {
-    last Clock.monotonic returned time
-      and result == protocol.answer_text(heartbeat, park.answer(heartbeat, pending.was_fresh, time))
+    last Park.answer(_, answered, was_fresh, now) returned answer
+      and identical(answered, heartbeat)
+      and was_fresh == pending.was_fresh
+      and last Clock.monotonic returned time
+      and time == now
+      and result == protocol.answer_text(heartbeat, answer)
   }
 
   claim if pending.request is :malformed(_) { result == "error malformed\n" }

@@ -8,7 +8,8 @@ import ./main
 import ./scene { park_file }
 
 fn report_for(asker: Str) -> Report {
-  empty = Park(Layout { zones: Map<Name, Name>(), safety_devices: Set<Name>() }, Map())
+  empty =
+    Park(Layout { zones: Map<Name, Name>(), safety_devices: Set<Name>() }, Map(), Clock.monotonic())
   report(empty, :zones, addr.parse(asker), Clock.monotonic())
 }
 

@@ -25,8 +25,8 @@ pub type Server {
       and follows(@park.senders.get(name), @answered.get(name))
   }
 
-pub fn Server.new(take park_layout: Layout, take disk: State) -> Server {
-  Server { park: Park(park_layout, disk.all_senders()), disk }
+pub fn Server.new(take park_layout: Layout, take disk: State, now: MonotonicTime) -> Server {
+  Server { park: Park(park_layout, disk.all_senders(), now), disk }
 }
 
 pub fn Server.hear(edit self, heartbeat: Heartbeat, now: MonotonicTime) -> Bool {
@@ -67,7 +67,7 @@ fn is_promise(answer: Answer) -> Bool {
 }
 
 // The server is stopped or killed, and starts again, perhaps with another park file.
-pub fn Server.restart(edit self, take park_layout: Layout) {
+pub fn Server.restart(edit self, take park_layout: Layout, now: MonotonicTime) {
   // It comes back knowing just what it knew of each sender, unless that was waiting to be saved.
   claim every name: Name {
     if not (old @park).unsaved.has(name) {
@@ -75,5 +75,5 @@ pub fn Server.restart(edit self, take park_layout: Layout) {
     }
   }
 
-  @park = Park(park_layout, @disk.all_senders())
+  @park = Park(park_layout, @disk.all_senders(), now)
 }

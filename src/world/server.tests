@@ -15,11 +15,11 @@ fn Server.ask(edit self, request: Str, outcome: SaveOutcome) -> Text {
 
 test "a restart only forgets an epoch that didn't reach the disk, and that opened nothing" {
   outcome = each(SaveOutcome.all)
-  var server = Server(sample_layout(), State())
+  var server = Server(sample_layout(), State(), now)
   expect server.ask("control north 2 1 lawn=open", outcome).ends_with("=open")
     == (outcome is :succeeded)
 
-  server.restart(sample_layout())
+  server.restart(sample_layout(), now)
   expect server.ask("control north 1 9 lawn=open", :succeeded)
     == if outcome is :failed { "valves north 1 9 10000 lawn=open" } else { "stale north 1 9 2 1" }
 }

@@ -132,10 +132,14 @@ pub fn World.new(
   take park_layout: Layout,
   now: MonotonicTime,
 ) -> World {
-  World { zone, now, server: Server(park_layout, State()), controller: Controller(name, 0) }
+  World { zone, now, server: Server(park_layout, State(), now), controller: Controller(name, 0) }
 }
 
 pub fn World.is_watering(self) -> Bool { @controller.is_open(@zone, @now) }
+
+spec fn World.is_told_to_wait(self) -> Bool {
+  @controller.lease is some(lease) and lease.reply.valves.get(@zone) == :waiting
+}
 
 // Nobody forges the controller's heartbeats.
 fn World.was_sent(self, heartbeat: Heartbeat) -> Bool {
@@ -206,7 +210,7 @@ pub fn World.deliver_reply(edit self, index: Int) {
 pub fn World.restart_controller(edit self) { @controller.restart() }
 
 pub fn World.restart_server(edit self, take park_layout: Layout) {
-  @server.restart(park_layout)
+  @server.restart(park_layout, @now)
   @vetoes.truncate(@saved_vetoes)
 }
 
@@ -226,8 +230,10 @@ pub fn World.exchange(edit self, wishes: Map<Name, Wish>) {
   spec is_clear = every device: Name { not park.has_veto(device, old @zone) }
   spec should_run = wishes.get(old @zone) == :allow and is_clear
 
-  // **The water then runs exactly when the controller asks for it, and nobody vetoes it.**
-  claim if is_heard { @is_watering() == should_run }
+  // **The water then runs exactly when the controller asks for it, and nobody vetoes it,** unless
+  // the zone is on a main and is told to wait.
+  claim if is_heard { @is_watering() == (should_run and not @is_told_to_wait()) }
+  claim if is_heard and @is_told_to_wait() { park.is_on_a_main(old @zone) }
 
   heartbeat = @send(wishes)
   was_fresh = @deliver_heartbeat(heartbeat)
@@ -255,7 +261,8 @@ fn World.answer_promptly(edit self, heartbeat: Heartbeat, was_fresh: Bool) {
   spec is_current = was_fresh and park.senders.get(heartbeat.sender)?.latest == heartbeat.stamp
 
   claim if is_awaited and is_current and park.layout.zones.get(old @zone) == heartbeat.sender {
-    @is_watering() == park.may_run(old @zone, old @now)
+    @is_watering() == (park.may_run(old @zone, old @now) and not @is_told_to_wait())
+      and (park.is_on_a_main(old @zone) or not @is_told_to_wait())
   }
 
   @answer(heartbeat, was_fresh)

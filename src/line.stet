@@ -1,0 +1,101 @@
+// The line for one water main, and the rules that say which of its zones there's room for.
+import ./heartbeat { Name }
+import ./layout { Flow, Layout, Main }
+import ./park { timeout }
+
+pub data Place {
+  // The update in which the zone went to the back.
+  round: Int,
+
+  // When its controller last asked for it. The place lapses ten seconds later.
+  asked_at: MonotonicTime,
+}
+
+// One of the main's zones.
+pub data Member {
+  zone: Name,
+  flow: Flow,
+  rank: Size,  // Its position in the park file's `zones`.
+  place: Place? = none,
+  opened_at: MonotonicTime? = none,  // When it was last answered `open`.
+}
+
+pub type Line {
+  pub readonly name: Name,
+  pub readonly main: Main,
+  pub readonly started_at: MonotonicTime,
+
+  // All of the main's zones, in line or not. These never move, since their places give the order.
+  pub readonly members: List<Member>,
+  rounds: Int = 0,
+}
+
+pub fn Line.new(take name: Name, take main: Main, park_layout: Layout, now: MonotonicTime) -> Line {
+  members = main.flows.map((zone, flow) => Member {
+    zone,
+    flow: Flow.of(flow) else panic("no flow is above its main's capacity"),
+    rank: park_layout.zones.position(zone) else panic("a main's zones are all listed"),
+  })
+
+  Line { name, main, started_at: now, members }
+}
+
+// ## Places
+
+pub fn Member.is_in_line(self, now: MonotonicTime) -> Bool {
+  @place is some(place) and now - place.asked_at < timeout
+}
+
+// Zones that go to the back together go in the order of the park file.
+fn Member.is_behind(self, other: Member) -> Bool {
+  own = @place else return true
+  others = other.place else return false
+  (own.round, @rank) > (others.round, other.rank)
+}
+
+fn Member.next_place(self, asked_at: MonotonicTime?, round: Int) -> Place? {
+  time = try asked_at
+  if @place is some(place) and @is_in_line(time) { return Place { ..place, asked_at: time } }
+  Place { round, asked_at: time }
+}
+
+// Call this after each heartbeat. `asked_at` gives the time of a zone's request for water, or none
+// if it's vetoed or its controller has stopped asking.
+pub fn Line.update(edit self, asked_at: fn(Name) -> MonotonicTime?) {
+  @rounds += 1
+  for edit member in @members {
+    member.place = member.next_place(asked_at(member.zone), @rounds)
+  }
+}
+
+// ## Room
+
+// A valve may run for ten seconds on one `open`, whatever has happened since.
+pub fn Member.is_reserved(self, now: MonotonicTime) -> Bool {
+  @opened_at is some(time) and now - time < timeout
+}
+
+// What the main has to carry if this zone opens, and so do all that are ahead of it.
+fn Line.load(self, member: Member, now: MonotonicTime) -> Int {
+  @members.sum(other => {
+    is_counted = other.is_reserved(now) or (other.is_in_line(now) and not other.is_behind(member))
+    if is_counted { other.flow } else { 0 }
+  })
+}
+
+// Just after a start, valves may still be running on answers that the server has forgotten.
+fn Line.fits(self, member: Member, now: MonotonicTime) -> Bool {
+  now - @started_at >= timeout and member.is_in_line(now) and @load(member, now) <= @main.capacity
+}
+
+// This is true of any zone that isn't on the main.
+pub fn Line.has_room(self, zone: Name, now: MonotonicTime) -> Bool {
+  @members.all(member => member.zone != zone or @fits(member, now))
+}
+
+// Call this with each answer to a controller. `opens` says whether it has a zone as `open`.
+pub fn Line.reserve(edit self, now: MonotonicTime, opens: fn(Name) -> Bool) {
+  for edit member in @members {
+    if opens(member.zone) { member.opened_at = now }
+  }
+}
