@@ -18,10 +18,12 @@ pub type TurnSeconds = Int where 1 <= it <= 86_400
 
 // A zone's flow has no upper limit here, so that one that's too high is refused with the zone's
 // name.
-type ZoneFlow = Int where it >= 1
+pub type ZoneFlow = Int where it >= 1
 
 // A water main, and what each of its zones draws from it.
 pub data Main { capacity: Flow, turn_seconds: TurnSeconds, flows: Map<Name, ZoneFlow> }
+
+pub fn Main.turn(self) -> Duration { Duration.from_seconds(@turn_seconds) }
 
 pub data Layout {
   zones: Zones,  // The controller of each zone.

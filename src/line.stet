@@ -9,6 +9,9 @@ pub data Place {
 
   // When its controller last asked for it. The place lapses ten seconds later.
   asked_at: MonotonicTime,
+
+  // When it was first answered `open` in this place.
+  turn_began: MonotonicTime? = none,
 }
 
 // One of the main's zones.
@@ -53,9 +56,17 @@ fn Member.is_behind(self, other: Member) -> Bool {
   (own.round, @rank) > (others.round, other.rank)
 }
 
-fn Member.next_place(self, asked_at: MonotonicTime?, round: Int) -> Place? {
+fn Place.is_turn_over(self, turn: Duration, now: MonotonicTime) -> Bool {
+  @turn_began is some(time) and now - time >= turn
+}
+
+// This goes by the time of the request, so only a fresh heartbeat for the zone can end its turn.
+fn Member.next_place(self, asked_at: MonotonicTime?, turn: Duration, round: Int) -> Place? {
   time = try asked_at
-  if @place is some(place) and @is_in_line(time) { return Place { ..place, asked_at: time } }
+  if @place is some(place) and @is_in_line(time) and not place.is_turn_over(turn, time) {
+    return Place { ..place, asked_at: time }
+  }
+
   Place { round, asked_at: time }
 }
 
@@ -64,7 +75,7 @@ fn Member.next_place(self, asked_at: MonotonicTime?, round: Int) -> Place? {
 pub fn Line.update(edit self, asked_at: fn(Name) -> MonotonicTime?) {
   @rounds += 1
   for edit member in @members {
-    member.place = member.next_place(asked_at(member.zone), @rounds)
+    member.place = member.next_place(asked_at(member.zone), @main.turn(), @rounds)
   }
 }
 
@@ -93,9 +104,14 @@ pub fn Line.has_room(self, zone: Name, now: MonotonicTime) -> Bool {
   @members.all(member => member.zone != zone or @fits(member, now))
 }
 
+fn Member.open(edit self, now: MonotonicTime) {
+  @opened_at = now
+  if edit @place is some(place) and place.turn_began is none { place.turn_began = now }
+}
+
 // Call this with each answer to a controller. `opens` says whether it has a zone as `open`.
 pub fn Line.reserve(edit self, now: MonotonicTime, opens: fn(Name) -> Bool) {
   for edit member in @members {
-    if opens(member.zone) { member.opened_at = now }
+    if opens(member.zone) { member.open(now) }
   }
 }

@@ -74,6 +74,47 @@ test "while the disk fails, zones keep their places, and that's the reason that'
   })
 }
 
+// ## Turns
+
+// Both controllers ask every four seconds. This lists the zone that's answered `open` each time.
+fn take_turns(numbers: [Int]) -> Text {
+  opened = numbers.map(number => {
+    replies =
+      send("control north 1 {number} lawn=open") + send("control south 1 {number} meadow=open")
+    wait(4s)
+    ["lawn", "meadow"].filter(zone => replies.contains("{zone}=open")).join("+")
+  })
+
+  opened.join(",")
+}
+
+test "two controllers that never stop asking take turns, with a gap between" {
+  with_east(() => {
+    expect take_turns(List.filled_by(13, i => i))
+      == "lawn,lawn,lawn,lawn,,,meadow,meadow,meadow,meadow,,,lawn"
+  })
+}
+
+test "a zone that nobody waits for stays open, turn after turn" {
+  with_east(() => {
+    for number in 0..12 {
+      expect send("control north 1 {number} lawn=open roses=open").ends_with("lawn=open roses=open")
+      wait(4s)
+    }
+  })
+}
+
+test "a turn that has begun runs on while the disk fails, and one that hasn't isn't used up" {
+  with_east(() => {
+    has_begun = each(false, true)
+    if has_begun { expect take_turns([0]) == "lawn" }
+    set_disk_fault(:full)
+    expect take_turns([1, 2, 3, 4, 5]) == ",,,,"
+    set_disk_fault(:ok)
+    expect take_turns([6]) == if has_begun { "meadow" } else { "lawn" }
+  })
+}
+
 // ## Controllers at the same time
 
 test "of two zones that ask at once and don't both fit, just one opens" {

@@ -288,7 +288,8 @@ pub type Answer =
   | unknown_sender
 
 // Answers a heartbeat that `hear` has taken in. `was_fresh` is what that returned. If a newer one
-// has been heard since, only that gets a full answer. Each `open` reserves its zone's flow.
+// has been heard since, only that gets a full answer. Each `open` reserves its zone's flow,
+// and may begin its turn.
 pub fn Park.answer(edit self, heartbeat: Heartbeat, was_fresh: Bool, now: MonotonicTime) -> Answer {
   spec is_current = (old self).knows(heartbeat)
     and was_fresh

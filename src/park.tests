@@ -1,6 +1,7 @@
+import ./layout { Main, ZoneFlow }
 import ./protocol
 
-const start = MonotonicTime.distant_past()
+const start = MonotonicTime.distant_past() + 1h
 
 fn sample_layout() -> Layout {
   Layout {
@@ -121,4 +122,60 @@ test "a quiet safety device with no veto doesn't stop the water" {
   park.send("safety leak 1 1 lawn=clear")
   park.send("control north 1 1 lawn=open", after: 1h)
   expect park.lawn(after: 1h) == :open
+}
+
+// ## A main
+
+// The lawn and the meadow don't fit together. The server started ten seconds before `start`.
+fn park_with_main() -> Park {
+  flows = Map<Name, ZoneFlow>.of_pairs([("lawn", 60), ("meadow", 70)])
+  mains = Map<Name, Main>.of_pairs([("east", Main { capacity: 100, turn_seconds: 5, flows })])
+  Park(Layout { ..sample_layout(), mains }, Map(), start - 10s)
+}
+
+// Has the park hear a heartbeat, save it and answer it.
+fn Park.ask(edit self, request: Str, after: Duration = 0s) -> Text {
+  some(:heartbeat(heartbeat)) = protocol.parse(request) else panic("it isn't a heartbeat")
+  was_fresh = @hear(heartbeat, start + after)
+  @mark_saved()
+  protocol.answer_text(heartbeat, @answer(heartbeat, was_fresh, start + after))
+}
+
+test "a main opens at exactly ten seconds after a start" {
+  var park = park_with_main()
+  expect park.ask("control north 1 1 lawn=open", after: -1us).contains("lawn=closed:waiting")
+  expect park.ask("control north 1 2 lawn=open").contains("lawn=open")
+}
+
+test "a turn and then a reservation end exactly on time" {
+  var park = park_with_main()
+  _ = park.ask("control north 1 1 lawn=open")
+  _ = park.ask("control south 1 1 meadow=open")
+  expect park.ask("control north 1 2 lawn=open", after: 5s - 1us).contains("lawn=open")
+  expect park.ask("control north 1 3 lawn=open", after: 5s).contains("lawn=closed:waiting")
+  _ = park.ask("control south 1 2 meadow=open", after: 9s)
+  expect park.valve("meadow", start + 15s - 2us) == :waiting
+  expect park.valve("meadow", start + 15s - 1us) == :open
+}
+
+test "only a fresh heartbeat from a zone's own controller ends its turn" {
+  var park = park_with_main()
+  _ = park.ask("control north 1 1 lawn=open")
+  _ = park.ask("control south 1 1 meadow=open")
+  other = each(
+    "control north 1 1 lawn=open",
+    "control south 1 2 lawn=open meadow=open",
+    "safety leak 1 1 lawn=clear",
+  )
+  _ = park.ask(other, after: 9s)
+  expect park.lawn(after: 9s) == :open
+}
+
+test "a zone loses its place when its controller has been quiet for exactly ten seconds" {
+  var park = park_with_main()
+  park.send("control north 1 1 lawn=open")
+  park.send("control south 1 1 meadow=open", after: 5s)
+  (gap, valve) = each((10s - 1us, Valve.open), (10s, Valve.waiting))
+  park.send("control north 1 2 lawn=open", after: gap)
+  expect park.lawn(after: gap) == valve
 }
