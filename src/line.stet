@@ -50,10 +50,12 @@ pub fn Member.is_in_line(self, now: MonotonicTime) -> Bool {
 }
 
 // Zones that go to the back together go in the order of the park file.
-fn Member.is_behind(self, other: Member) -> Bool {
-  own = @place else return true
-  others = other.place else return false
-  (own.round, @rank) > (others.round, other.rank)
+fn Member.order(self) -> (Int, Size) { (@place?.round else Int.max_value(), @rank) }
+
+// The zones that are in line, front first.
+pub fn Line.zones(self, now: MonotonicTime) -> List<Name> {
+  in_line = @members.filter(member => member.is_in_line(now))
+  in_line.sorted_by(member => member.order()).map(member => member.zone)
 }
 
 fn Place.is_turn_over(self, turn: Duration, now: MonotonicTime) -> Bool {
@@ -86,10 +88,15 @@ pub fn Member.is_reserved(self, now: MonotonicTime) -> Bool {
   @opened_at is some(time) and now - time < timeout
 }
 
+pub fn Line.reserved(self, now: MonotonicTime) -> Int {
+  @members.sum(member => if member.is_reserved(now) { member.flow } else { 0 })
+}
+
 // What the main has to carry if this zone opens, and so do all that are ahead of it.
 fn Line.load(self, member: Member, now: MonotonicTime) -> Int {
   @members.sum(other => {
-    is_counted = other.is_reserved(now) or (other.is_in_line(now) and not other.is_behind(member))
+    is_counted =
+      other.is_reserved(now) or (other.is_in_line(now) and other.order() <= member.order())
     if is_counted { other.flow } else { 0 }
   })
 }

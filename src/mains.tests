@@ -1,6 +1,6 @@
 // These tests run the real main on a park whose zones share a water main.
 import tasks
-import server/scenarios { run_command, set_disk_fault, wait }
+import server/scenarios { Checkpoint, checkpoint, run_command, set_disk_fault, wait }
 import ./main
 import ./scene { Stop, arguments, restart_after, send, send_as_batch, with_park }
 
@@ -18,6 +18,98 @@ fn with_east(scenario: fn()) {
   with_park(east_park.replace(`["leak"]`, `["leak", "wind"]`), () => {
     wait(10s)
     scenario()
+  })
+}
+
+fn wait_until(since: Checkpoint, time: Duration) {
+  wait(time - Duration.from_ms(checkpoint().at - since.at))
+}
+
+test "three zones share a main, through vetoes, turns, silence and a restart" {
+  with_park(east_park, () => {
+    ready = checkpoint()
+
+    // Only a main waits after a start.
+    wait_until(ready, 4s)
+    expect send("control north 1 1 lawn=open")
+      == "valves north 1 1 10000 lawn=closed:waiting roses=closed:idle"
+    expect send("control south 1 1 meadow=open orchard=open")
+      == "valves south 1 1 10000 meadow=closed:waiting orchard=open"
+    expect send("status main east") == "main east 0 100 lawn=closed:waiting meadow=closed:waiting"
+
+    // Nobody jumps the line, even a zone that would fit.
+    wait_until(ready, 11s)
+    expect send("status main east") == "main east 0 100 lawn=open meadow=closed:waiting"
+    expect send("control south 1 2 meadow=open")
+      == "valves south 1 2 10000 meadow=closed:waiting orchard=closed:idle"
+    expect send("control north 1 2 lawn=open roses=open")
+      == "valves north 1 2 10000 lawn=open roses=closed:waiting"
+    expect send("status main east")
+      == "main east 60 100 lawn=open meadow=closed:waiting roses=closed:waiting"
+
+    // A vetoed zone's flow stays reserved, and then the main fills exactly.
+    wait_until(ready, 13s)
+    expect send("safety leak 1 1 lawn=veto") == "noted leak 1 1 lawn=veto"
+    wait_until(ready, 19s)
+    expect send("control north 1 3 lawn=open roses=open")
+      == "valves north 1 3 10000 lawn=closed:vetoed roses=closed:waiting"
+    expect send("control south 1 3 meadow=open")
+      == "valves south 1 3 10000 meadow=closed:waiting orchard=closed:idle"
+    wait_until(ready, 22s)
+    expect send("control north 1 4 lawn=open roses=open")
+      == "valves north 1 4 10000 lawn=closed:vetoed roses=open"
+    expect send("control south 1 4 meadow=open")
+      == "valves south 1 4 10000 meadow=open orchard=closed:idle"
+
+    // A cleared zone joins at the back. A stale heartbeat and a new epoch cost no place.
+    wait_until(ready, 23s)
+    expect send("safety leak 1 2 lawn=clear") == "noted leak 1 2 lawn=clear"
+    expect send("control south 1 3 meadow=closed") == "stale south 1 3 1 4"
+    wait_until(ready, 30s)
+    expect send("control south 2 1 meadow=open")
+      == "valves south 2 1 10000 meadow=open orchard=closed:idle"
+    expect send("control north 1 5 lawn=open roses=open")
+      == "valves north 1 5 10000 lawn=closed:waiting roses=open"
+    expect send("status main east")
+      == "main east 100 100 meadow=open roses=open lawn=closed:waiting"
+
+    // Turns end.
+    wait_until(ready, 38s)
+    expect send("control south 2 2 meadow=open")
+      == "valves south 2 2 10000 meadow=closed:waiting orchard=closed:idle"
+    expect send("control north 1 6 lawn=open roses=open")
+      == "valves north 1 6 10000 lawn=closed:waiting roses=closed:waiting"
+    wait_until(ready, 42s)
+    expect send("control north 1 7 lawn=open roses=open")
+      == "valves north 1 7 10000 lawn=open roses=closed:waiting"
+    expect send("status main east")
+      == "main east 60 100 lawn=open meadow=closed:waiting roses=closed:waiting"
+
+    // A quiet controller's zone loses its place, and a turn that nobody waits for runs on.
+    wait_until(ready, 50s)
+    expect send("control south 2 3 meadow=open")
+      == "valves south 2 3 10000 meadow=closed:waiting orchard=closed:idle"
+    expect send("control north 1 8 lawn=open roses=open")
+      == "valves north 1 8 10000 lawn=open roses=open"
+    expect send("status main east") == "main east 90 100 lawn=open roses=open meadow=closed:waiting"
+    expect send("control south 2 4")
+      == "valves south 2 4 10000 meadow=closed:idle orchard=closed:idle"
+    wait_until(ready, 58s)
+    expect send("control north 1 9 lawn=open roses=open")
+      == "valves north 1 9 10000 lawn=open roses=open"
+    expect send("status main east") == "main east 90 100 roses=open lawn=open"
+
+    // A restart empties the line, and a tie goes by the order of the zones.
+    restart_after(each(Stop.all))
+    expect send("status main east") == "main east 0 100"
+    expect send("control south 2 5 meadow=open")
+      == "valves south 2 5 10000 meadow=closed:waiting orchard=closed:idle"
+    expect send("control north 1 10 roses=open lawn=open")
+      == "valves north 1 10 10000 lawn=closed:waiting roses=closed:waiting"
+    expect send("status main east")
+      == "main east 0 100 meadow=closed:waiting lawn=closed:waiting roses=closed:waiting"
+    expect send("status main west") == "error unknown-main"
+    expect send("status main") == "error malformed"
   })
 }
 
@@ -68,6 +160,7 @@ test "while the disk fails, zones keep their places, and that's the reason that'
       expect send("control south 1 {number} meadow=open").contains("meadow=closed:unsaved")
     }
 
+    expect send("status main east") == "main east 0 100 meadow=closed:unsaved lawn=closed:unsaved"
     set_disk_fault(:ok)
     expect send("control north 1 4 lawn=open").contains("lawn=closed:waiting")
     expect send("control south 1 4 meadow=open").contains("meadow=open")
@@ -115,6 +208,38 @@ test "a turn that has begun runs on while the disk fails, and one that hasn't is
   })
 }
 
+// ## The status
+
+test "asking for the status reserves nothing, and begins or ends no turn" {
+  with_park(east_park, () => {
+    wait(9s)
+    expect send("control north 1 1 lawn=open").contains("lawn=closed:waiting")
+    wait(1s)
+    for _ in 0..2 {
+      expect send("status zones").starts_with("zones lawn=open ")
+      expect send("status main east") == "main east 0 100 lawn=open"
+    }
+
+    // The turn begins here, eight seconds after the status first showed the lawn as open.
+    wait(8s)
+    for number in 2..=3 {
+      expect send("control north 1 {number} lawn=open").contains("lawn=open")
+      _ = send("control south 1 {number} meadow=open")
+      wait(8s)
+    }
+
+    expect send("status main east") == "main east 60 100 lawn=open meadow=closed:waiting"
+    expect send("control north 1 4 lawn=open").contains("lawn=closed:waiting")
+    expect send("status main east") == "main east 60 100 meadow=closed:waiting lawn=closed:waiting"
+  })
+}
+
+test "the status of a main takes exactly one good name" {
+  with_east(() => {
+    expect send(each("status main East", "status main east east")) == "error malformed"
+  })
+}
+
 // ## Controllers at the same time
 
 test "of two zones that ask at once and don't both fit, just one opens" {
@@ -123,6 +248,13 @@ test "of two zones that ask at once and don't both fit, just one opens" {
     replies = simulate(only: [], () => tasks.map(requests, request => send(request)))
     expect replies.count(reply => reply.contains("=open")) == 1
     expect replies.count(reply => reply.contains("=closed:waiting")) == 1
+  })
+}
+
+test "a heartbeat that's overtaken in its batch reserves nothing" {
+  with_east(() => {
+    _ = send_as_batch(["control north 1 1 lawn=open", "control north 1 2"])
+    expect send("status main east") == "main east 0 100"
   })
 }
 

@@ -25,6 +25,7 @@ pub fn parse(datagram: [u8]) -> Request? {
     ["status", "zones"] => :status(:zones)
     ["status", "senders"] => :status(:senders)
     ["status", "vetoes", zone] => :status(:vetoes(Name.of(zone) else return :malformed(none)))
+    ["status", "main", name] => :status(:main(Name.of(name) else return :malformed(none)))
     ["status", ..] => :malformed(none)
     else => none
   }
@@ -91,7 +92,10 @@ pub fn report_text(report: Report) -> Text {
     :zones(valves) => "zones{pairs_text(valves, valve_text)}\n"
     :senders(senders) => "senders{pairs_text(senders, presence => presence.name)}\n"
     :vetoes(zone, senders) => "vetoes {zone}{senders.map(name => " {name}").join("")}\n"
+    :main(name, reserved, capacity, line) =>
+      "main {name} {reserved} {capacity}{pairs_text(line, valve_text)}\n"
     :unknown_zone => "error unknown-zone\n"
+    :unknown_main => "error unknown-main\n"
     :not_local => "error not-local\n"
   }
 }

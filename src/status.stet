@@ -4,14 +4,16 @@ import sockets
 import ./heartbeat { Name }
 import ./park { Park, Valve }
 
-pub type Query = zones | senders | vetoes(zone: Name)
+pub type Query = zones | senders | vetoes(zone: Name) | main(Name)
 pub type Presence = live | quiet
 
 pub type Report =
   | zones(Map<Name, Valve>)
   | senders(Map<Name, Presence>)
   | vetoes(zone: Name, senders: List<Name>)
+  | main(name: Name, reserved: Int, capacity: Int, line: Map<Name, Valve>)
   | unknown_zone
+  | unknown_main
   | not_local
 
 // A query that this machine sends to one of its addresses comes from that address, and not from
@@ -33,7 +35,7 @@ fn is_this_machine(asker: addr.Addr?) -> Bool {
 pub fn report(park: Park, query: Query, asker: addr.Addr?, now: MonotonicTime) -> Report {
   if not is_this_machine(asker) { return :not_local }
   match query {
-    :zones => :zones(Map.of(park.layout.zones.keys(), zone => (zone, park.valve(zone, now))))
+    :zones => :zones(valves(park, park.layout.zones.keys(), now))
     :senders => {
       names = park.layout.zones.values() + park.layout.safety_devices.keys()
       :senders(Map.of(names, name => (name, presence(park, name, now))))
@@ -42,7 +44,15 @@ pub fn report(park: Park, query: Query, asker: addr.Addr?, now: MonotonicTime) -
       if not park.layout.zones.has(zone) { return :unknown_zone }
       :vetoes(zone, park.senders.keys().filter(name => park.senders[name].vetoes(zone)).sorted())
     }
+    :main(name) => {
+      line = park.lines.first_where(it => it.name == name) else return :unknown_main
+      :main(name, line.reserved(now), line.main.capacity, valves(park, line.zones(now), now))
+    }
   }
+}
+
+fn valves(park: Park, zones: [Name], now: MonotonicTime) -> Map<Name, Valve> {
+  Map.of(zones, zone => (zone, park.valve(zone, now)))
 }
 
 fn presence(park: Park, name: Name, now: MonotonicTime) -> Presence {

@@ -76,6 +76,7 @@ test "wherever the server listens, any machine is heard, and just its own gets a
       ("status zones", "zones lawn=closed:vetoed roses=closed:quiet meadow=closed:quiet"),
       ("status senders", "senders north=quiet south=quiet leak=live wind=quiet"),
       ("status vetoes lawn", "vetoes lawn leak"),
+      ("status main east", "error unknown-main"),
     ] {
       expect send_from(machine, query) == if is_own { text } else { "error not-local" }
     }
