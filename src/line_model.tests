@@ -1,0 +1,245 @@
+// Compares the mains with a model that keeps each line as a plain list, and looks at it every
+// second. It shares no code with line.stet. It asks the park which vetoes count, since model.tests
+// checks that.
+import addr
+import json
+import random { Rng }
+import ./heartbeat { Name }
+import ./layout { Layout }
+import ./park { Park }
+import ./protocol
+import ./status
+
+const zones: List<Name> = ["lawn", "roses", "meadow", "orchard", "verge", "hedge"]
+const controllers: List<Name> = ["north", "south", "middle"]
+
+// ## The model
+
+data ModelMain {
+  name: Name,
+  capacity: Int,
+  turn: Int,
+  flows: Map<Name, Int>,
+  line: List<Name> = [],
+}
+
+// Times are in seconds since the server started.
+type Model {
+  controller_of: Map<Name, Name>,
+  mains: List<ModelMain>,
+  second: Int = 0,
+  is_saved: Bool = true,
+  vetoed: List<Name> = [],
+  asked_for: Set<Name> = Set(),
+  heard_at: Map<Name, Int> = Map(),
+  opened_at: Map<Name, Int> = Map(),
+  turn_began: Map<Name, Int> = Map(),
+}
+
+fn Model.reason_to_stay_out(self, zone: Name) -> Text? {
+  if @vetoed.has(zone) { return "vetoed" }
+  heard_at = @heard_at.get(@controller_of[zone]) else return "quiet"
+  if @second - heard_at >= 10 { return "quiet" }
+  if @asked_for.has(zone) { none } else { "idle" }
+}
+
+// `ended` lists the zones whose turns have just ended.
+fn Model.form_lines(edit self, ended: [Name] = []) {
+  belong = zones.filter(zone => @reason_to_stay_out(zone) is none)
+  @turn_began.retain((zone, _) => belong.has(zone) and not ended.has(zone))
+  for edit main in @mains {
+    main.line.retain(zone => belong.has(zone) and not ended.has(zone))
+    for zone in belong {
+      if main.flows.has(zone) { main.line.push_unique(zone) }
+    }
+  }
+}
+
+fn Model.reserved(self, main: ModelMain) -> List<Name> {
+  main.flows.keys().filter(zone => @opened_at.get(zone) is some(time) and @second - time < 10)
+}
+
+fn Model.valve(self, zone: Name) -> Text {
+  if @reason_to_stay_out(zone) is some(reason) { return "closed:{reason}" }
+  if not @is_saved { return "closed:unsaved" }
+  main = @mains.first_where(it => it.flows.has(zone)) else return "open"
+  place = main.line.find(zone) else panic("it's in line")
+  counted = Set.of(main.line[..place + 1] + @reserved(main)).keys()
+  if @second >= 10 and counted.sum(it => main.flows[it]) <= main.capacity {
+    "open"
+  } else {
+    "closed:waiting"
+  }
+}
+
+fn Model.zones_of(self, controller: Name) -> List<Name> {
+  zones.filter(zone => @controller_of[zone] == controller)
+}
+
+fn Model.hear(edit self, controller: Name, asked_for: [Name]) {
+  @heard_at[controller] = @second
+  var ended = List<Name>()
+  for zone in @zones_of(controller) {
+    if asked_for.has(zone) { @asked_for.add(zone) } else { @asked_for.swap_remove(zone) }
+    main = @mains.first_where(it => it.flows.has(zone)) else continue
+    if @turn_began.get(zone) is some(time) and @second - time >= main.turn { ended.push(zone) }
+  }
+
+  @form_lines(ended)
+}
+
+fn Model.answer(edit self, controller: Name) -> Text {
+  var text = ""
+  for zone in @zones_of(controller) {
+    valve = @valve(zone)
+    text.add(" {zone}={valve}")
+    if valve == "open" {
+      @opened_at[zone] = @second
+      if not @turn_began.has(zone) { @turn_began[zone] = @second }
+    }
+  }
+
+  text
+}
+
+fn Model.valves_text(self, listed: [Name]) -> Text {
+  listed.map(zone => " {zone}={@valve(zone)}").join("")
+}
+
+// ## The comparison
+
+// Small flows often fill a main exactly. The last zone is on no main.
+fn draw_model(edit rng: Rng) -> Model {
+  var mains = List<ModelMain>()
+  names: List<Name> = ["east", "west"]
+  for name in names {
+    mains.push(ModelMain {
+      name,
+      capacity: 3 + rng.below(4),
+      turn: 1 + rng.below(25),
+      flows: Map(),
+    })
+  }
+
+  var on_mains = copy zones[..5]
+  rng.shuffle(edit on_mains)
+  for zone in on_mains { mains[rng.below(5) / 4].flows[zone] = 1 + rng.below(3) }
+  Model { controller_of: Map.of(zones, zone => (zone, controllers[rng.below(3)])), mains }
+}
+
+fn Model.park_layout(self) -> Layout {
+  mains = @mains.map(it => {
+    "\"{it.name}\": \{\"capacity\": {it.capacity}, \"turn_seconds\": {it.turn}, \"flows\": {json.encode(it.flows)}}"
+  })
+
+  json.decode<Layout>(
+    "\{\"zones\": {json.encode(@controller_of)}, \"safety_devices\": [\"leak\", \"wind\"], \"mains\": \{{mains.join(", ")}}}"
+  )
+}
+
+type Comparison { model: Model, real: Park, now: MonotonicTime, epoch: Int = 1, number: Int = 0 }
+
+// All the senders share one series of stamps.
+fn Comparison.next_stamp(edit self) -> Text {
+  @number += 1
+  "{@epoch} {@number}"
+}
+
+fn Comparison.deliver(edit self, request: Str, is_answered: Bool = true) -> Text {
+  some(:heartbeat(heard) | :malformed(some(heard))) = protocol.parse(request) else return ""
+  was_fresh = @real.hear(heard, @now)
+  if @model.is_saved { @real.mark_saved() }
+  @model.vetoed = zones.filter(zone => @real.is_vetoed(zone))
+  @model.form_lines()
+  if is_answered {
+    protocol.answer_text(heard, @real.answer(heard, was_fresh, @now))
+  } else {
+    ""
+  }
+}
+
+// A controller mostly asks for all that it has, so that lines last.
+fn Comparison.ask(edit self, edit rng: Rng) {
+  controller = @model.controller_of[zones[rng.below(zones.size)]]
+  var asked_for = @model.zones_of(controller).filter(_ => rng.below(12) > 0)
+  rng.shuffle(edit asked_for)
+  stamp = @next_stamp()
+  is_answered = rng.below(12) > 0  // Otherwise another is about to overtake it.
+  reply = @deliver(
+    "control {controller} {stamp}{asked_for.map(zone => " {zone}=open").join("")}",
+    is_answered,
+  )
+  @model.hear(controller, asked_for)
+  if is_answered {
+    expect reply == "valves {controller} {stamp} 10000{@model.answer(controller)}\n"
+  }
+
+  // The model isn't told of a stale heartbeat.
+  if rng.below(4) == 0 {
+    _ = @deliver("control {controller} {stamp} lawn=open meadow=open verge=open")
+  }
+}
+
+fn Comparison.report(edit self, edit rng: Rng) {
+  device = if rng.below(2) == 0 { "leak" } else { "wind" }
+  stamp = if rng.below(4) == 0 { "0 0" } else { @next_stamp() }
+  words = zones.map(zone => if rng.below(10) == 0 { " {zone}=veto" } else { " {zone}=clear" })
+  is_malformed = rng.below(4) == 0
+  _ = @deliver(
+    "safety {device} {stamp}{words.join("")}{if is_malformed { " ?" } else { "" }}",
+    not is_malformed,
+  )
+}
+
+fn Comparison.restart(edit self) {
+  @real = Park(@real.layout, @real.senders, @now)
+  mains = @model.mains.map(main => ModelMain { ..main, line: [] })
+  @model = Model { controller_of: @model.controller_of, mains, vetoed: @model.vetoed }
+}
+
+fn Comparison.take_step(edit self, edit rng: Rng) {
+  match rng.below(200) {
+    0 => @restart()
+    1..=4 => {
+      @model.is_saved = false
+      @ask(edit rng)
+    }
+    5..=24 => {
+      @model.is_saved = true
+      @real.mark_saved()
+    }
+    25..=29 => @epoch += 1
+    30..=41 => @report(edit rng)
+    42..=119 => @ask(edit rng)
+    else => {
+      @now += 1s
+      @model.second += 1
+      @model.form_lines()
+    }
+  }
+}
+
+fn Comparison.status(self, query: status.Query) -> Text {
+  protocol.report_text(status.report(@real, query, addr.parse("127.0.0.1"), @now))
+}
+
+fn Comparison.check(self) {
+  expect @status(:zones) == "zones{@model.valves_text(zones)}\n"
+  for main in @model.mains {
+    reserved = @model.reserved(main).sum(zone => main.flows[zone])
+    expect @status(:main(main.name))
+      == "main {main.name} {reserved} {main.capacity}{@model.valves_text(main.line)}\n"
+  }
+}
+
+// Turns and reservations take many steps to play out, so each run is a long one.
+test "the mains agree with the model, whatever arrives" (seed: u64) {
+  var rng = random.new(seed)
+  model = draw_model(edit rng)
+  now = Clock.monotonic()
+  var both = Comparison { real: Park(model.park_layout(), Map(), now), model, now }
+  for _ in 0..400 {
+    both.take_step(edit rng)
+    both.check()
+  }
+}
