@@ -1,6 +1,6 @@
 // The line for one water main, and the rules that say which of its zones there's room for.
 import ./heartbeat { Name }
-import ./layout { Flow, Layout, Main }
+import ./layout { Flow, Layout, Main, max_zones }
 import ./park { timeout }
 
 pub data Place {
@@ -32,8 +32,15 @@ pub type Line {
   pub readonly members: List<Member>,
   rounds: Int = 0,
 }
+  claim @members.size == @main.flows.size and @members.size <= max_zones
+  claim every at, member in @members {
+    member.zone == @main.flows.key_at(at) and member.flow == @main.flows.value_at(at)
+  }
 
 pub fn Line.new(take name: Name, take main: Main, park_layout: Layout, now: MonotonicTime) -> Line {
+  claim identical(result.main, old main) and result.started_at == now
+
+  if main.flows.size > max_zones { panic("a main's zones are all listed") }
   members = main.flows.map((zone, flow) => Member {
     zone,
     flow: Flow.of(flow) else panic("no flow is above its main's capacity"),
@@ -75,6 +82,8 @@ fn Member.next_place(self, asked_at: MonotonicTime?, turn: Duration, round: Int)
 // Call this after each heartbeat. `asked_at` gives the time of a zone's request for water, or none
 // if it's vetoed or its controller has stopped asking.
 pub fn Line.update(edit self, asked_at: fn(Name) -> MonotonicTime?) {
+  claim identical(@main, old @main) and @started_at == old @started_at
+
   @rounds += 1
   for edit member in @members {
     member.place = member.next_place(asked_at(member.zone), @main.turn(), @rounds)
@@ -118,6 +127,8 @@ fn Member.open(edit self, now: MonotonicTime) {
 
 // Call this with each answer to a controller. `opens` says whether it has a zone as `open`.
 pub fn Line.reserve(edit self, now: MonotonicTime, opens: fn(Name) -> Bool) {
+  claim identical(@main, old @main) and @started_at == old @started_at
+
   for edit member in @members {
     if opens(member.zone) { member.open(now) }
   }

@@ -27,6 +27,8 @@ pub type Park {
   pub readonly lines: List<Line>,
 }
   claim @tally.is_of(@senders)
+  claim @lines.size == @layout.mains.size
+  claim every at, line in @lines { identical(line.main, @layout.mains.value_at(at)) }
 
   // The request that counts is always the newest one that has been heard from its sender.
   claim every name, contact in @contacts { @latest(name) == contact.heartbeat.stamp }
@@ -258,6 +260,8 @@ pub spec fn Park.is_on_a_main(self, zone: Name) -> Bool {
 
 // A zone that may run still has to wait for room on its main, if it's on one.
 pub fn Park.has_room(self, zone: Name, now: MonotonicTime) -> Bool {
+  claim result or @is_on_a_main(zone)
+
   @lines.all(line => line.has_room(zone, now))
 }
 
@@ -306,6 +310,17 @@ pub fn Park.answer(edit self, heartbeat: Heartbeat, was_fresh: Bool, now: Monoto
         and (old self).has_room(zone, now))
   }
 
+  // If all that's missing is the room, it's told to wait. That only happens on a main.
+  claim every zone: Name {
+    if result is :valves(valves) {
+      (valves.get(zone) == :waiting)
+        == (@layout.zones.get(zone) == heartbeat.sender
+          and @may_run(zone, now)
+          and @is_on_a_main(zone)
+          and valves.get(zone) != :open)
+    }
+  }
+
   claim identical(self, Park { ..old self, lines: @lines })
 
   claim (result is :valves(_)) == (is_current and heartbeat.role is :control)
@@ -346,6 +361,13 @@ fn Park.valves_for(self, heartbeat: Heartbeat, now: MonotonicTime) -> Map<Name, 
       == (@layout.zones.get(zone) == heartbeat.sender
         and @may_run(zone, now)
         and @has_room(zone, now))
+  }
+
+  claim every zone: Name {
+    (result.get(zone) == :waiting)
+      == (@layout.zones.get(zone) == heartbeat.sender
+        and @may_run(zone, now)
+        and not @has_room(zone, now))
   }
 
   var valves = Map<Name, Valve>()
