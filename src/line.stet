@@ -1,7 +1,9 @@
 // The line for one water main, and the rules that say which of its zones there's room for.
 import ./heartbeat { Name }
 import ./layout { Flow, Layout, Main, max_zones }
-import ./park { timeout }
+import ./park { Valve, timeout }
+
+part proofs/line
 
 pub data Place {
   // The update in which the zone went to the back.
@@ -39,6 +41,7 @@ pub type Line {
 
 pub fn Line.new(take name: Name, take main: Main, park_layout: Layout, now: MonotonicTime) -> Line {
   claim identical(result.main, old main) and result.started_at == now
+  claim every member in result.members { member.place is none and member.opened_at is none }
 
   if main.flows.size > max_zones { panic("a main's zones are all listed") }
   members = main.flows.map((zone, flow) => Member {
@@ -82,7 +85,7 @@ fn Member.next_place(self, asked_at: MonotonicTime?, turn: Duration, round: Int)
 // Call this after each heartbeat. `asked_at` gives the time of a zone's request for water, or none
 // if it's vetoed or its controller has stopped asking.
 pub fn Line.update(edit self, asked_at: fn(Name) -> MonotonicTime?) {
-  claim identical(@main, old @main) and @started_at == old @started_at
+  claim @has_reservations_of(old self)
 
   @rounds += 1
   for edit member in @members {
@@ -97,17 +100,30 @@ pub fn Member.is_reserved(self, now: MonotonicTime) -> Bool {
   @opened_at is some(time) and now - time < timeout
 }
 
+pub fn Member.reserved(self, now: MonotonicTime) -> Int {
+  if @is_reserved(now) { @flow } else { 0 }
+}
+
 pub fn Line.reserved(self, now: MonotonicTime) -> Int {
-  @members.sum(member => if member.is_reserved(now) { member.flow } else { 0 })
+  @members.sum(member => member.reserved(now))
+}
+
+pub spec fn Line.has_reservations_of(self, before: Line) -> Bool {
+  identical(@main, before.main)
+    and @started_at == before.started_at
+    and @members.size == before.members.size
+    and every at, member in @members { member.opened_at == before.members[at].opened_at }
+}
+
+// A zone counts against another if it's reserved, or if it's in line and isn't behind that one.
+fn Member.flow_against(self, other: Member, now: MonotonicTime) -> Int {
+  is_counted = @is_reserved(now) or (@is_in_line(now) and @order() <= other.order())
+  if is_counted { @flow } else { 0 }
 }
 
 // What the main has to carry if this zone opens, and so do all that are ahead of it.
 fn Line.load(self, member: Member, now: MonotonicTime) -> Int {
-  @members.sum(other => {
-    is_counted =
-      other.is_reserved(now) or (other.is_in_line(now) and other.order() <= member.order())
-    if is_counted { other.flow } else { 0 }
-  })
+  @members.sum(other => other.flow_against(member, now))
 }
 
 // Just after a start, valves may still be running on answers that the server has forgotten.
@@ -120,16 +136,46 @@ pub fn Line.has_room(self, zone: Name, now: MonotonicTime) -> Bool {
   @members.all(member => member.zone != zone or @fits(member, now))
 }
 
+fn Member.is_open_in(self, valves: Map<Name, Valve>) -> Bool { valves.get(@zone) == :open }
+
 fn Member.open(edit self, now: MonotonicTime) {
   @opened_at = now
   if edit @place is some(place) and place.turn_began is none { place.turn_began = now }
 }
 
-// Call this with each answer to a controller. `opens` says whether it has a zone as `open`.
-pub fn Line.reserve(edit self, now: MonotonicTime, opens: fn(Name) -> Bool) {
-  claim identical(@main, old @main) and @started_at == old @started_at
+// Call this with each answer to a controller.
+pub fn Line.reserve(edit self, now: MonotonicTime, valves: Map<Name, Valve>) {
+  proved require every member in @members {
+    if member.is_open_in(valves) { @fits(member, now) }
+  }
 
+  claim identical(@main, old @main) and @started_at == old @started_at
+  claim every at, member in @members {
+    member.opened_at
+      == if member.is_open_in(valves) { some(now) } else { (old @members)[at].opened_at }
+  }
+
+  // However many zones open at once, the main can carry them with all that are reserved.
+  claim every member in @members {
+    if member.is_open_in(valves) {
+      now - @started_at >= 10s and @reserved(now) <= @main.capacity
+    }
+  }
+
+  spec before = self
   for edit member in @members {
-    if opens(member.zone) { member.open(now) }
+    if member.is_open_in(valves) { member.open(now) }
+  }
+
+  spec last = last_opened(before.members, valves)
+  prove if last is some(member) { @reserved(now) <= before.load(member, now) } by {
+    if last is some(member) {
+      sum_le_each(
+        @members,
+        before.members,
+        it => it.reserved(now),
+        it => it.flow_against(member, now),
+      )
+    }
   }
 }

@@ -63,6 +63,7 @@ pub fn Park.new(
 
   // No zone is open after a restart, until a heartbeat arrives.
   claim result.contacts.is_empty()
+  claim every line in result.lines { line.started_at == now }
 
   lines = park_layout.mains.map((name, main) => Line(name, main, park_layout, now))
   Park { layout: park_layout, tally: Tally(senders), senders, lines }
@@ -159,6 +160,9 @@ pub fn Park.hear(edit self, heartbeat: Heartbeat, now: MonotonicTime) -> Bool {
     if heartbeat.only_vetoes() and @may_run(zone, time) { (old self).may_run(zone, time) }
   }
 
+  // No heartbeat changes what's reserved.
+  claim every at, line in @lines { line.has_reservations_of((old @lines)[at]) }
+
   // Whatever changes is due to be saved.
   claim every other: Name {
     @unsaved.has(other)
@@ -221,6 +225,7 @@ pub fn Park.unsaved_senders(self) -> Map<Name, Sender> {
 pub fn Park.mark_saved(edit self) {
   claim @unsaved.is_empty() and identical(@senders, old @senders)
   claim identical(@contacts, old @contacts) and identical(@layout, old @layout)
+  claim identical(@lines, old @lines)
 
   @unsaved.clear()
 }
@@ -291,6 +296,10 @@ pub type Answer =
   | stale(latest: Stamp)
   | unknown_sender
 
+pub spec fn Answer.opens(self, zone: Name) -> Bool {
+  self is :valves(valves) and valves.get(zone) == :open
+}
+
 // Answers a heartbeat that `hear` has taken in. `was_fresh` is what that returned. If a newer one
 // has been heard since, only that gets a full answer. Each `open` reserves its zone's flow,
 // and may begin its turn.
@@ -302,7 +311,7 @@ pub fn Park.answer(edit self, heartbeat: Heartbeat, was_fresh: Bool, now: Monoto
   // A controller is told to open a zone exactly when it's the controller's own, it may run, its
   // main has room, and the heartbeat is the newest.
   claim every zone: Name {
-    (result is :valves(valves) and valves.get(zone) == :open)
+    result.opens(zone)
       == (is_current
         and heartbeat.role is :control
         and @layout.zones.get(zone) == heartbeat.sender
@@ -318,6 +327,20 @@ pub fn Park.answer(edit self, heartbeat: Heartbeat, was_fresh: Bool, now: Monoto
           and @may_run(zone, now)
           and @is_on_a_main(zone)
           and valves.get(zone) != :open)
+    }
+  }
+
+  // Each `open` on a main is reserved, and is only given if the main can carry all that's reserved.
+  claim every at, line in @lines {
+    before = (old @lines)[at]
+    line.started_at == before.started_at and every index, member in line.members {
+      if result.opens(member.zone) {
+        member.opened_at == now
+          and now - line.started_at >= 10s
+          and line.reserved(now) <= line.main.capacity
+      } else {
+        member.opened_at == before.members[index].opened_at
+      }
     }
   }
 
@@ -346,7 +369,7 @@ pub fn Park.answer(edit self, heartbeat: Heartbeat, was_fresh: Bool, now: Monoto
   match heartbeat.role {
     :control => {
       valves = @valves_for(heartbeat, now)
-      for edit line in @lines { line.reserve(now, zone => valves.get(zone) == :open) }
+      for edit line in @lines { line.reserve(now, valves) }
       :valves(valves)
     }
     :safety => if @is_saved() { :noted(@standings_for(heartbeat, sender)) } else { :unsaved }

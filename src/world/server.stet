@@ -12,6 +12,9 @@ pub type Server {
 
   // The senders as they were at the last answer that opened a valve or noted a safety heartbeat.
   pub readonly answered: Map<Name, Sender> = Map(),
+
+  // When each zone was last answered `open`. Unlike the park, this remembers across a restart.
+  pub readonly opened_at: Map<Name, MonotonicTime> = Map(),
 }
   // The disk is only behind the park about the senders that are due to be saved.
   claim every name: Name {
@@ -53,9 +56,24 @@ pub fn Server.answer(
     @disk.holds_exactly(@park.senders) and identical(@answered, @park.senders)
   }
 
+  claim every zone: Name {
+    @opened_at.get(zone) == if result.opens(zone) { some(now) } else { (old @opened_at).get(zone) }
+  }
+
   answer = @park.answer(heartbeat, was_fresh, now)
+  if answer is :valves(valves) {
+    for zone, valve in valves {
+      if valve is :open { @opened_at[zone] = now }
+    }
+  }
+
   if is_promise(answer) { @answered = @park.senders }
   answer
+}
+
+// Whether the zone has been answered `open` in the last ten seconds.
+pub spec fn Server.has_opened(self, zone: Name, now: MonotonicTime) -> Bool {
+  @opened_at.get(zone) is some(time) and now - time < 10s
 }
 
 fn is_promise(answer: Answer) -> Bool {

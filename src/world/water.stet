@@ -65,6 +65,9 @@ pub type World {
     }
   }
 
+  // **It only runs within ten seconds of an `open` for the zone,** which supply.stet relies on.
+  claim if @is_watering() { @server.has_opened(@zone, @now) }
+
   // The rest say why each step keeps those true.
   claim every stamp, request in @requests { stamp <= @controller.stamp and request.sent_at <= @now }
   claim if @controller.sent_at is some(time) { @requests.get(@controller.stamp)?.sent_at == time }
@@ -120,6 +123,8 @@ spec fn World.is_sound(self, reply: Reply) -> Bool {
     reply.lease <= 10s
       and @requests.get(reply.stamp) is some(request)
       and request.wishes.get(@zone) == :allow
+      and @server.opened_at.get(@zone) is some(opened_at)
+      and request.sent_at <= opened_at
       and every veto in @vetoes { not @stands(veto) or request.sent_at <= veto.heard_at }
   } else {
     true
@@ -164,7 +169,19 @@ pub fn World.deliver_heartbeat(edit self, heartbeat: Heartbeat) -> Bool {
   stamp = heartbeat.stamp
   was_quiet = @server.park.is_quiet(device, @now)
   fresh_clears = @fresh_clears_from(device)
+  spec before = @server.park
   was_fresh = @server.hear(heartbeat, @now)
+  prove every name: Name {
+    verdict = @server.park.senders.get(name)?.verdicts.get(@zone)
+    verdict == before.senders.get(name)?.verdicts.get(@zone)
+      or (name == device and said is some(wish) and verdict?.wish == wish)
+  }
+
+  prove if said == :allow
+      and @server.park.senders.get(device)?.verdicts.get(@zone) is some(verdict) {
+    verdict.stamp == stamp or verdict == before.senders.get(device)?.verdicts.get(@zone)
+  }
+
   match said {
     some(:forbid) => @vetoes.push(Veto { device, stamp, heard_at: @now, was_quiet, fresh_clears })
     some(:allow) => {
@@ -191,7 +208,12 @@ pub fn World.save(edit self, outcome: SaveOutcome) {
 
 // Nothing here relies on the server's loop to pass the right `was_fresh`.
 pub fn World.answer(edit self, heartbeat: Heartbeat, was_fresh: Bool) {
-  match @server.answer(heartbeat, was_fresh, @now) {
+  spec before = @server
+  answer = @server.answer(heartbeat, was_fresh, @now)
+  prove @server.opened_at.get(@zone)
+    == if answer.opens(@zone) { some(@now) } else { before.opened_at.get(@zone) }
+  prove if answer.opens(@zone) { @server.park.may_run(@zone, @now) }
+  match answer {
     :valves(valves) => @replies.push(Reply {
       name: heartbeat.sender,
       stamp: heartbeat.stamp,

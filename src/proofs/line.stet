@@ -1,0 +1,18 @@
+part of line
+
+// Of the zones that open, the one that's furthest back. All the others count against it.
+spec fn last_opened(members: [Member], valves: Map<Name, Valve>) -> Member? {
+  claim if result is some(last) { members.has(last) and last.is_open_in(valves) }
+  claim every member in members {
+    if member.is_open_in(valves) { result is some(last) and member.order() <= last.order() }
+  }
+
+  members.filter(member => member.is_open_in(valves)).max_by(member => member.order())
+}
+
+pub proof fn sum_le_each<A: Exact, B: Exact>(a: [A], b: [B], f: fn(A) -> Int, g: fn(B) -> Int) {
+  require a.size == b.size, every at, item in a { f(item) <= g(b[at]) }
+  claim a.sum(f) <= b.sum(g)
+
+  if a.size > 0 { sum_le_each(a[..a.size - 1], b[..b.size - 1], f, g) }
+}

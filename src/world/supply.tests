@@ -1,0 +1,39 @@
+// The claims would also hold of a main that never opens. These show that it does.
+import json
+import /src/protocol
+
+const start = MonotonicTime.distant_past()
+
+fn east_layout(capacity: Int) -> Layout {
+  json.decode<Layout>("""
+    \{"zones": \{"lawn": "north", "meadow": "south"}, "safety_devices": [],
+     "mains": \{"east": \{"capacity": {capacity}, "turn_seconds": 15,
+                        "flows": \{"lawn": 60, "meadow": 70}}}}
+    """)
+}
+
+fn Supply.ask(edit self, second: Int, request: Str) -> Text {
+  @wait_until(start + Duration.from_seconds(second))
+  some(:heartbeat(heartbeat)) = protocol.parse(request) else panic("it isn't a heartbeat")
+  was_fresh = @hear(heartbeat)
+  @save(:succeeded)
+  protocol.answer_text(heartbeat, @answer(heartbeat, was_fresh)).trim_end()
+}
+
+test "an open from before a restart has run out when the next zone opens" {
+  var supply = Supply(east_layout(100), start)
+  expect supply.ask(10, "control north 1 1 lawn=open").ends_with("lawn=open")
+  supply.restart()
+  expect supply.server.opened_at.get("lawn") == start + 10s
+  expect supply.ask(19, "control south 1 1 meadow=open").ends_with("meadow=closed:waiting")
+  expect supply.ask(20, "control south 1 2 meadow=open").ends_with("meadow=open")
+}
+
+test "a lower capacity is kept from ten seconds after the restart that reads it" {
+  var supply = Supply(east_layout(130), start)
+  expect supply.ask(10, "control north 1 1 lawn=open").ends_with("lawn=open")
+  expect supply.ask(10, "control south 1 1 meadow=open").ends_with("meadow=open")
+  supply.restart_with(east_layout(100))
+  expect supply.ask(20, "control north 1 2 lawn=open").ends_with("lawn=open")
+  expect supply.ask(20, "control south 1 2 meadow=open").ends_with("meadow=closed:waiting")
+}
