@@ -39,6 +39,10 @@ pub type Line {
     member.zone == @main.flows.key_at(at) and member.flow == @main.flows.value_at(at)
   }
 
+  claim every member in @members {
+    if member.place is some(place) { place.round <= @rounds }
+  }
+
 pub fn Line.new(take name: Name, take main: Main, park_layout: Layout, now: MonotonicTime) -> Line {
   claim identical(result.main, old main) and result.started_at == now
   claim every member in result.members { member.place is none and member.opened_at is none }
@@ -82,10 +86,45 @@ fn Member.next_place(self, asked_at: MonotonicTime?, turn: Duration, round: Int)
   Place { round, asked_at: time }
 }
 
+// A zone that's still asked for in time keeps its place and its turn, until that turn is over.
+// Any other goes behind all that do.
+pub spec fn Line.has_turns_of(self, before: Line) -> Bool {
+  every at, member in @members {
+    if member.place is some(place) {
+      if before.members.get(at)?.place is some(was)
+          and place.asked_at - was.asked_at < 10s
+          and not (was.turn_began is some(time) and place.asked_at - time >= @main.turn()) {
+        place.round == was.round and place.turn_began == was.turn_began
+      } else {
+        place.round > before.rounds and place.turn_began is none
+      }
+    }
+  }
+}
+
+// Any request that has replaced another arrived at this time.
+pub spec fn Line.is_only_renewed_at(self, before: Line, now: MonotonicTime) -> Bool {
+  every at, member in @members {
+    if member.place is some(place) and before.members.get(at)?.place is some(was) {
+      place.asked_at == was.asked_at or place.asked_at == now
+    }
+  }
+}
+
 // Call this after each heartbeat. `asked_at` gives the time of a zone's request for water, or none
 // if it's vetoed or its controller has stopped asking.
 pub fn Line.update(edit self, asked_at: fn(Name) -> MonotonicTime?) {
-  claim @has_reservations_of(old self)
+  claim @has_reservations_of(old self) and @has_turns_of(old self)
+  claim every member in @members { member.place?.asked_at == asked_at(member.zone) }
+
+  // Nobody gets ahead of a zone that keeps its place.
+  claim every now: MonotonicTime {
+    if (old self).has_room_for_turns(now) and @is_only_renewed_at(old self, now) {
+      @has_room_for_turns(now)
+    }
+  } by {
+    turns_after_update(old self, self, now)
+  }
 
   @rounds += 1
   for edit member in @members {
@@ -112,7 +151,9 @@ pub spec fn Line.has_reservations_of(self, before: Line) -> Bool {
   identical(@main, before.main)
     and @started_at == before.started_at
     and @members.size == before.members.size
-    and every at, member in @members { member.opened_at == before.members[at].opened_at }
+    and every at, member in @members {
+      identical(member, Member { ..before.members[at], place: member.place })
+    }
 }
 
 // A zone counts against another if it's reserved, or if it's in line and isn't behind that one.
@@ -129,6 +170,13 @@ fn Line.load(self, member: Member, now: MonotonicTime) -> Int {
 // Just after a start, valves may still be running on answers that the server has forgotten.
 fn Line.fits(self, member: Member, now: MonotonicTime) -> Bool {
   now - @started_at >= timeout and member.is_in_line(now) and @load(member, now) <= @main.capacity
+}
+
+// Every zone that has been answered `open` in its present place still fits.
+pub spec fn Line.has_room_for_turns(self, now: MonotonicTime) -> Bool {
+  every member in @members {
+    if member.is_in_line(now) and member.place?.turn_began is not none { @fits(member, now) }
+  }
 }
 
 // This is true of any zone that isn't on the main.
@@ -162,6 +210,17 @@ pub fn Line.reserve(edit self, now: MonotonicTime, valves: Map<Name, Valve>) {
     }
   }
 
+  // An `open` begins a turn, and takes no room from one that has begun.
+  claim every at, member in @members {
+    was = (old @members)[at].place
+    member.place?.asked_at == was?.asked_at
+      and member.place?.round == was?.round
+      and member.place?.turn_began
+        == if member.is_open_in(valves) { some(was?.turn_began else now) } else { was?.turn_began }
+  }
+
+  claim if (old self).has_room_for_turns(now) { @has_room_for_turns(now) }
+
   spec before = self
   for edit member in @members {
     if member.is_open_in(valves) { member.open(now) }
@@ -177,5 +236,19 @@ pub fn Line.reserve(edit self, now: MonotonicTime, valves: Map<Name, Valve>) {
         it => it.flow_against(member, now),
       )
     }
+  }
+
+  // Whichever of the two is further back has the other, and all that open, counted against it.
+  prove every at, member in @members {
+    if before.fits(before.members[at], now) { @fits(member, now) }
+  } by {
+    was = before.members[at]
+    back = if last is some(other) and other.order() > was.order() { other } else { was }
+    sum_le_each(
+      @members,
+      before.members,
+      it => it.flow_against(member, now),
+      it => it.flow_against(back, now),
+    )
   }
 }

@@ -30,6 +30,13 @@ pub type Park {
   claim @lines.size == @layout.mains.size
   claim every at, line in @lines { identical(line.main, @layout.mains.value_at(at)) }
 
+  // A line holds the very requests that stand, so no zone keeps a place that it has lost.
+  claim every line in @lines {
+    every member in line.members {
+      member.place?.asked_at == asked_at(member.zone, @layout, @contacts, @tally)
+    }
+  }
+
   // The request that counts is always the newest one that has been heard from its sender.
   claim every name, contact in @contacts { @latest(name) == contact.heartbeat.stamp }
 
@@ -63,7 +70,7 @@ pub fn Park.new(
 
   // No zone is open after a restart, until a heartbeat arrives.
   claim result.contacts.is_empty()
-  claim every line in result.lines { line.started_at == now }
+  claim every line in result.lines { line.started_at == now and line.has_room_for_turns(now) }
 
   lines = park_layout.mains.map((name, main) => Line(name, main, park_layout, now))
   Park { layout: park_layout, tally: Tally(senders), senders, lines }
@@ -162,6 +169,13 @@ pub fn Park.hear(edit self, heartbeat: Heartbeat, now: MonotonicTime) -> Bool {
 
   // No heartbeat changes what's reserved.
   claim every at, line in @lines { line.has_reservations_of((old @lines)[at]) }
+
+  // Nor does one end a turn early, or take the room of a zone whose turn has begun.
+  claim every at, line in @lines {
+    before = (old @lines)[at]
+    (line.has_turns_of(before) or identical(line, before))
+      and (line.has_room_for_turns(now) or not before.has_room_for_turns(now))
+  }
 
   // Whatever changes is due to be saved.
   claim every other: Name {
@@ -342,6 +356,11 @@ pub fn Park.answer(edit self, heartbeat: Heartbeat, was_fresh: Bool, now: Monoto
         member.opened_at == before.members[index].opened_at
       }
     }
+  }
+
+  // No `open` takes the room of a zone whose turn has begun.
+  claim every at, line in @lines {
+    if (old @lines)[at].has_room_for_turns(now) { line.has_room_for_turns(now) }
   }
 
   claim identical(self, Park { ..old self, lines: @lines })

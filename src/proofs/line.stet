@@ -16,3 +16,38 @@ pub proof fn sum_le_each<A: Exact, B: Exact>(a: [A], b: [B], f: fn(A) -> Int, g:
 
   if a.size > 0 { sum_le_each(a[..a.size - 1], b[..b.size - 1], f, g) }
 }
+
+proof fn turns_after_update(before: Line, after: Line, now: MonotonicTime) {
+  claim if after.has_reservations_of(before)
+      and after.has_turns_of(before)
+      and after.is_only_renewed_at(before, now)
+      and before.has_room_for_turns(now) {
+    after.has_room_for_turns(now)
+  } by {
+    prove every at, member in after.members {
+      if member.place?.turn_began is not none {
+        after.load(member, now) <= before.load(before.members[at], now)
+      }
+    } by {
+      was = before.members[at]
+      if member.place?.turn_began is not none {
+        sum_le_each(
+          after.members,
+          before.members,
+          it => it.flow_against(member, now),
+          it => it.flow_against(was, now),
+        )
+      }
+    }
+  }
+}
+
+// As time passes, places and reservations only lapse.
+pub proof fn turns_after_waiting(line: Line, now: MonotonicTime, later: MonotonicTime) {
+  require now <= later, line.has_room_for_turns(now)
+  claim line.has_room_for_turns(later)
+
+  prove every member in line.members { line.load(member, later) <= line.load(member, now) } by {
+    sum_le(line.members, it => it.flow_against(member, later), it => it.flow_against(member, now))
+  }
+}

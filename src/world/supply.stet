@@ -1,9 +1,9 @@
-// The promise about a main's capacity, proved of the server across any heartbeats, saves and
+// The promises about a main, proved of the server across any heartbeats, saves and
 // restarts. water.stet shows that a valve only runs within ten seconds of an `open` for its zone,
 // and this shows that a main can carry all such zones at once.
 import /src/heartbeat { Heartbeat, Name }
 import /src/layout { Layout, Main, ZoneFlow }
-import /src/line { sum_le_each }
+import /src/line { sum_le_each, turns_after_waiting }
 import /src/park { Answer }
 import /src/saved { State }
 import ./server { SaveOutcome, Server }
@@ -22,6 +22,9 @@ pub type Supply {
       if time >= @now and @is_settled(time) { draw(@server, main, time) <= main.capacity }
     }
   }
+
+  // **Once a zone's turn has begun, its main has room for it as long as it keeps its place.**
+  claim every line in @server.park.lines { line.has_room_for_turns(@now) }
 
   // A line knows of every `open` since it started.
   claim every _, time in @server.opened_at { time <= @now }
@@ -51,7 +54,14 @@ pub fn Supply.new(take park_layout: Layout, now: MonotonicTime) -> Supply {
 
 // ## What can happen
 
-pub fn Supply.wait_until(edit self, time: MonotonicTime) { @now = max(@now, time) }
+pub fn Supply.wait_until(edit self, time: MonotonicTime) {
+  later = max(@now, time)
+  prove every line in @server.park.lines { line.has_room_for_turns(later) } by {
+    turns_after_waiting(line, @now, later)
+  }
+
+  @now = later
+}
 
 pub fn Supply.hear(edit self, heartbeat: Heartbeat) -> Bool { @server.hear(heartbeat, @now) }
 
