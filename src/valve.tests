@@ -10,7 +10,7 @@ import ./world/controller { Controller, Reply }
 
 // ## The senders' side of the protocol
 
-fn request_text(heartbeat: Heartbeat) -> Text {
+pub fn request_text(heartbeat: Heartbeat) -> Text {
   var text =
     "{heartbeat.role.name} {heartbeat.sender} {heartbeat.stamp.epoch} {heartbeat.stamp.number}"
   for zone, wish in heartbeat.wishes {
@@ -27,7 +27,7 @@ fn request_text(heartbeat: Heartbeat) -> Text {
   text
 }
 
-fn read_reply(text: Str) -> Reply? {
+pub fn read_reply(text: Str) -> Reply? {
   words = text.words().list()
   ["valves", name, epoch, number, lease, ..] = words else return none
   var valves = Map<Name, Valve>()
@@ -57,10 +57,10 @@ test "a controller reads a reply as the proofs have it" (heartbeat: Heartbeat, a
 // ## The park
 
 // A packet that's held is lost, unless a later step delivers it.
-type Fate = prompt | reply_held | request_held
+pub type Fate = prompt | reply_held | request_held
 
 // How many packets ago one was sent.
-type Age = Int where 0 <= it <= 3
+pub type Age = Int where 0 <= it <= 3
 
 type Step =
   | ask(Wish, Fate)
@@ -90,7 +90,7 @@ type Watch {
   clears: List<Stamp> = [],
 }
 
-fn now() -> MonotonicTime {
+pub fn now() -> MonotonicTime {
   MonotonicTime.distant_past() + Duration.from_ms(checkpoint().at)
 }
 
