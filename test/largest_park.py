@@ -1,5 +1,5 @@
 #!/usr/bin/env python3
-# Runs the built server on real sockets, with the most zones and senders and the longest names.
+# Runs the built server on real sockets, with the most zones, senders and mains, and the longest names.
 # The test runner sets PROGRAM and PORT, and starts this in an empty folder.
 import json
 import os
@@ -16,30 +16,31 @@ def names(kind):
 
 
 ZONES, CONTROLLERS, DEVICES, STRANGERS = map(names, ["zone", "controller", "device", "stranger"])
+MAINS = names("main")
 servers = []
 client = socket.socket(socket.AF_INET, socket.SOCK_DGRAM)
 client.settimeout(30)
 client.connect(ADDRESS)
 
 
-def launch(zones, devices):
+def launch(zones, devices, **more):
     with open("park.json", "w") as file:
-        json.dump({"zones": zones, "safety_devices": devices}, file)
+        json.dump({"zones": zones, "safety_devices": devices, **more}, file)
     options = ["--park", "park.json", "--listen", "%s:%d" % ADDRESS, "--data", "data"]
     servers.append(subprocess.Popen([os.environ["PROGRAM"], *options], stdout=subprocess.PIPE))
     return servers[-1]
 
 
-def start(zones):
-    server = launch(zones, DEVICES)
+def start(zones, **more):
+    server = launch(zones, DEVICES, **more)
     assert server.stdout.readline() == b"ready\n"
     return server
 
 
-def restart(server, zones):
+def restart(server, zones, **more):
     server.kill()
     server.wait()
-    return start(zones)
+    return start(zones, **more)
 
 
 def pairs(keys, value):
@@ -111,8 +112,64 @@ def main():
     assert server.wait(30) == 0
 
 
+def water_main(zones, flow):
+    return {"capacity": 1_000_000, "turn_seconds": 86_400, "flows": dict.fromkeys(zones, flow)}
+
+
+# This carries on from the data that a park without mains has left.
+def share_mains():
+    one_each = dict(zip(ZONES, CONTROLLERS))
+    apart = {name: water_main([zone], 1_000_000) for name, zone in zip(MAINS, ZONES)}
+    assert launch(one_each, DEVICES, mains={**apart, "one-more": water_main([], 1)}).wait(30) == 2
+
+    def report(what, number, word):
+        began, words = time.monotonic(), pairs(ZONES, word)
+        exchange([(f"safety {name} 3 {number}{words}", f"noted {name} 3 {number}{words}") for name in DEVICES], burst=4)
+        print(f"{what}, 500 devices that each {word} 500 zones took {time.monotonic() - began:.2f} s")
+
+    # The first controller has used its last stamp, so each takes a new name here.
+    one_each = dict(zip(ZONES, names("sharer")))
+
+    def ask(what, number, valves):
+        began = time.monotonic()
+        exchange([
+            (f"control {name} 1 {number} {zone}=open", f"valves {name} 1 {number} 10000 {zone}={valve}")
+            for (zone, name), valve in zip(one_each.items(), valves)
+        ], burst=50)
+        print(f"{what}, 500 controllers took {time.monotonic() - began:.2f} s")
+
+    server = start(one_each, mains=apart)
+    report("on 500 mains", 1, "clear")
+    time.sleep(10)
+    ask("on 500 mains", 1, ["open"] * 500)
+    exchange([(f"status main {MAINS[-1]}", f"main {MAINS[-1]} 1000000 1000000 {ZONES[-1]}=open")])
+
+    # Half of the zones fill the one main exactly. The file lists them back to front.
+    name = MAINS[0]
+    together = {name: water_main(reversed(ZONES), 4000)}
+    server = restart(server, one_each, mains=together)
+    time.sleep(10)
+    ask("on one main", 2, ["open"] * 250 + ["closed:waiting"] * 250)
+    line = pairs(ZONES[:250], "open") + pairs(ZONES[250:], "closed:waiting")
+    exchange([(f"status main {name}", f"main {name} 1000000 1000000{line}"), ("status zones", "zones" + line)])
+    report("on one main", 2, "veto")
+    report("on one main", 3, "clear")
+
+    # One controller has every zone, and they all wait, which makes for the longest line.
+    server = restart(server, dict.fromkeys(ZONES, "boss"), mains=together)
+    waiting = pairs(ZONES, "closed:waiting")
+    exchange([
+        ("control boss 1 1" + pairs(reversed(ZONES), "open"), "valves boss 1 1 10000" + waiting),
+        (f"status main {name}", f"main {name} 0 1000000{waiting}"),
+    ])
+
+    server.terminate()
+    assert server.wait(30) == 0
+
+
 try:
     main()
+    share_mains()
 finally:
     for server in servers:
         server.kill()
