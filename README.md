@@ -5,7 +5,7 @@ A UDP server that decides which of a park's sprinkler valves may run. Controller
     stet build
     tmp/main --park park.json --listen 127.0.0.1:7400 --data data
 
-park.json gives each zone's controller, and lists the safety devices, any of which may veto any zone. It's read at startup. A park can have 500 zones and 500 safety devices, and a name is 1 to 32 of `a-z`, `0-9` and `-`.
+park.json gives each zone's controller, and lists the safety devices, any of which may veto any zone. It's read at startup. A park can have 500 zones and 500 safety devices, and a name is 1 to 32 of `a-z`, `0-9` and `-`. It may also list [water mains](#water-mains).
 
 The data folder keeps the epochs and the vetoes. After the first run, set `DATA_THERE=1`, so that the server refuses to start if it's missing. **Senders don't sign in, so listen only on a private network.**
 
@@ -23,6 +23,25 @@ Then paste this into bash, in another terminal:
     ask control north 2 2 lawn=open   # valves north 2 2 10000 lawn=open roses=closed:idle
     ask status zones                  # zones lawn=open roses=closed:idle meadow=closed:quiet
 
+## Water mains
+Zones that share a main take turns, so that they never draw more than it can carry. Add the mains to park.json like this:
+
+    "mains": {"east": {"capacity": 100, "turn_seconds": 900, "flows": {"lawn": 60, "meadow": 70}}}
+
+There can be 500 mains, named as zones are. All three fields are required. Capacities and flows are whole liters a minute, from 1 to 1,000,000, and a turn is 1 to 86,400 seconds. The server exits with 2 if the file breaks these limits. It also does, naming the zone, if a main's zone isn't in `zones`, is on two mains, or has a flow above the capacity. A zone on no main never waits.
+
+1. **Each main has a line.** A zone is in it, running or not, while its controller is live and asks for it, and nobody vetoes it. It joins at the back, and loses its place the moment any of that stops being true. Zones that go to the back on the same heartbeat go in the order of `zones`. A new epoch costs no place, and nor does a failing disk.
+2. **A zone's flow is *reserved*** until ten seconds after its controller was last answered `open` for it, whatever happens meanwhile, since its valve may still be running.
+3. **First come, first served.** A zone is only `open` if the main can carry it, the zones ahead of it and the reserved zones, each counted once. Otherwise it's `closed:waiting`, unless it's closed for another reason.
+4. **Zones take turns.** A turn begins when a zone is first answered `open` in its present place. The first fresh heartbeat that asks for it `turn_seconds` or more later sends it to the back, and is answered from there. So if nobody is waiting, it stays open.
+5. **After a start, no zone on a main opens for ten seconds.** Lines begin empty, and form meanwhile.
+
+A veto that counts takes its zone out of line even from a stale or malformed heartbeat, and so may let another zone open. Otherwise such heartbeats change no line, turn or reservation. Nor does asking for the status.
+
+- A handover leaves a gap of about ten seconds, while the last zone's reservation runs out.
+- A controller should count its watering time only while it's answered `open`.
+- New mains, flows and capacities are only sure to be kept from ten seconds after the restart that reads them.
+
 ## The protocol
 A request is one datagram of words, and so is its reply.
 
@@ -33,6 +52,7 @@ A request is one datagram of words, and so is its reply.
 | `status zones` | `zones ZONE=VALVE …` |
 | `status senders` | `senders NAME=live NAME=quiet …` |
 | `status vetoes ZONE` | `vetoes ZONE NAME …`, or `error unknown-zone` |
+| `status main NAME` | `main NAME RESERVED CAPACITY ZONE=VALVE …`, with the total reserved flow and then the line, front first, or `error unknown-main` |
 
 EPOCH and NUMBER are unsigned 64-bit numbers. A heartbeat is *fresh* if it has a higher epoch than any other from its sender, or the highest epoch and a higher number. A sender is *quiet* ten seconds after its last fresh heartbeat, or if it has sent none since the server started. A heartbeat may name up to 500 zones. A zone that a controller leaves out is closed, and one that a safety device leaves out stays as it was.
 
@@ -43,6 +63,7 @@ EPOCH and NUMBER are unsigned 64-bit numbers. A heartbeat is *fresh* if it has a
 | `closed:quiet` | Its controller is quiet, or hasn't been heard since the server started |
 | `closed:idle` | Its controller isn't asking for water |
 | `closed:unsaved` | The server can't write to its disk |
+| `closed:waiting` | Nothing else is in the way, but its main has no room for it yet |
 | `closed:unknown` | It isn't one of this controller's zones |
 
 | Other reply | Meaning |
@@ -75,18 +96,22 @@ So a veto that counts stops the water at the next heartbeat that's answered in t
 src/world/ joins the server's real rules and saved data to a controller that does what's asked above. Requests and replies may be late, repeated or lost, saves may fail, either side may restart, and the park file may change. For any zone and any controller:
 - Water only runs on a request for it that the controller sent since it last restarted, and less than ten seconds ago. That holds even if the server has never heard of the new epoch.
 - Ten seconds after the server hears a veto, fresh or late, the water is off. It's off sooner if the controller obeys the reply to a heartbeat that it sent after that. It stays off until a newer clear arrives in the same device's name. If the device was quiet, that holds whatever the veto's epoch and number, and until its next fresh clear. This doesn't cover a live device's veto that's older than a clear which has already arrived, a veto whose device or zone isn't in the park file, or one that the server stopped before saving.
-- If a fresh heartbeat from the zone's controller is saved and answered at once, the water runs exactly when it asks for that and nobody vetoes the zone.
+- If a fresh heartbeat from the zone's controller is saved and answered at once, the water runs exactly when it asks for that, nobody vetoes the zone, and the answer isn't `closed:waiting`. Only a zone on a main gets that answer.
+- A valve only runs within ten seconds of an `open` for its zone, and the flows of all such zones on a main never add up to more than its capacity. This doesn't cover the first ten seconds after a restart with a changed park file.
+- Once a zone has been answered `open`, its main has room for it as long as it keeps its place in line.
 - A restart brings back each sender's epoch, number, vetoes and clears just as they were, unless that sender was waiting to be saved. They're never older than when a heartbeat was last answered `open` or `noted`.
 
 These proofs stop at values, and don't cover the text of a packet. They're about a stand-in for the server's loop, which takes the same steps in any order. They suppose that nobody forges the controller's packets, that it saves its epoch, that its clock keeps time, and that the data folder isn't lost. **No real controller or valve is checked,** since none is part of this program.
 
 ### Proved of the server
-The rules, in src/park.stet and src/sender.stet:
-- A controller is answered `open` exactly when the zone is its own, nobody vetoes it, the heartbeat was fresh and is still its newest, it asked for water less than ten seconds ago, and nothing is waiting to be saved.
+The rules, in src/park.stet, src/line.stet and src/sender.stet:
+- A controller is answered `open` exactly when the zone is its own, nobody vetoes it, the heartbeat was fresh and is still its newest, it asked for water less than ten seconds ago, nothing is waiting to be saved, and any main that it's on has room. If only the room is missing, it's answered `closed:waiting`. That there's room whenever the rules above say so is only tested.
+- An `open` on a main is only given ten seconds or more after a start. It reserves the zone's flow, and no heartbeat takes that back.
+- A zone that's still asked for in time, and isn't vetoed, keeps its place until its turn is over.
 - A fresh veto from a listed device on a listed zone always counts. A late one counts exactly when the device is quiet or the server holds no newer clear of that zone from it, and a fresh clear is held until it's replaced. A veto ends exactly when the same device clears that zone in a fresh heartbeat, while both are listed.
 - There's no veto or clear that a listed device didn't send.
-- A heartbeat that isn't fresh, or that has only vetoes, lifts no veto, opens no zone, and keeps none open for longer. Vetoes are all that src/protocol.stet takes from a request that it finds malformed.
-- A heartbeat changes nothing that's held for another sender.
+- A heartbeat that isn't fresh, or that has only vetoes, lifts no veto, and starts or renews no request for water. So it opens no zone that's on no main, and keeps none open for longer. That it can only make room on a main by a veto is only tested. Vetoes are all that src/protocol.stet takes from a request that it finds malformed.
+- A heartbeat changes no other sender's epoch, number, vetoes, clears or request.
 - A device is answered `noted` exactly when its heartbeat was fresh and is still its newest, and nothing is waiting to be saved. The vetoes in that answer are exactly its own on the park's zones.
 - A listed sender is answered `stale` exactly when its heartbeat was a repeat or a newer one has arrived, and is given its latest epoch and number.
 
@@ -104,10 +129,11 @@ The proofs take Stet's store at its word, that a change which succeeds is on dis
 ### Only tested
 - Reading requests and writing replies. That includes telling which requests are malformed, and finding every veto in one.
 - That the loop hears and answers every request that arrives, and carries all that it has heard from one request to the next.
+- The order of a line, and that every zone which stays in it gets its turn.
 - That the store really keeps epochs and vetoes through a kill, a power loss and a bad disk.
 - Reading the park file, the reason that's given for a closed valve, the status and who may ask for it, and the log.
 
-The tests run the real server on a simulated network and disk. src/valve.tests has the controller from the proofs talk to it in the real text, and watches the valve while packets are delayed, repeated and lost. src/model.tests compares the rules with a model, across restarts and changes to the park file. src/malformed.tests checks that a heartbeat with generated mistakes has the same effect as its vetoes alone. A script runs the largest park through the built program.
+The tests run the real server on a simulated network and disk. src/valve.tests has the controller from the proofs talk to it in the real text, and watches the valve while packets are delayed, repeated and lost. src/model.tests compares the rules with a model, across restarts and changes to the park file. src/malformed.tests checks that a heartbeat with generated mistakes has the same effect as its vetoes alone. src/line_model.tests compares the mains with a model of their own, and src/sharing.tests watches what their valves draw and how long each zone waits. A script runs the largest park through the built program, with no mains, with 500, and with every zone on one.
 
 ## The code
-The rules are in park.stet, with what's saved about each sender in sender.stet. heartbeat.stet, layout.stet and protocol.stet define the messages, the park file and their text, and status.stet the reports. serve.stet is the loop around them, and saved.stet the store. src/world/ is only there for the proofs and tests, and isn't built into the server.
+The rules are in park.stet, with what's saved about each sender in sender.stet, each main's line in line.stet, and a count of each zone's vetoes in tally.stet. heartbeat.stet, layout.stet and protocol.stet define the messages, the park file and their text, and status.stet the reports. serve.stet is the loop around them, and saved.stet the store. src/world/ and src/proofs/ are only there for the proofs and tests, and aren't built into the server.
