@@ -89,11 +89,12 @@ fn Member.next_place(self, asked_at: MonotonicTime?, turn: Duration, round: Int)
 // A zone that's still asked for in time keeps its place and its turn, until that turn is over.
 // Any other goes behind all that do.
 pub spec fn Line.has_turns_of(self, before: Line) -> Bool {
+  turn = Duration.from_seconds(@main.turn_seconds)
   every at, member in @members {
     if member.place is some(place) {
       if before.members.get(at)?.place is some(was)
           and place.asked_at - was.asked_at < 10s
-          and not (was.turn_began is some(time) and place.asked_at - time >= @main.turn()) {
+          and not (was.turn_began is some(time) and place.asked_at - time >= turn) {
         place.round == was.round and place.turn_began == was.turn_began
       } else {
         place.round > before.rounds and place.turn_began is none

@@ -157,7 +157,8 @@ pub fn Park.hear(edit self, heartbeat: Heartbeat, now: MonotonicTime) -> Bool {
     }
   }
 
-  // A late or repeated heartbeat opens no zone, either now or at any later time.
+  // A late or repeated heartbeat lets no more zones run, either now or at any later time. Its veto
+  // may still make room on a main.
   claim every zone: Name, time: MonotonicTime {
     if not result and @may_run(zone, time) { (old self).may_run(zone, time) }
   }
@@ -211,6 +212,17 @@ fn asked_at(
   contacts: Map<Name, Contact>,
   tally: Tally,
 ) -> MonotonicTime? {
+  claim result
+    == if park_layout.zones.get(zone) is some(controller)
+        and contacts.get(controller) is some(last)
+        and last.heartbeat.role is :control
+        and last.heartbeat.wishes.get(zone) == :allow
+        and tally.vetoes_on(zone) == 0 {
+          some(last.at)
+        } else {
+          none
+        }
+
   contact = try contacts.get(try park_layout.zones.get(zone))
   if contact.heartbeat.asks_to_open(zone) and tally.vetoes_on(zone) == 0 {
     contact.at
