@@ -23,22 +23,6 @@ proof fn turns_after_update(before: Line, after: Line, now: MonotonicTime) {
       and after.is_only_renewed_at(before, now)
       and before.has_room_for_turns(now) {
     after.has_room_for_turns(now)
-  } by {
-    prove every at, member in after.members {
-      if member.place?.turn_began is not none {
-        after.load(member, now) <= before.load(before.members[at], now)
-      }
-    } by {
-      was = before.members[at]
-      if member.place?.turn_began is not none {
-        sum_le_each(
-          after.members,
-          before.members,
-          it => it.flow_against(member, now),
-          it => it.flow_against(was, now),
-        )
-      }
-    }
   }
 }
 
@@ -46,8 +30,4 @@ proof fn turns_after_update(before: Line, after: Line, now: MonotonicTime) {
 pub proof fn turns_after_waiting(line: Line, now: MonotonicTime, later: MonotonicTime) {
   require now <= later, line.has_room_for_turns(now)
   claim line.has_room_for_turns(later)
-
-  prove every member in line.members { line.load(member, later) <= line.load(member, now) } by {
-    sum_le(line.members, it => it.flow_against(member, later), it => it.flow_against(member, now))
-  }
 }
