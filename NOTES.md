@@ -1,7 +1,8 @@
 # Notes
 
 ## Open questions about the spec
-- **Does a turn run out while the disk fails?** Zones are to keep their places then, but a turn is also to end at the first fresh heartbeat after its time. For now the failure itself costs no place, and the other rules go on. So a turn that has begun still ends on time, though its zone got no water meanwhile. A turn that hasn't begun isn't used up.
+- **Should a hurry cut off a zone in its turn?** A hurried zone is to go to the front, but if the main can't carry it as well as the zones whose turns have begun, that would close one of them, against rule 10. For now the rule wins. In just that case, the hurried zone goes right behind the last zone whose turn has begun. So it also stays behind any that are ahead of that one, even if they were hurried earlier.
+- **Should there be a limit on hurrying?** Each hurry puts off the zones that it passes. Rule 9 holds after any number of them, but staff or a script that never stop hurrying other zones can keep one waiting for as long as they go on. For now there's no limit, since none was given.
 
 ## Rules that must always hold
 1. A zone under a veto gets no water, however many requests say open.
@@ -14,6 +15,8 @@
 8. The zones that are really watering on a main never draw more than its capacity, whatever packets are late, repeated or lost, and whoever restarts.
 9. While heartbeats get through and the disk works, every zone that stays in line gets its turn.
 10. A zone that stays in line is never cut off in its turn to make room for another.
+11. Only the server's own machine can hurry a zone.
+12. Hurrying never gives water to a zone that's vetoed, or that its controller isn't asking for.
 
 ## Other rules
 - The network is private, and senders don't sign in. Anyone who can reach the port can speak in a sender's name, which includes lifting its veto.
@@ -27,10 +30,14 @@
 - For now, an operator lifts a veto in its device's name. So once that name has used the highest possible epoch and number, its vetoes can't be lifted.
 - To lift a dead device's veto, keep it listed, and send `safety NAME 0 0`, whose `stale` reply gives its latest epoch and number. Then send a clear in its name with that same epoch and the next number. Go no higher, or if the device comes back, it can lift nothing until it catches up, and its vetoes on that zone are ignored for ten seconds after that clear.
 - While the disk fails, vetoes and new epochs still take effect, and every zone is closed. The server tries to save each second. If it's stopped first, it exits with 1, and what wasn't saved is lost as if it had never arrived.
+- While the disk fails, a turn that has begun still ends on time, though its zone gets no water meanwhile. A turn that hasn't begun isn't used up.
 - A veto that was never saved may be lost when the server stops, and the log doesn't say which it was.
 - While a sync hangs, the server answers nothing, not even the status, and valves close as their leases run out.
 - The log has a line for each veto that's placed or lifted, written once that's saved. One that's placed and lifted between two saves is never saved, and gets no line.
 - A zone loses its place in line even if its veto is lifted, or its controller asks again, before the next reply. A heartbeat that's overtaken before it's answered reserves nothing and begins no turn.
 - An `open` reserves its flow and begins a turn even if the reply is lost.
+- A hurry takes effect as it's answered. Heartbeats that arrive along with it have all been heard by then, and those that came before it have been answered.
+- A hurry may pass a zone that the status shows as `open`, and make it wait, if its controller hasn't been answered `open` yet.
+- The server's own machine is known by a datagram's source address alone, so the network has to drop packets that forge it.
 - If a sync hangs for ten seconds, the server hears nobody, so controllers go quiet and their zones lose their places.
 - A main may have no zones, and may share its name with a zone or a sender.
