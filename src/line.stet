@@ -6,7 +6,7 @@ import ./park { Valve, timeout }
 part proofs/line
 
 pub data Place {
-  // The update in which the zone went to the back.
+  // A lower round is nearer the front. Each update has a new one, for zones that go to the back.
   round: Int,
 
   // When its controller last asked for it. The place lapses ten seconds later.
@@ -34,13 +34,14 @@ pub type Line {
   pub readonly members: List<Member>,
   rounds: Int = 0,
 }
+  claim @rounds >= 0
   claim @members.size == @main.flows.size and @members.size <= max_zones
   claim every at, member in @members {
     member.zone == @main.flows.key_at(at) and member.flow == @main.flows.value_at(at)
   }
 
   claim every member in @members {
-    if member.place is some(place) { place.round <= @rounds }
+    if member.place is some(place) { 1 <= place.round <= @rounds }
   }
 
 pub fn Line.new(take name: Name, take main: Main, park_layout: Layout, now: MonotonicTime) -> Line {
@@ -65,6 +66,10 @@ pub fn Member.is_in_line(self, now: MonotonicTime) -> Bool {
 
 // Zones that go to the back together go in the order of the park file.
 fn Member.order(self) -> (Int, Size) { (@place?.round else Int.max_value(), @rank) }
+
+pub fn Line.has(self, zone: Name, now: MonotonicTime) -> Bool {
+  @members.any(member => member.zone == zone and member.is_in_line(now))
+}
 
 // The zones that are in line, front first.
 pub fn Line.zones(self, now: MonotonicTime) -> List<Name> {
@@ -251,5 +256,36 @@ pub fn Line.reserve(edit self, now: MonotonicTime, valves: Map<Name, Valve>) {
       it => it.flow_against(member, now),
       it => it.flow_against(back, now),
     )
+  }
+}
+
+// ## Hurrying
+
+fn Member.is_in_turn(self, now: MonotonicTime) -> Bool {
+  @is_in_line(now) and @place?.turn_began is not none
+}
+
+// Whether a zone would be cut off in its turn if `hurried` went ahead of it.
+fn Line.would_cut_off(self, hurried: Member, member: Member, now: MonotonicTime) -> Bool {
+  extra = hurried.flow - hurried.flow_against(member, now)
+  member.is_in_turn(now) and @load(member, now) + extra > @main.capacity
+}
+
+// Moves a zone that's in line to the front, or as near to it as cuts off no zone in its turn.
+pub fn Line.hurry(edit self, zone: Name, now: MonotonicTime) {
+  hurried = @members.first_where(it => it.zone == zone) else panic("it's on this main")
+  if hurried.is_in_turn(now) { return }
+
+  // It goes just after this point in the order. No zone's round is as low as 0.
+  at_risk = @members.filter(member => @would_cut_off(hurried, member, now))
+  after = at_risk.map(member => member.order()).max() else (0, 0)
+
+  // The zones behind that point all step back, which leaves it a round to itself.
+  @rounds += 2
+  for edit member in @members {
+    is_behind = member.order() > after
+    if edit member.place is some(place) {
+      if member.zone == zone { place.round = after.0 + 1 } else if is_behind { place.round += 2 }
+    }
   }
 }

@@ -6,7 +6,7 @@ import ./scene { Stop, arguments, restart_after, send, send_as_batch, with_park 
 
 with scenarios
 
-const east_park: Str = """
+pub const east_park: Str = """
   \{"zones": \{"lawn": "north", "roses": "north", "meadow": "south", "orchard": "south"},
    "safety_devices": ["leak"],
    "mains": \{"east": \{"capacity": 100, "turn_seconds": 15,
@@ -170,10 +170,10 @@ test "while the disk fails, zones keep their places, and that's the reason that'
 // ## Turns
 
 // Both controllers ask every four seconds. This lists the zone that's answered `open` each time.
-fn take_turns(numbers: [Int]) -> Text {
+fn take_turns(numbers: [Int], north_asks: Str = "lawn=open") -> Text {
   opened = numbers.map(number => {
     replies =
-      send("control north 1 {number} lawn=open") + send("control south 1 {number} meadow=open")
+      send("control north 1 {number} {north_asks}") + send("control south 1 {number} meadow=open")
     wait(4s)
     ["lawn", "meadow"].filter(zone => replies.contains("{zone}=open")).join("+")
   })
@@ -240,6 +240,134 @@ test "the status of a main takes exactly one good name" {
   })
 }
 
+// ## Hurrying
+
+test "staff hurry zones, through the wait after a start, turns, a veto and a restart" {
+  with_park(east_park, () => {
+    ready = checkpoint()
+
+    // A zone moves to the front, and still waits after a start.
+    wait_until(ready, 4s)
+    expect send("control north 1 1 lawn=open roses=open")
+      == "valves north 1 1 10000 lawn=closed:waiting roses=closed:waiting"
+    expect send("control south 1 1 meadow=open orchard=open")
+      == "valves south 1 1 10000 meadow=closed:waiting orchard=open"
+    roses_first = "main east 0 100 roses=closed:waiting lawn=closed:waiting meadow=closed:waiting"
+    expect send("hurry roses") == roses_first
+    expect send("hurry roses") == roses_first
+
+    // Refusals change nothing.
+    expect send("hurry orchard") == "error not-in-line"
+    expect send("hurry pond") == "error unknown-zone"
+    expect send("hurry") == "error malformed"
+    expect send("hurry Meadow") == "error malformed"
+    expect send("hurry meadow lawn") == "error malformed"
+    expect send("status main east") == roses_first
+
+    // The zone that was hurried last goes first, and gets water at its next heartbeat.
+    wait_until(ready, 11s)
+    expect send("hurry meadow") == "main east 0 100 meadow=open roses=open lawn=closed:waiting"
+    expect send("control north 1 2 lawn=open roses=open")
+      == "valves north 1 2 10000 lawn=closed:waiting roses=open"
+    expect send("control south 1 2 meadow=open")
+      == "valves south 1 2 10000 meadow=open orchard=closed:idle"
+
+    // A hurried zone's turn is no longer than any other.
+    wait_until(ready, 19s)
+    expect send("control north 1 3 lawn=open roses=open")
+      == "valves north 1 3 10000 lawn=closed:waiting roses=open"
+    expect send("control south 1 3 meadow=open")
+      == "valves south 1 3 10000 meadow=open orchard=closed:idle"
+    expect send("hurry meadow") == "main east 100 100 meadow=open roses=open lawn=closed:waiting"
+    wait_until(ready, 27s)
+    expect send("control south 1 4 meadow=open")
+      == "valves south 1 4 10000 meadow=closed:waiting orchard=closed:idle"
+    expect send("status main east")
+      == "main east 100 100 roses=open lawn=closed:waiting meadow=closed:waiting"
+
+    // A vetoed zone can't be hurried, and the request isn't kept for later.
+    expect send("safety leak 1 1 lawn=veto") == "noted leak 1 1 lawn=veto"
+    expect send("hurry lawn") == "error not-in-line"
+    expect send("safety leak 1 2 lawn=clear") == "noted leak 1 2 lawn=clear"
+    expect send("status main east")
+      == "main east 100 100 roses=open meadow=open lawn=closed:waiting"
+
+    // A restart forgets it all.
+    restart_after(each(Stop.all))
+    expect send("hurry meadow") == "error not-in-line"
+    expect send("control north 1 4 lawn=open roses=open")
+      == "valves north 1 4 10000 lawn=closed:waiting roses=closed:waiting"
+    expect send("control south 1 5 meadow=open")
+      == "valves south 1 5 10000 meadow=closed:waiting orchard=closed:idle"
+    expect send("status main east")
+      == "main east 0 100 lawn=closed:waiting roses=closed:waiting meadow=closed:waiting"
+  })
+}
+
+test "a hurried zone passes one in its turn if the main can carry both" {
+  with_east(() => {
+    _ = send("control north 1 1 lawn=open")
+    _ = send("control south 1 1 meadow=open")
+    _ = send("control north 1 2 lawn=open roses=open")
+    expect send("hurry roses") == "main east 60 100 roses=open lawn=open meadow=closed:waiting"
+
+    // A zone whose turn has begun stays where it is.
+    expect send("hurry lawn") == "main east 60 100 roses=open lawn=open meadow=closed:waiting"
+  })
+}
+
+// Here no two zones fit at once. The lawn's turn has begun, and the roses are next.
+fn with_lawn_running(scenario: fn()) {
+  with_park(east_park.replace(`"roses": 30`, `"roses": 50`), () => {
+    wait(10s)
+    expect send("control north 1 0 lawn=open roses=open")
+      .ends_with("lawn=open roses=closed:waiting")
+    _ = send("control south 1 0 meadow=open")
+    scenario()
+  })
+}
+
+test "a hurried zone that would cut off one in its turn goes right behind it, and is next" {
+  with_lawn_running(() => {
+    expect send("hurry meadow")
+      == "main east 60 100 lawn=open meadow=closed:waiting roses=closed:waiting"
+    expect send("hurry roses")
+      == "main east 60 100 lawn=open roses=closed:waiting meadow=closed:waiting"
+    _ = send("hurry meadow")
+    expect take_turns([1, 2, 3, 4, 5, 6, 7], "lawn=open roses=open")
+      == "lawn,lawn,lawn,lawn,,,meadow"
+  })
+}
+
+test "a zone can be hurried while the disk fails, and a turn that has begun is still kept" {
+  with_lawn_running(() => {
+    set_disk_fault(:full)
+    expect take_turns([1, 2, 3], "lawn=open roses=open") == ",,"
+    expect send("hurry meadow")
+      == "main east 0 100 lawn=closed:unsaved meadow=closed:unsaved roses=closed:unsaved"
+    set_disk_fault(:ok)
+    expect take_turns([4], "lawn=open roses=open") == "lawn"
+  })
+}
+
+test "a zone that its controller isn't asking for can't be hurried" {
+  with_east(() => {
+    _ = send("control north 1 1 lawn=open")
+    if each(false, true) { wait(10s) } else { _ = send("control north 1 2 lawn=closed") }
+    expect send("hurry {each("lawn", "roses", "meadow")}") == "error not-in-line"
+  })
+}
+
+test "a hurried zone that loses its place joins at the back again" {
+  with_lawn_running(() => {
+    _ = send("hurry meadow")
+    _ = send("control south 1 1 meadow=closed")
+    _ = send("control south 1 2 meadow=open")
+    expect send("status main east")
+      == "main east 60 100 lawn=open roses=closed:waiting meadow=closed:waiting"
+  })
+}
+
 // ## Controllers at the same time
 
 test "of two zones that ask at once and don't both fit, just one opens" {
@@ -267,6 +395,22 @@ test "a zone loses its place to a break that's over before the next reply" {
     first: List<Str> = ["control north 1 1 lawn=open", "control south 1 1 meadow=open"]
     expect send_as_batch(first + interruption)[1].contains("meadow=open")
     expect send("control north 1 4 lawn=open").contains("lawn=closed:waiting")
+  })
+}
+
+test "a hurry that arrives with heartbeats only passes a zone that hasn't been answered yet" {
+  with_east(() => {
+    (lawn, meadow) = ("control north 1 1 lawn=open", "control south 1 1 meadow=open")
+    is_in_time = each(false, true)
+    _ = send_as_batch(
+      if is_in_time { ["hurry meadow", lawn, meadow] } else { [lawn, "hurry meadow", meadow] }
+    )
+    expect send("status main east")
+      == if is_in_time {
+        "main east 70 100 meadow=open lawn=closed:waiting"
+      } else {
+        "main east 60 100 lawn=open meadow=closed:waiting"
+      }
   })
 }
 

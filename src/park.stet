@@ -310,6 +310,13 @@ pub fn Park.valve(self, zone: Name, now: MonotonicTime) -> Valve {
   if @has_room(zone, now) { :open } else { :waiting }
 }
 
+// Moves a zone up its main's line, and returns which of `lines` that is, or none if it's in none.
+pub fn Park.hurry(edit self, zone: Name, now: MonotonicTime) -> Size? {
+  at = try @lines.find_where(line => line.has(zone, now))
+  @lines[at].hurry(zone, now)
+  at
+}
+
 // ## Answers
 
 // What the server holds for one safety device and one zone.

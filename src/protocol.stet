@@ -5,7 +5,11 @@ import ./park { Answer, Valve, timeout }
 import ./status { Query, Report }
 
 // A malformed request may still hold vetoes, which are heard as a heartbeat of their own.
-pub type Request = heartbeat(Heartbeat) | status(Query) | malformed(vetoes: Heartbeat?)
+pub type Request =
+  | heartbeat(Heartbeat)
+  | status(Query)
+  | hurry(zone: Name)
+  | malformed(vetoes: Heartbeat?)
 
 // Returns none for a datagram that doesn't begin as a request does, which mustn't be answered. No
 // reply begins that way, so two servers can't be set to answering each other forever.
@@ -26,7 +30,8 @@ pub fn parse(datagram: [u8]) -> Request? {
     ["status", "senders"] => :status(:senders)
     ["status", "vetoes", zone] => :status(:vetoes(Name.of(zone) else return :malformed(none)))
     ["status", "main", name] => :status(:main(Name.of(name) else return :malformed(none)))
-    ["status", ..] => :malformed(none)
+    ["hurry", zone] => :hurry(Name.of(zone) else return :malformed(none))
+    ["status" | "hurry", ..] => :malformed(none)
     else => none
   }
 }
@@ -96,6 +101,7 @@ pub fn report_text(report: Report) -> Text {
       "main {name} {reserved} {capacity}{pairs_text(line, valve_text)}\n"
     :unknown_zone => "error unknown-zone\n"
     :unknown_main => "error unknown-main\n"
+    :not_in_line => "error not-in-line\n"
     :not_local => "error not-local\n"
   }
 }

@@ -131,6 +131,8 @@ fn reply_to(edit park: Park, pending: Pending) -> Text {
       protocol.answer_text(heartbeat, park.answer(heartbeat, pending.was_fresh, now))
     :status(query) =>
       protocol.report_text(status.report(park, query, pending.peer.endpoint()?.address, now))
+    :hurry(zone) =>
+      protocol.report_text(status.hurry(edit park, zone, pending.peer.endpoint()?.address, now))
     :malformed(_) => protocol.malformed_reply
   }
 }

@@ -1,7 +1,8 @@
-// The reports that an operator can ask for.
+// What an operator can ask for: a report, or that a zone be hurried.
 import addr
 import sockets
 import ./heartbeat { Name }
+import ./line { Line }
 import ./park { Park, Valve }
 
 pub type Query = zones | senders | vetoes(zone: Name) | main(Name)
@@ -14,6 +15,7 @@ pub type Report =
   | main(name: Name, reserved: Int, capacity: Int, line: Map<Name, Valve>)
   | unknown_zone
   | unknown_main
+  | not_in_line
   | not_local
 
 // A query that this machine sends to one of its addresses comes from that address, and not from
@@ -46,9 +48,21 @@ pub fn report(park: Park, query: Query, asker: addr.Addr?, now: MonotonicTime) -
     }
     :main(name) => {
       line = park.lines.first_where(it => it.name == name) else return :unknown_main
-      :main(name, line.reserved(now), line.main.capacity, valves(park, line.zones(now), now))
+      main_report(park, line, now)
     }
   }
+}
+
+// Moves a zone up its line, and reports on its main.
+pub fn hurry(edit park: Park, zone: Name, asker: addr.Addr?, now: MonotonicTime) -> Report {
+  if not is_this_machine(asker) { return :not_local }
+  if not park.layout.zones.has(zone) { return :unknown_zone }
+  at = park.hurry(zone, now) else return :not_in_line
+  main_report(park, park.lines[at], now)
+}
+
+fn main_report(park: Park, line: Line, now: MonotonicTime) -> Report {
+  :main(line.name, line.reserved(now), line.main.capacity, valves(park, line.zones(now), now))
 }
 
 fn valves(park: Park, zones: [Name], now: MonotonicTime) -> Map<Name, Valve> {

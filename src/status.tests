@@ -5,6 +5,7 @@ import tasks
 import server/scenarios { TestHost, host, main_host }
 import ./layout { Layout }
 import ./main
+import ./mains { east_park }
 import ./scene { park_file }
 
 fn report_for(asker: Str) -> Report {
@@ -29,12 +30,12 @@ test "if the machine's addresses can't be listed, only loopback gets a report" w
 // ## On a private network
 
 // Runs the real main on a machine that has an address on the network, as well as loopback.
-fn with_server_on(listen: Str, scenario: fn()) {
+fn with_server_on(listen: Str, park_text: Str, scenario: fn()) {
   settings = "--park park.json --listen {listen}:8090 --data data"
   scenarios.run(
     main.main,
     settings: settings.words().list(),
-    files: [("park.json", park_file)],
+    files: [("park.json", park_text)],
     () => {
       fake_net.Network.set_interfaces([[interface("127.0.0.1"), interface(main_host().address())]])
       scenario()
@@ -61,14 +62,14 @@ fn send_from(machine: TestHost, request: Str) -> Text {
 }
 
 test "a server that listens on the network gives its own machine the status" with scenarios {
-  with_server_on("10.0.0.1", () => {
+  with_server_on("10.0.0.1", park_file, () => {
     expect send_from(main_host(), "status vetoes lawn") == "vetoes lawn"
   })
 }
 
 test "wherever the server listens, any machine is heard, and just its own gets a report"
     with scenarios {
-  with_server_on(each("10.0.0.1", "0.0.0.0", "[::]"), () => {
+  with_server_on(each("10.0.0.1", "0.0.0.0", "[::]"), park_file, () => {
     is_own = each(false, true)
     machine = if is_own { main_host() } else { host("desk") }
     expect send_from(machine, "safety leak 1 1 lawn=veto") == "noted leak 1 1 lawn=veto"
@@ -80,5 +81,22 @@ test "wherever the server listens, any machine is heard, and just its own gets a
     ] {
       expect send_from(machine, query) == if is_own { text } else { "error not-local" }
     }
+  })
+}
+
+test "wherever the server listens, just its own machine can hurry a zone" with scenarios {
+  with_server_on(each("10.0.0.1", "0.0.0.0", "[::]"), east_park, () => {
+    desk = host("desk")
+    _ = send_from(desk, "control north 1 4 lawn=open roses=open")
+    _ = send_from(desk, "control south 1 5 meadow=open")
+    for zone in ["meadow", "pond", "orchard"] {
+      expect send_from(desk, "hurry {zone}") == "error not-local"
+    }
+
+    expect send_from(desk, "hurry Meadow") == "error malformed"
+    expect send_from(main_host(), "status main east")
+      == "main east 0 100 lawn=closed:waiting roses=closed:waiting meadow=closed:waiting"
+    expect send_from(main_host(), "hurry meadow")
+      == "main east 0 100 meadow=closed:waiting lawn=closed:waiting roses=closed:waiting"
   })
 }
