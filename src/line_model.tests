@@ -63,13 +63,13 @@ fn Model.valve(self, zone: Name) -> Text {
   if @reason_to_stay_out(zone) is some(reason) { return "closed:{reason}" }
   if not @is_saved { return "closed:unsaved" }
   main = @mains.first_where(it => it.flows.has(zone)) else return "open"
+  if @has_room(main, zone) { "open" } else { "closed:waiting" }
+}
+
+fn Model.has_room(self, main: ModelMain, zone: Name) -> Bool {
   place = main.line.find(zone) else panic("it's in line")
   counted = Set.of(main.line[..place + 1] + @reserved(main)).keys()
-  if @second >= 10 and counted.sum(it => main.flows[it]) <= main.capacity {
-    "open"
-  } else {
-    "closed:waiting"
-  }
+  @second >= 10 and counted.sum(it => main.flows[it]) <= main.capacity
 }
 
 fn Model.zones_of(self, controller: Name) -> List<Name> {
@@ -104,6 +104,26 @@ fn Model.answer(edit self, controller: Name) -> Text {
 
 fn Model.valves_text(self, listed: [Name]) -> Text {
   listed.map(zone => " {zone}={@valve(zone)}").join("")
+}
+
+fn Model.main_text(self, main: ModelMain) -> Text {
+  reserved = @reserved(main).sum(zone => main.flows[zone])
+  "main {main.name} {reserved} {main.capacity}{@valves_text(main.line)}\n"
+}
+
+// Tries the zone in each place from the front, until every turn that has begun still has room.
+fn Model.hurry(edit self, zone: Name) -> Text {
+  at = @mains.find_where(main => main.line.has(zone)) else return "error not-in-line\n"
+  if @turn_began.has(zone) { return @main_text(@mains[at]) }
+  others = @mains[at].line.filter(it => it != zone)
+  for place in 0..=others.size {
+    @mains[at].line = others[..place] + [zone] + others[place..]
+    if others.all(it => not @turn_began.has(it) or @has_room(@mains[at], it)) {
+      return @main_text(@mains[at])
+    }
+  }
+
+  panic("it cut nobody off where it was")
 }
 
 // ## The comparison
@@ -191,6 +211,12 @@ fn Comparison.report(edit self, edit rng: Rng) {
   )
 }
 
+fn Comparison.hurry(edit self, edit rng: Rng) {
+  zone = zones[rng.below(zones.size)]
+  report = status.hurry(edit @real, zone, addr.parse("127.0.0.1"), @now)
+  expect protocol.report_text(report) == @model.hurry(zone)
+}
+
 fn Comparison.restart(edit self) {
   @real = Park(@real.layout, @real.senders, @now)
   mains = @model.mains.map(main => ModelMain { ..main, line: [] })
@@ -225,11 +251,7 @@ fn Comparison.status(self, query: status.Query) -> Text {
 
 fn Comparison.check(self) {
   expect @status(:zones) == "zones{@model.valves_text(zones)}\n"
-  for main in @model.mains {
-    reserved = @model.reserved(main).sum(zone => main.flows[zone])
-    expect @status(:main(main.name))
-      == "main {main.name} {reserved} {main.capacity}{@model.valves_text(main.line)}\n"
-  }
+  for main in @model.mains { expect @status(:main(main.name)) == @model.main_text(main) }
 }
 
 // Turns and reservations take many steps to play out, so each run is a long one.
@@ -238,8 +260,13 @@ test "the mains agree with the model, whatever arrives" (seed: u64) {
   model = draw_model(edit rng)
   now = Clock.monotonic()
   var both = Comparison { real: Park(model.park_layout(), Map(), now), model, now }
+  hurries_in_ten = rng.below(4)
   for _ in 0..400 {
     both.take_step(edit rng)
     both.check()
+    if rng.below(10) < hurries_in_ten {
+      both.hurry(edit rng)
+      both.check()
+    }
   }
 }

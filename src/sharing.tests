@@ -31,6 +31,7 @@ const east_flows = [60, 70, 30, 40]
 type Step =
   | ask(Zone, Wish, Fate)
   | report(Zone, Wish)
+  | hurry(Zone)
   | deliver_request(Age)
   | deliver_reply(Age)
   | wait_three_seconds
@@ -67,6 +68,7 @@ fn Network.take_step(edit self, step: Step) {
         "safety leak 1 {@reports} {zones[zone]}={if wish is :allow { "clear" } else { "veto" }}"
       )
     }
+    :hurry(zone) => _ = send("hurry {zones[zone]}")
     :deliver_request(age) => if @requests.get(@requests.size - 1 - age) is some(request) {
       @replies.push(send(request))
     }
@@ -133,8 +135,8 @@ test "an open that arrives late still has its water" with scenarios {
 // ## The turns
 
 // Every controller is heard every two seconds. The first `stuck` always ask, and the rest come and
-// go as they like.
-test "every zone that keeps asking gets its turn, and has all of it" (seed: u64) {
+// go as they like. Staff hurry zones at random for the first `hurried_rounds` of 200.
+fn watch_turns(seed: u64, hurried_rounds: Int) {
   var rng = random.new(seed)
   (capacity, turn, stuck) = (1 + rng.below(6), 1 + rng.below(20), 1 + rng.below(4))
   text = park_text(capacity, turn, zones.map(_ => 1 + rng.below(capacity)))
@@ -142,7 +144,7 @@ test "every zone that keeps asking gets its turn, and has all of it" (seed: u64)
   var park = Park(json.decode<Layout>(text), Map(), time)
 
   // Each zone that's ahead may take two seconds to hear, run its turn and two seconds more, and
-  // leave a gap.
+  // leave a gap. While staff keep hurrying, the wait has no limit.
   longest_wait = 10 + 3 * (2 + turn + 2 + 10)
   var waiting_since = List.filled(4, 0), open_since = List<Int?>.filled(4, none)
   for round in 0..200 {
@@ -150,6 +152,7 @@ test "every zone that keeps asking gets its turn, and has all of it" (seed: u64)
     var order = [0, 1, 2, 3]
     rng.shuffle(edit order)
     for at in order {
+      if round < hurried_rounds and rng.below(4) == 0 { _ = park.hurry(zones[rng.below(4)], time) }
       zone = zones[at]
       wish: Wish = if at < stuck or rng.below(8) > 0 { :allow } else { :forbid }
       stamp = Stamp { epoch: 1, number: u64(round) }
@@ -158,7 +161,7 @@ test "every zone that keeps asking gets its turn, and has all of it" (seed: u64)
       park.mark_saved()
       is_open = park.answer(heartbeat, was_fresh, time) is :valves(valves) and valves[zone] is :open
       if wish is :allow and not is_open {
-        expect second - waiting_since[at] <= longest_wait
+        expect second - max(waiting_since[at], 2 * hurried_rounds) <= longest_wait
         if open_since[at] is some(since) { expect second - since >= turn }
       } else {
         waiting_since[at] = second
@@ -169,4 +172,12 @@ test "every zone that keeps asking gets its turn, and has all of it" (seed: u64)
 
     time += 2s
   }
+}
+
+test "every zone that keeps asking gets its turn, and has all of it" (seed: u64) {
+  watch_turns(seed, 0)
+}
+
+test "no hurry cuts a turn short, and once they stop, every zone gets its turn" (seed: u64) {
+  watch_turns(seed, 100)
 }
