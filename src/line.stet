@@ -271,9 +271,52 @@ fn Line.would_cut_off(self, hurried: Member, member: Member, now: MonotonicTime)
   member.is_in_turn(now) and @load(member, now) + extra > @main.capacity
 }
 
+// At most the order differs. No zone has joined or left the line, begun a turn or reserved its
+// flow.
+pub spec fn Line.has_places_of(self, before: Line) -> Bool {
+  @has_reservations_of(before) and every at, member in @members {
+    was = before.members[at].place
+    member.place?.asked_at == was?.asked_at and member.place?.turn_began == was?.turn_began
+  }
+}
+
 // Moves a zone that's in line to the front, or as near to it as cuts off no zone in its turn.
 pub fn Line.hurry(edit self, zone: Name, now: MonotonicTime) {
-  hurried = @members.first_where(it => it.zone == zone) else panic("it's on this main")
+  claim @has_places_of(old self)
+
+  // The other zones keep their order.
+  claim every a, one in @members {
+    every b, other in @members {
+      if one.zone != zone
+          and other.zone != zone
+          and one.place is not none
+          and other.place is not none {
+        (one.order() <= other.order()) == ((old @members)[a].order() <= (old @members)[b].order())
+      }
+    }
+  }
+
+  // Unless its own turn has begun, it only stays behind a zone in its turn, or one ahead of that.
+  claim any moved in @members {
+    moved.zone == zone and every other in @members {
+      if moved.is_in_line(now)
+          and moved.place?.turn_began is none
+          and other.order() < moved.order() {
+        any running in @members {
+          running.is_in_line(now)
+            and running.place?.turn_began is not none
+            and other.order() <= running.order()
+        }
+      }
+    }
+  }
+
+  // No zone is cut off in its turn.
+  claim if (old self).has_room_for_turns(now) { @has_room_for_turns(now) }
+
+  spec before = self
+  at = @members.find_where(it => it.zone == zone) else panic("it's on this main")
+  hurried = @members[at]
   if hurried.is_in_turn(now) { return }
 
   // It goes just after this point in the order. No zone's round is as low as 0.
@@ -281,11 +324,49 @@ pub fn Line.hurry(edit self, zone: Name, now: MonotonicTime) {
   after = at_risk.map(member => member.order()).max() else (0, 0)
 
   // The zones behind that point all step back, which leaves it a round to itself.
-  @rounds += 2
-  for edit member in @members {
+  @rounds = @rounds.checked_add(2) else panic("the rounds have run out")
+  for index, edit member in @members {
     is_behind = member.order() > after
     if edit member.place is some(place) {
-      if member.zone == zone { place.round = after.0 + 1 } else if is_behind { place.round += 2 }
+      if index == at { place.round = after.0 + 1 } else if is_behind { place.round += 2 }
     }
+  }
+
+  prove every index, member in @members {
+    was = before.members[index]
+    if was.place is some(place) {
+      member.order()
+        == (
+          if index == at {
+            after.0 + 1
+          } else if was.order() > after {
+            place.round + 2
+          } else {
+            place.round
+          },
+          was.rank,
+        )
+    }
+  }
+
+  prove every was in before.members {
+    if before.would_cut_off(before.members[at], was, now) { was.order() <= after }
+  }
+
+  prove every index, member in @members {
+    was = before.members[index]
+    if was.is_in_turn(now) and before.fits(was, now) { @fits(member, now) }
+  } by {
+    was = before.members[index]
+    moved = before.members[at]
+    extra = if was.order() > after { moved.flow - moved.flow_against(was, now) } else { 0 }
+    sum_le_each_but_one(
+      @members,
+      before.members,
+      it => it.flow_against(member, now),
+      it => it.flow_against(was, now),
+      at,
+      extra,
+    )
   }
 }

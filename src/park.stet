@@ -312,6 +312,16 @@ pub fn Park.valve(self, zone: Name, now: MonotonicTime) -> Valve {
 
 // Moves a zone up its main's line, and returns which of `lines` that is, or none if it's in none.
 pub fn Park.hurry(edit self, zone: Name, now: MonotonicTime) -> Size? {
+  claim identical(self, Park { ..old self, lines: @lines })
+  claim if result is some(at) { at < @lines.size } else { identical(self, old self) }
+
+  // It reserves nothing, begins or ends no turn, and takes no room from a turn that has begun.
+  claim every at, line in @lines {
+    before = (old @lines)[at]
+    line.has_places_of(before)
+      and (line.has_room_for_turns(now) or not before.has_room_for_turns(now))
+  }
+
   at = try @lines.find_where(line => line.has(zone, now))
   @lines[at].hurry(zone, now)
   at

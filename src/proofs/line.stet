@@ -17,6 +17,27 @@ pub proof fn sum_le_each<A: Exact, B: Exact>(a: [A], b: [B], f: fn(A) -> Int, g:
   if a.size > 0 { sum_le_each(a[..a.size - 1], b[..b.size - 1], f, g) }
 }
 
+// The same, where the item at `odd` may be larger by `extra`.
+proof fn sum_le_each_but_one(
+  a: [Member],
+  b: [Member],
+  f: fn(Member) -> Int,
+  g: fn(Member) -> Int,
+  odd: Int,
+  extra: Int,
+) {
+  require a.size == b.size
+  require every at, item in a {
+    f(item) <= g(b[at]) + if at == odd { extra } else { 0 }
+  }
+
+  claim a.sum(f) <= b.sum(g) + if 0 <= odd < a.size { extra } else { 0 }
+
+  if a.size > 0 {
+    sum_le_each_but_one(a[..a.size - 1], b[..b.size - 1], f, g, odd, extra)
+  }
+}
+
 proof fn turns_after_update(before: Line, after: Line, now: MonotonicTime) {
   claim if after.has_reservations_of(before)
       and after.has_turns_of(before)

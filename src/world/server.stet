@@ -36,6 +36,8 @@ pub fn Server.hear(edit self, heartbeat: Heartbeat, now: MonotonicTime) -> Bool 
   @park.hear(heartbeat, now)
 }
 
+pub fn Server.hurry(edit self, zone: Name, now: MonotonicTime) { _ = @park.hurry(zone, now) }
+
 // A save that fails or times out may still reach the disk.
 pub type SaveOutcome = succeeded | failed | failed_but_written
 

@@ -1,4 +1,4 @@
-// The promises about a main, proved of the server across any heartbeats, saves and
+// The promises about a main, proved of the server across any heartbeats, hurries, saves and
 // restarts. water.stet shows that a valve only runs within ten seconds of an `open` for its zone,
 // and this shows that a main can carry all such zones at once.
 import /src/heartbeat { Heartbeat, Name }
@@ -64,6 +64,8 @@ pub fn Supply.wait_until(edit self, time: MonotonicTime) {
 }
 
 pub fn Supply.hear(edit self, heartbeat: Heartbeat) -> Bool { @server.hear(heartbeat, @now) }
+
+pub fn Supply.hurry(edit self, zone: Name) { @server.hurry(zone, @now) }
 
 pub fn Supply.save(edit self, outcome: SaveOutcome) { @server.save(outcome) }
 

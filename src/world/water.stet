@@ -201,6 +201,9 @@ fn World.said_by_device(self, heartbeat: Heartbeat) -> Wish? {
   if heartbeat.role is :safety and is_listed { heartbeat.wishes.get(@zone) } else { none }
 }
 
+// Staff may hurry this zone or any other.
+pub fn World.hurry(edit self, zone: Name) { @server.hurry(zone, @now) }
+
 pub fn World.save(edit self, outcome: SaveOutcome) {
   @server.save(outcome)
   if outcome is :succeeded { @saved_vetoes = @vetoes.size }
