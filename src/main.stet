@@ -13,6 +13,7 @@ import ./layout { Layout }
 import ./park { Park }
 import ./saved { database }
 import ./serve
+import ./status
 
 // The server starts from all that's in the store, and never starts afresh while it runs.
 claim before serve.run(_, park) {
@@ -26,6 +27,9 @@ claim never uses Udp.reply except [serve.run]
 claim never uses Udp.send
 claim never uses saved_state.Database.change except [saved.save_senders]
 claim never uses Park.mark_saved except [serve.save]
+
+// The only way to hurry a zone is the one that checks who is asking.
+claim never uses Park.hurry except [status.hurry]
 
 data Options is cli.Cli {
   park: cli.File,       // the JSON file that lists the zones, the senders and the mains

@@ -123,6 +123,11 @@ fn reply_to(edit park: Park, pending: Pending) -> Text {
       and result == protocol.answer_text(heartbeat, answer)
   }
 
+  // A hurry is judged by the address that it came from.
+  claim before status.hurry(_, zone, asker, _) {
+    pending.request == :hurry(zone) and asker == pending.peer.endpoint()?.address
+  }
+
   claim if pending.request is :malformed(_) { result == "error malformed\n" }
 
   now = Clock.monotonic()

@@ -21,6 +21,12 @@ pub type Report =
 // A query that this machine sends to one of its addresses comes from that address, and not from
 // loopback.
 fn is_this_machine(asker: addr.Addr?) -> Bool {
+  claim if result {
+    asker?.unmapped() is some(address)
+      and (address.scope() is :loopback
+        or (last Sockets.interfaces returned :ok(own) and any it in own { it.address == address }))
+  }
+
   address = asker?.unmapped() else return false
   if address.scope() is :loopback { return true }
   match Sockets.interfaces() {
@@ -55,6 +61,10 @@ pub fn report(park: Park, query: Query, asker: addr.Addr?, now: MonotonicTime) -
 
 // Moves a zone up its line, and reports on its main.
 pub fn hurry(edit park: Park, zone: Name, asker: addr.Addr?, now: MonotonicTime) -> Report {
+  // Only this machine can hurry a zone, and a refusal changes nothing.
+  claim before Park.hurry(_, _, _) { is_this_machine(asker) returned true }
+  claim if result is not :main(_, _, _, _) { identical(park, old park) }
+
   if not is_this_machine(asker) { return :not_local }
   if not park.layout.zones.has(zone) { return :unknown_zone }
   at = park.hurry(zone, now) else return :not_in_line
