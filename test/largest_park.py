@@ -152,6 +152,14 @@ def share_mains():
     ask("on one main", 2, ["open"] * 250 + ["closed:waiting"] * 250)
     line = pairs(ZONES[:250], "open") + pairs(ZONES[250:], "closed:waiting")
     exchange([(f"status main {name}", f"main {name} 1000000 1000000{line}"), ("status zones", "zones" + line)])
+
+    # No waiting zone can pass those that fill the main, so each goes right behind them.
+    began, running, queued = time.monotonic(), pairs(ZONES[:250], "open"), ZONES[250:]
+    for _ in range(20):
+        queued = queued[-1:] + queued[:-1]
+        line = running + pairs(queued, "closed:waiting")
+        exchange([(f"hurry {queued[0]}", f"main {name} 1000000 1000000{line}")])
+    print(f"on one main, 20 hurries took {time.monotonic() - began:.2f} s")
     report("on one main", 2, "veto")
     report("on one main", 3, "clear")
 
@@ -161,6 +169,8 @@ def share_mains():
     exchange([
         ("control boss 1 1" + pairs(reversed(ZONES), "open"), "valves boss 1 1 10000" + waiting),
         (f"status main {name}", f"main {name} 0 1000000{waiting}"),
+        (f"hurry {ZONES[-1]}", f"main {name} 0 1000000" + pairs(ZONES[-1:] + ZONES[:-1], "closed:waiting")),
+        ("hurry" + " x" * 32751, "error malformed"),
     ])
 
     server.terminate()
