@@ -42,6 +42,22 @@ A veto that counts takes its zone out of line even from a stale or malformed hea
 - A controller should count its watering time only while it's answered `open`.
 - New mains, flows and capacities are only sure to be kept from ten seconds after the restart that reads them.
 
+### Hurrying a zone
+On the server's own machine, `hurry ZONE` moves a zone to the front of its main's line, even ahead of one that was hurried earlier. The others keep their order, and the reply is the main's status. With the main above, paste this in the first ten seconds after a start:
+
+    ask control north 3 1 lawn=open     # valves north 3 1 10000 lawn=closed:waiting roses=closed:idle
+    ask control south 1 1 meadow=open   # valves south 1 1 10000 meadow=closed:waiting
+    ask hurry meadow                    # main east 0 100 meadow=closed:waiting lawn=closed:waiting
+
+- **It never cuts off a zone in its turn.** If going to the front would, the hurried zone goes right behind the last zone whose turn has begun. Had the lawn been running above, the reply would be `main east 60 100 lawn=open meadow=closed:waiting`.
+- A zone that's already at the front, or whose turn has begun, stays as it is.
+- It reserves nothing and begins no turn. The controller finds out at its next heartbeat.
+- The move isn't remembered. Once the zone loses its place or its turn ends, or the server restarts, it's like any other.
+- It works during the wait after a start, and while the disk fails.
+- The zones that it passes wait longer, for as long as others keep being hurried past them.
+
+A refusal changes nothing. It's the first that applies of `error malformed`, `error not-local`, `error unknown-zone` and `error not-in-line`. The last means that the zone is on no main, or isn't in its line just now.
+
 ## The protocol
 A request is one datagram of words, and so is its reply.
 
@@ -53,6 +69,7 @@ A request is one datagram of words, and so is its reply.
 | `status senders` | `senders NAME=live NAME=quiet …` |
 | `status vetoes ZONE` | `vetoes ZONE NAME …`, or `error unknown-zone` |
 | `status main NAME` | `main NAME RESERVED CAPACITY ZONE=VALVE …`, with the total reserved flow and then the line, front first, or `error unknown-main` |
+| `hurry ZONE` | What `status main` gives for the zone's main once it has [moved up](#hurrying-a-zone), or `error unknown-zone` or `error not-in-line` |
 
 EPOCH and NUMBER are unsigned 64-bit numbers. A heartbeat is *fresh* if it has a higher epoch than any other from its sender, or the highest epoch and a higher number. A sender is *quiet* ten seconds after its last fresh heartbeat, or if it has sent none since the server started. A heartbeat may name up to 500 zones. A zone that a controller leaves out is closed, and one that a safety device leaves out stays as it was.
 
@@ -72,7 +89,7 @@ EPOCH and NUMBER are unsigned 64-bit numbers. A heartbeat is *fresh* if it has a
 | `unsaved NAME EPOCH NUMBER` | A safety heartbeat has taken effect, but isn't on disk yet |
 | `unknown NAME EPOCH NUMBER` | The park file has no such sender in that role |
 | `error malformed` | The request was ignored, apart from any vetoes that could be read (see below). A datagram that doesn't begin as a request does gets no reply |
-| `error not-local` | Only the server's own machine may ask for the status, from any of its addresses |
+| `error not-local` | Only the server's own machine may ask for the status or hurry a zone, from any of its addresses |
 
 ### Vetoes in a stale heartbeat
 A veto counts even in a stale heartbeat, unless its device is live and has cleared that zone in a newer one. So while a device is quiet, every veto in its name counts, whatever its epoch and number, and a replacement that starts from a lower epoch can stop the water. The reply is still `stale`, the device stays quiet, and its latest epoch and number don't move. Only a fresh clear lifts a veto. That leaves three limits:
@@ -93,7 +110,7 @@ So a veto that counts stops the water at the next heartbeat that's answered in t
 
 ## How it's checked
 ### Proved of the water
-src/world/ joins the server's real rules and saved data to a controller that does what's asked above. Requests and replies may be late, repeated or lost, saves may fail, either side may restart, and the park file may change. For any zone and any controller:
+src/world/ joins the server's real rules and saved data to a controller that does what's asked above. Requests and replies may be late, repeated or lost, saves may fail, either side may restart, staff may hurry any zone, and the park file may change. For any zone and any controller:
 - Water only runs on a request for it that the controller sent since it last restarted, and less than ten seconds ago. That holds even if the server has never heard of the new epoch.
 - Ten seconds after the server hears a veto, fresh or late, the water is off. It's off sooner if the controller obeys the reply to a heartbeat that it sent after that. It stays off until a newer clear arrives in the same device's name. If the device was quiet, that holds whatever the veto's epoch and number, and until its next fresh clear. This doesn't cover a live device's veto that's older than a clear which has already arrived, a veto whose device or zone isn't in the park file, or one that the server stopped before saving.
 - If a fresh heartbeat from the zone's controller is saved and answered at once, the water runs exactly when it asks for that, nobody vetoes the zone, and the answer isn't `closed:waiting`. Only a zone on a main gets that answer.
@@ -107,7 +124,8 @@ These proofs stop at values, and don't cover the text of a packet. They're about
 The rules, in src/park.stet, src/line.stet and src/sender.stet:
 - A controller is answered `open` exactly when the zone is its own, nobody vetoes it, the heartbeat was fresh and is still its newest, it asked for water less than ten seconds ago, nothing is waiting to be saved, and any main that it's on has room. If only the room is missing, it's answered `closed:waiting`. That there's room whenever the rules above say so is only tested.
 - An `open` on a main is only given ten seconds or more after a start. It reserves the zone's flow, and no heartbeat takes that back.
-- A zone that's still asked for in time, and isn't vetoed, keeps its place until its turn is over.
+- A zone that's still asked for in time, and isn't vetoed, keeps its place until its turn is over. Only a hurry moves it or puts another ahead of it.
+- A hurry changes no veto, request, reservation or turn, and the other zones keep their order. It takes no room from a zone whose turn has begun. A waiting zone passes at least all that are behind the last such zone, so with none, it goes to the front. That it passes the rest whenever the main can carry them is only tested.
 - A fresh veto from a listed device on a listed zone always counts. A late one counts exactly when the device is quiet or the server holds no newer clear of that zone from it, and a fresh clear is held until it's replaced. A veto ends exactly when the same device clears that zone in a fresh heartbeat, while both are listed.
 - There's no veto or clear that a listed device didn't send.
 - A heartbeat that isn't fresh, or that has only vetoes, lifts no veto, and starts or renews no request for water. So it opens no zone that's on no main, and keeps none open for longer. That it can only make room on a main by a veto is only tested. Vetoes are all that src/protocol.stet takes from a request that it finds malformed.
@@ -123,17 +141,18 @@ The loop, in src/main.stet and src/serve.stet:
 - The server starts with all the senders that are in the store, and with every zone closed.
 - Changes only count as saved once a save of those very changes has succeeded.
 - The rules get a heartbeat with the clock's time, and a reply to it is the text of their answer. They also get the vetoes that were read from a malformed request, whose reply is always `error malformed`.
+- A zone is only hurried for a datagram whose source address is loopback or one of this machine's. A hurry that's refused changes nothing.
 
 The proofs take Stet's store at its word, that a change which succeeds is on disk and is there at the next start.
 
 ### Only tested
 - Reading requests and writing replies. That includes telling which requests are malformed, and finding every veto in one.
 - That the loop hears and answers every request that arrives, and carries all that it has heard from one request to the next.
-- The order of a line, and that every zone which stays in it gets its turn.
+- The order of a line, and that every zone which stays in it gets its turn once others stop being hurried past it.
 - That the store really keeps epochs and vetoes through a kill, a power loss and a bad disk.
-- Reading the park file, the reason that's given for a closed valve, the status and who may ask for it, and the log.
+- Reading the park file, the reason that's given for a closed valve, the status and who may ask for it, finding a hurried zone's line, the reply to a hurry, and the log.
 
 The tests run the real server on a simulated network and disk. src/valve.tests has the controller from the proofs talk to it in the real text, and watches the valve while packets are delayed, repeated and lost. src/model.tests compares the rules with a model, across restarts and changes to the park file. src/malformed.tests checks that a heartbeat with generated mistakes has the same effect as its vetoes alone. src/line_model.tests compares the mains with a model of their own, and src/sharing.tests watches what their valves draw and how long each zone waits. A script runs the largest park through the built program, with no mains, with 500, and with every zone on one.
 
 ## The code
-The rules are in park.stet, with what's saved about each sender in sender.stet, each main's line in line.stet, and a count of each zone's vetoes in tally.stet. heartbeat.stet, layout.stet and protocol.stet define the messages, the park file and their text, and status.stet the reports. serve.stet is the loop around them, and saved.stet the store. src/world/ and src/proofs/ are only there for the proofs and tests, and aren't built into the server.
+The rules are in park.stet, with what's saved about each sender in sender.stet, each main's line in line.stet, and a count of each zone's vetoes in tally.stet. heartbeat.stet, layout.stet and protocol.stet define the messages, the park file and their text, and status.stet the reports and who may hurry a zone. serve.stet is the loop around them, and saved.stet the store. src/world/ and src/proofs/ are only there for the proofs and tests, and aren't built into the server.
