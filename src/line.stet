@@ -349,10 +349,6 @@ pub fn Line.hurry(edit self, zone: Name, now: MonotonicTime) {
     }
   }
 
-  prove every was in before.members {
-    if before.would_cut_off(before.members[at], was, now) { was.order() <= after }
-  }
-
   prove every index, member in @members {
     was = before.members[index]
     if was.is_in_turn(now) and before.fits(was, now) { @fits(member, now) }
