@@ -141,7 +141,7 @@ The loop, in src/main.stet and src/serve.stet:
 - The server starts with all the senders that are in the store, and with every zone closed.
 - Changes only count as saved once a save of those very changes has succeeded.
 - The rules get a heartbeat with the clock's time, and a reply to it is the text of their answer. They also get the vetoes that were read from a malformed request, whose reply is always `error malformed`.
-- A zone is only hurried for a datagram whose source address is loopback or one of this machine's. A hurry that's refused changes nothing.
+- A zone is only hurried if the asker's address, which the reply goes to, is loopback or one of this machine's. A hurry that's refused changes nothing.
 
 The proofs take Stet's store at its word, that a change which succeeds is on disk and is there at the next start.
 

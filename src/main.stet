@@ -30,6 +30,7 @@ claim never uses Park.mark_saved except [serve.save]
 
 // The only way to hurry a zone is the one that checks who is asking.
 claim never uses Park.hurry except [status.hurry]
+claim never uses status.hurry except [serve.reply_to]
 
 data Options is cli.Cli {
   park: cli.File,       // the JSON file that lists the zones, the senders and the mains
