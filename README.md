@@ -112,23 +112,30 @@ So a veto that counts stops the water at the next heartbeat that's answered in t
 ### Proved of the water
 src/world/ joins the server's real rules and saved data to a controller that does what's asked above. Requests and replies may be late, repeated or lost, saves may fail, either side may restart, staff may hurry any zone, and the park file may change. For any zone and any controller:
 - Water only runs on a request for it that the controller sent since it last restarted, and less than ten seconds ago. That holds even if the server has never heard of the new epoch.
-- Ten seconds after the server hears a veto, fresh or late, the water is off. It's off sooner if the controller obeys the reply to a heartbeat that it sent after that. It stays off until a newer clear arrives in the same device's name. If the device was quiet, that holds whatever the veto's epoch and number, and until its next fresh clear. This doesn't cover a live device's veto that's older than a clear which has already arrived, a veto whose device or zone isn't in the park file, or one that the server stopped before saving.
+- Ten seconds after the server hears a veto, fresh or late, the water is off. It's off sooner if the controller obeys the reply to a heartbeat that it sent after that.
+- After a veto, the water stays off until a newer clear arrives in the same device's name. If the device was quiet when its veto came, it stays off at least until the next fresh clear, whatever the veto's epoch and number.
 - If a fresh heartbeat from the zone's controller is saved and answered at once, the water runs exactly when it asks for that, nobody vetoes the zone, and the answer isn't `closed:waiting`. Only a zone on a main gets that answer.
 - A valve only runs within ten seconds of an `open` for its zone, and the flows of all such zones on a main never add up to more than its capacity. This doesn't cover the first ten seconds after a restart with a changed park file.
-- Once a zone has been answered `open`, its main has room for it as long as it keeps its place in line.
+- Once a zone has been answered `open`, its main has room for it until its turn ends or it leaves the line.
 - A restart brings back each sender's epoch, number, vetoes and clears just as they were, unless that sender was waiting to be saved. They're never older than when a heartbeat was last answered `open` or `noted`.
 
-These proofs stop at values, and don't cover the text of a packet. They're about a stand-in for the server's loop, which takes the same steps in any order. They suppose that nobody forges the controller's packets, that it saves its epoch, that its clock keeps time, and that the data folder isn't lost. **No real controller or valve is checked,** since none is part of this program.
+The promises about vetoes leave out three kinds:
+- One that the server stopped before saving.
+- One whose device or zone isn't in the park file.
+- One from a live device, if a newer clear from it has already arrived.
+
+These proofs are about what packets mean, and not their text. They use a stand-in for the server's loop, which takes the same steps in any order. They suppose that nobody forges the controller's packets, that it saves its epoch, that its clock keeps time, and that the data folder is never lost or swapped for a copy. **No real controller or valve is checked,** since none is part of this program.
 
 ### Proved of the server
 The rules, in src/park.stet, src/line.stet and src/sender.stet:
-- A controller is answered `open` exactly when the zone is its own, nobody vetoes it, the heartbeat was fresh and is still its newest, it asked for water less than ten seconds ago, nothing is waiting to be saved, and any main that it's on has room. If only the room is missing, it's answered `closed:waiting`. That there's room whenever the rules above say so is only tested.
-- An `open` on a main is only given ten seconds or more after a start. It reserves the zone's flow, and no heartbeat takes that back.
+- A controller is answered `open` exactly when the zone is its own, nobody vetoes it, the heartbeat was fresh and is still its newest, it asked for water less than ten seconds ago, nothing is waiting to be saved, and the zone needn't wait for its main. If only the main is in the way, it's answered `closed:waiting`.
+- No zone on a main opens in the first ten seconds after a start. An `open` reserves the zone's flow, and no heartbeat takes that back.
 - A zone that's still asked for in time, and isn't vetoed, keeps its place until its turn is over. Only a hurry moves it or puts another ahead of it.
-- A hurry changes no veto, request, reservation or turn, and the other zones keep their order. It takes no room from a zone whose turn has begun. A waiting zone passes at least all that are behind the last such zone, so with none, it goes to the front. That it passes the rest whenever the main can carry them is only tested.
+- A hurry changes no veto, request, reservation or turn, and takes no room from a zone whose turn has begun.
+- When a waiting zone is moved up, the others keep their order. It goes to the front if no zone is in its turn, and otherwise no further back than right behind the last that is.
 - A fresh veto from a listed device on a listed zone always counts. A late one counts exactly when the device is quiet or the server holds no newer clear of that zone from it, and a fresh clear is held until it's replaced. A veto ends exactly when the same device clears that zone in a fresh heartbeat, while both are listed.
-- There's no veto or clear that a listed device didn't send.
-- A heartbeat that isn't fresh, or that has only vetoes, lifts no veto, and starts or renews no request for water. So it opens no zone that's on no main, and keeps none open for longer. That it can only make room on a main by a veto is only tested. Vetoes are all that src/protocol.stet takes from a request that it finds malformed.
+- Every veto and clear was sent in a listed device's name.
+- A stale or malformed heartbeat lifts no veto, and starts or renews no request for water. So away from the mains, it opens no zone, and keeps none open for longer.
 - A heartbeat changes no other sender's epoch, number, vetoes, clears or request.
 - A device is answered `noted` exactly when its heartbeat was fresh and is still its newest, and nothing is waiting to be saved. The vetoes in that answer are exactly its own on the park's zones.
 - A listed sender is answered `stale` exactly when its heartbeat was a repeat or a newer one has arrived, and is given its latest epoch and number.
@@ -140,17 +147,22 @@ The store, in src/saved.stet. These two are also checked on every save:
 The loop, in src/main.stet and src/serve.stet:
 - The server starts with all the senders that are in the store, and with every zone closed.
 - Changes only count as saved once a save of those very changes has succeeded.
-- The rules get a heartbeat with the clock's time, and a reply to it is the text of their answer. They also get the vetoes that were read from a malformed request, whose reply is always `error malformed`.
-- A zone is only hurried if the asker's address, which the reply goes to, is loopback or one of this machine's. A hurry that's refused changes nothing.
+- Each heartbeat is judged by those rules at the clock's time, and its reply is their answer.
+- Nothing but vetoes is taken from a malformed request, and its reply is always `error malformed`.
+- A zone is only hurried if the request's source address is one of this machine's. An address can be forged, so the network has to drop packets that do that.
+- A hurry that's refused changes nothing.
 
 The proofs take Stet's store at its word, that a change which succeeds is on disk and is there at the next start.
 
 ### Only tested
 - Reading requests and writing replies. That includes telling which requests are malformed, and finding every veto in one.
 - That the loop hears and answers every request that arrives, and carries all that it has heard from one request to the next.
-- The order of a line, and that every zone which stays in it gets its turn once others stop being hurried past it.
+- **That a zone on a main gets its water.** A zone that has room is never told to wait, so it isn't cut off in its turn. Every zone that stays in line gets its turn, once others stop being hurried past it.
+- The order of a line, and that a stale or malformed heartbeat can only make room on a main by a veto.
+- **That `hurry ZONE` moves that zone when it should.** That includes passing running zones whenever the main can carry them, never moving backward, and staying put if its own turn has begun.
+- That the server gives the rules the right time at a start, and for a hurry. The ten-second wait rests on the first, and so does a main's capacity across a restart.
 - That the store really keeps epochs and vetoes through a kill, a power loss and a bad disk.
-- Reading the park file, the reason that's given for a closed valve, the status and who may ask for it, finding a hurried zone's line, the reply to a hurry, and the log.
+- Reading the park file, the reason that's given for a closed valve, the status and who may ask for it, the reply to a hurry, and the log.
 
 The tests run the real server on a simulated network and disk. src/valve.tests has the controller from the proofs talk to it in the real text, and watches the valve while packets are delayed, repeated and lost. src/model.tests compares the rules with a model, across restarts and changes to the park file. src/malformed.tests checks that a heartbeat with generated mistakes has the same effect as its vetoes alone. src/line_model.tests compares the mains with a model of their own, and src/sharing.tests watches what their valves draw and how long each zone waits. A script runs the largest park through the built program, with no mains, with 500, and with every zone on one.
 
