@@ -26,3 +26,36 @@ Each was seen, and the worst come first. The park is the ticket's, with a second
 9. **A new main can be overdrawn for ten seconds.** Open the lawn and the meadow with no main, and restart with the ticket's park. Their leases still allow 130 liters a minute, while `status main east` gives `main east 0 100`.
 
 NOTES.md also says that a forged source address can hurry a zone. That wasn't tried, since it needs another machine.
+
+## 2027-01-06, second review, of aa393f0
+**Three bugs found.** All need the largest park, and none was seen in a small one. The review above still stands, and its gaps aren't repeated here.
+
+### Bugs, worst first
+The park has 500 zones, each with its own controller, 500 devices and no mains, and every name has 32 characters. At *full load*, every sender sends a heartbeat each two seconds, spread evenly, and each device clears all 500 zones. `STET_MEMORY=256M` gives the server the memory that README.md asks for. To *rename* zones, stop the server, change their names in the park file, start it on the same data, and have the senders use the new names. The park never has more than 500 zones.
+
+1. **Once zones have been renamed, the server runs out of memory and dies, which can lose a veto.**
+   - Input: with `STET_MEMORY=256M`, run at full load, rename 100 zones, and run at full load again. Make writes fail, by `prlimit --pid PID --fsize=1:unlimited`. The last device sends `safety DEVICE 2 1 ZONE=veto`, gets `unsaved`, and goes silent, while the rest carry on.
+   - Right answer: the server keeps serving, with that zone `closed:vetoed`, and saves the veto when the disk works again. README.md says that 256 MB is enough for the largest park, even while the disk is failing, and NOTES.md that vetoes still take effect then.
+   - What it did: within about two seconds it exited with 101, logging `tasks are being stopped at the limit of 256 MB`. After a restart on a good disk, the vetoed zone was answered `open`. It died in all three tries, and never without the renaming.
+   - It also dies on a good disk. Rename all 500 zones twice, with one heartbeat from each device after each start. In the last round, 429 got `noted` and 17 `unsaved`, and then it exited with 101. Four more starts on that data each died before all the devices had been heard.
+2. **Malformed heartbeats can kill the server.**
+   - Input: with `STET_MEMORY=256M`, each device sends `safety DEVICE 1 1` clearing all 500 zones. Then each sends `safety DEVICE 1 2 z0=veto z1=veto … z5899=veto`, which is 64 KB and names no zone of the park. Each waits for the reply to the one before.
+   - Right answer: `error malformed` 500 times, and the server carries on. README.md allows for a heartbeat with more than 500 zone words, and NOTES.md says that a veto for an unlisted zone leaves no trace.
+   - What it did: it answered 328 of them, and then exited with 101 at the memory limit, so no valve got an answer. It would take faulty firmware in most devices, or one stranger who knows their names.
+3. **After enough renaming, the server never recovers from a passing disk failure, however much memory it has.**
+   - Input: with no memory limit, rename all 500 zones five times, with a heartbeat from each device after each start. At full load, make writes fail with ENOSPC for about 15 seconds, and then let them work. Few parks will be renamed so often.
+   - Right answer: saving and watering resume, as they did after three and four renamings. NOTES.md's rule 5 gives a zone water when nothing stands in the way.
+   - What it did: 30 seconds later, on a good disk, every reply was still `unsaved` or `closed:unsaved`. A new veto got `unsaved`, the server exited with 1 when it was stopped, and after a restart that zone was answered `open`. In a run with seven renamings, the log kept saying that a change `wrote more than 67108864 bytes`.
+
+### What else was tried
+All of this ran against the built program on loopback, and showed nothing wrong.
+- Faults injected into its system calls for 150 seconds: failing syncs, writes that fail with ENOSPC, EIO or EROFS, and syncs that take 25 seconds. Each time it recovered at once, and the vetoes that it had heard outlasted a kill. It also starts on a failing disk, with every zone closed.
+- The largest park in 256 MB with no renaming, through failing syncs, a full disk, hanging syncs and a kill. It peaked at 162 MB. It also survived failing writes with 100 devices renamed, and after every controller had named all 500 zones.
+- Data that was saved by the build of 0e637db, from before there were mains. Its epochs and vetoes were kept.
+- Numbers with signs, leading zeros or other digits, Unicode spaces, and names such as `open`, `control` and `1`. Park files with a byte order mark, fractions, a repeated key that's escaped, or two documents.
+- SIGTERM and SIGINT during a flood of junk or of full-sized datagrams, and a log pipe that's never read, or is closed.
+
+There was still no second machine, so `not-local` and forged addresses weren't tried. Nor was a container's memory limit, in place of `STET_MEMORY`.
+
+### One more gap for the owner
+10. **After a sync hangs, a dead controller can look live.** With the lawn running and the meadow waiting, north sent one last heartbeat during a hang. When that ended, 22 seconds later, the status gave `north=live` and `main east 60 100 lawn=open meadow=closed:waiting`. The lease had run out, so no water would run, but the meadow is kept waiting and staff are misled for ten seconds. NOTES.md says only that controllers go quiet and lose their places.
