@@ -1,60 +1,11 @@
 #!/usr/bin/env python3
 # Runs the built server on real sockets, with the most zones, senders and mains, and the longest names.
-# The test runner sets PROGRAM and PORT, and starts this in an empty folder.
-import json
-import os
-import socket
-import subprocess
 import time
 
-ADDRESS = ("127.0.0.1", int(os.environ["PORT"]))
+from harness import CONTROLLERS, DEVICES, ZONES, client, exchange, launch, names, pairs, restart, start, stop
+
 LAST = 2**64 - 1
-
-
-def names(kind):
-    return [f"{kind}-{i:03}".ljust(32, "x") for i in range(500)]
-
-
-ZONES, CONTROLLERS, DEVICES, STRANGERS = map(names, ["zone", "controller", "device", "stranger"])
-MAINS = names("main")
-servers = []
-client = socket.socket(socket.AF_INET, socket.SOCK_DGRAM)
-client.settimeout(30)
-client.connect(ADDRESS)
-
-
-def launch(zones, devices, **more):
-    with open("park.json", "w") as file:
-        json.dump({"zones": zones, "safety_devices": devices, **more}, file)
-    options = ["--park", "park.json", "--listen", "%s:%d" % ADDRESS, "--data", "data"]
-    servers.append(subprocess.Popen([os.environ["PROGRAM"], *options], stdout=subprocess.PIPE))
-    return servers[-1]
-
-
-def start(zones, **more):
-    server = launch(zones, DEVICES, **more)
-    assert server.stdout.readline() == b"ready\n"
-    return server
-
-
-def restart(server, zones, **more):
-    server.kill()
-    server.wait()
-    return start(zones, **more)
-
-
-def pairs(keys, value):
-    return "".join(f" {key}={value}" for key in keys)
-
-
-# Sends requests in bursts that the sockets' buffers can hold, and checks each reply.
-def exchange(cases, burst=1):
-    for at in range(0, len(cases), burst):
-        for request, _ in cases[at : at + burst]:
-            client.send(request.encode())
-        for request, expected in cases[at : at + burst]:
-            reply = client.recv(65535).decode()
-            assert reply == expected + "\n", f"{request[:99]} got {reply[:200]}"
+STRANGERS, MAINS = names("stranger"), names("main")
 
 
 def main():
@@ -108,8 +59,7 @@ def main():
     server = restart(server, one_each)
     exchange([(f"safety {device} 2 2", f"noted {device} 2 2{vetoes}")])
 
-    server.terminate()
-    assert server.wait(30) == 0
+    stop(server)
 
 
 def water_main(zones, flow):
@@ -173,13 +123,8 @@ def share_mains():
         ("hurry" + " x" * 32751, "error malformed"),
     ])
 
-    server.terminate()
-    assert server.wait(30) == 0
+    stop(server)
 
 
-try:
-    main()
-    share_mains()
-finally:
-    for server in servers:
-        server.kill()
+main()
+share_mains()
