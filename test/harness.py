@@ -1,10 +1,15 @@
 # Helpers for the scripts that run the built server with the largest park.
 # The test runner sets PROGRAM and PORT, and starts each script in an empty folder.
 import atexit
+import contextlib
+import itertools
 import json
 import os
+import resource
 import socket
 import subprocess
+import threading
+import time
 
 ADDRESS = ("127.0.0.1", int(os.environ["PORT"]))
 
@@ -19,17 +24,25 @@ client.settimeout(30)
 client.connect(ADDRESS)
 
 
+def relay_log(server):
+    while text := os.read(server.stderr.fileno(), 65536):
+        os.write(2, text)
+
+
 def launch(zones, devices, **more):
     with open("park.json", "w") as file:
         json.dump({"zones": zones, "safety_devices": devices, **more}, file)
     options = ["--park", "park.json", "--listen", "%s:%d" % ADDRESS, "--data", "data"]
-    server = subprocess.Popen([os.environ["PROGRAM"], *options], stdout=subprocess.PIPE)
+    server = subprocess.Popen([os.environ["PROGRAM"], *options], stdout=subprocess.PIPE, stderr=subprocess.PIPE)
     atexit.register(server.kill)
+
+    # The log goes through a pipe, so that it still works while the server can't write to files.
+    threading.Thread(target=relay_log, args=[server], daemon=True).start()
     return server
 
 
-def start(zones, **more):
-    server = launch(zones, DEVICES, **more)
+def start(zones, devices=DEVICES, **more):
+    server = launch(zones, devices, **more)
     assert server.stdout.readline() == b"ready\n"
     return server
 
@@ -57,3 +70,72 @@ def exchange(cases, burst=1):
         for request, expected in cases[at : at + burst]:
             reply = client.recv(65535).decode()
             assert reply == expected + "\n", f"{request[:99]} got {reply[:200]}"
+
+
+# All the senders share one series of numbers, so a new stamp is always fresh.
+numbers = itertools.count(1)
+
+
+def stamp():
+    return f"1 {next(numbers)}"
+
+
+# Each device in turn says `word` of every zone.
+def report_all(devices, zones, word):
+    fresh, words = stamp(), pairs(zones, word)
+    exchange([(f"safety {name} {fresh}{words}", f"noted {name} {fresh}{words}") for name in devices])
+
+
+# Sends fresh heartbeats until a reply has `wanted` in it, since a busy server may drop some.
+def await_reply(server, sender, words, wanted, seconds=20):
+    deadline, reply = time.monotonic() + seconds, "no reply"
+    with socket.socket(socket.AF_INET, socket.SOCK_DGRAM) as own:
+        own.settimeout(2)
+        while wanted not in reply:
+            assert server.poll() is None, f"the server exited with {server.returncode}"
+            assert time.monotonic() < deadline, f"{sender} wanted {wanted}, and got {reply[:200]}"
+            own.sendto(f"{sender} {stamp()} {words}".encode(), ADDRESS)
+            with contextlib.suppress(TimeoutError):
+                reply = own.recv(65535).decode()
+
+
+# Every sender but the last device and the first two controllers, which the scripts speak for, sends
+# a heartbeat each two seconds. Each device clears every zone.
+@contextlib.contextmanager
+def full_load(zones, devices):
+    clears, done = pairs(zones, "clear"), threading.Event()
+    senders = []
+    for (zone, controller), device in zip(zones.items(), devices):
+        senders += [(f"control {controller}", f" {zone}=open"), (f"safety {device}", clears)]
+    del senders[-1], senders[2], senders[0]
+
+    def send():
+        with socket.socket(socket.AF_INET, socket.SOCK_DGRAM) as own:
+            began = time.monotonic()
+            for sent, (sender, words) in enumerate(itertools.cycle(senders)):
+                if done.wait(began + 2 * sent / len(senders) - time.monotonic()):
+                    return
+                own.sendto(f"{sender} {stamp()}{words}".encode(), ADDRESS)
+
+    thread = threading.Thread(target=send)
+    thread.start()
+    try:
+        yield
+    finally:
+        done.set()
+        thread.join()
+
+
+@contextlib.contextmanager
+def failing_writes(server):
+    soft, hard = resource.prlimit(server.pid, resource.RLIMIT_FSIZE)
+    resource.prlimit(server.pid, resource.RLIMIT_FSIZE, (1, hard))
+    yield
+    assert server.poll() is None, f"the server exited with {server.returncode}"
+    resource.prlimit(server.pid, resource.RLIMIT_FSIZE, (soft, hard))
+
+
+def expect_only_first_zone_vetoed(server, zones):
+    (first, its_controller), (second, other_controller) = list(zones.items())[:2]
+    await_reply(server, f"control {other_controller}", f"{second}=open", f"{second}=open")
+    await_reply(server, f"control {its_controller}", f"{first}=open", f"{first}=closed:vetoed")
