@@ -40,6 +40,13 @@ pub type Park {
   // The request that counts is always the newest one that has been heard from its sender.
   claim every name, contact in @contacts { @latest(name) == contact.heartbeat.stamp }
 
+  // Of names that have left the park file, only stamps and vetoes take up room.
+  claim every name: Name, zone: Name {
+    if @verdict(name, zone)?.wish == :allow {
+      @layout.safety_devices.has(name) and @layout.zones.has(zone)
+    }
+  }
+
   // Nothing that's known of a sender goes back or is forgotten.
   claim every method {
     every name: Name { follows(@senders.get(name), (old @senders).get(name)) }
