@@ -17,6 +17,7 @@
 10. A zone that stays in line is never cut off in its turn to make room for another.
 11. Only the server's own machine can hurry a zone.
 12. Hurrying never gives water to a zone that's vetoed, or that its controller isn't asking for.
+13. Renaming never lifts a veto, or makes a stale heartbeat fresh.
 
 ## Other rules
 - The network is private, and senders don't sign in. Anyone who can reach the port can speak in a sender's name, which includes lifting its veto.
@@ -26,7 +27,7 @@
 - Whether a device is live is judged as its veto arrives. A veto that was ignored doesn't begin to count when the device goes quiet, but its next repeat does.
 - A malformed heartbeat's vetoes are heard even if they're all on unlisted zones, so a fresh one still moves its device's epoch and number, and makes it live.
 - A name keeps its epoch, number and vetoes when it leaves the park file or changes its role. A heartbeat that's answered `unknown` leaves no trace, and nor does a veto or a clear for a zone that isn't listed.
-- Taking a device or a zone out of the park file doesn't lift a veto.
+- A device that becomes a controller has left the park file as a device, so its clears are forgotten.
 - For now, an operator lifts a veto in its device's name. So once that name has used the highest possible epoch and number, its vetoes can't be lifted.
 - To lift a dead device's veto, keep it listed, and send `safety NAME 0 0`, whose `stale` reply gives its latest epoch and number. Then send a clear in its name with that same epoch and the next number. Go no higher, or if the device comes back, it can lift nothing until it catches up, and its vetoes on that zone are ignored for ten seconds after that clear.
 - While the disk fails, vetoes and new epochs still take effect, and every zone is closed. The server tries to save each second. If it's stopped first, it exits with 1, and what wasn't saved is lost as if it had never arrived.

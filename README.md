@@ -23,6 +23,11 @@ Then paste this into bash, in another terminal:
     ask control north 2 2 lawn=open   # valves north 2 2 10000 lawn=open roses=closed:idle
     ask status zones                  # zones lawn=open roses=closed:idle meadow=closed:quiet
 
+### Renaming
+When a zone or a device leaves the park file, the next start forgets its clears. So if it comes back, an older veto may count. Vetoes, epochs and numbers are never forgotten.
+
+Earlier versions kept every clear. Their data still opens, but its first start may need more memory.
+
 ## Water mains
 Zones that share a main take turns, so that they never draw more than it can carry. Add the mains to park.json like this:
 
@@ -117,7 +122,7 @@ src/world/ joins the server's real rules and saved data to a controller that doe
 - If a fresh heartbeat from the zone's controller is saved and answered at once, the water runs exactly when it asks for that, nobody vetoes the zone, and the answer isn't `closed:waiting`. Only a zone on a main gets that answer.
 - A valve only runs within ten seconds of an `open` for its zone, and the flows of all such zones on a main never add up to more than its capacity. This doesn't cover the first ten seconds after a restart with a changed park file.
 - Once a zone has been answered `open`, its main has room for it until its turn ends or it leaves the line.
-- A restart brings back each sender's epoch, number, vetoes and clears just as they were, unless that sender was waiting to be saved. They're never older than when a heartbeat was last answered `open` or `noted`.
+- A restart brings back each sender's epoch, number, vetoes and clears just as they were, unless that sender was waiting to be saved. They're never older than when a heartbeat was last answered `open` or `noted`. The exception is a clear whose device or zone isn't in the new park file, which is forgotten.
 
 The promises about vetoes leave out three kinds:
 - One that the server stopped before saving.
@@ -133,8 +138,8 @@ The rules, in src/park.stet, src/line.stet and src/sender.stet:
 - A zone that's still asked for in time, and isn't vetoed, keeps its place until its turn is over. Only a hurry moves it or puts another ahead of it.
 - A hurry changes no veto, request, reservation or turn, and takes no room from a zone whose turn has begun.
 - When a waiting zone is moved up, the others keep their order. It goes to the front if no zone is in its turn, and otherwise no further back than right behind the last that is.
-- A fresh veto from a listed device on a listed zone always counts. A late one counts exactly when the device is quiet or the server holds no newer clear of that zone from it, and a fresh clear is held until it's replaced. A veto ends exactly when the same device clears that zone in a fresh heartbeat, while both are listed.
-- Every veto and clear was sent in a listed device's name.
+- A fresh veto from a listed device on a listed zone always counts. A late one counts exactly when the device is quiet or the server holds no newer clear of that zone from it, and a fresh clear is held until it's replaced, or its device or zone leaves the park file. A veto ends exactly when the same device clears that zone in a fresh heartbeat, while both are listed.
+- Every veto and clear was sent in a listed device's name. No clear is held for a device or a zone that isn't listed now.
 - A stale or malformed heartbeat lifts no veto, and starts or renews no request for water. So away from the mains, it opens no zone, and keeps none open for longer.
 - A heartbeat changes no other sender's epoch, number, vetoes, clears or request.
 - A device is answered `noted` exactly when its heartbeat was fresh and is still its newest, and nothing is waiting to be saved. The vetoes in that answer are exactly its own on the park's zones.
@@ -142,10 +147,10 @@ The rules, in src/park.stet, src/line.stet and src/sender.stet:
 
 The store, in src/saved.stet. These two are also checked on every save:
 - No change makes a sender's epoch and number go back.
-- No change forgets a veto or a clear, or replaces it with an older one. A clear only replaces a veto if it's newer.
+- No change forgets a veto, or replaces a veto or a clear with an older one. A clear only replaces a veto if it's newer.
 
 The loop, in src/main.stet and src/serve.stet:
-- The server starts with all the senders that are in the store, and with every zone closed.
+- The server starts with every zone closed, and with all that's in the store except the clears of names that have left.
 - Changes only count as saved once a save of those very changes has succeeded.
 - Each heartbeat is judged by those rules at the clock's time, and its reply is their answer.
 - Nothing but vetoes is taken from a malformed request, and its reply is always `error malformed`.

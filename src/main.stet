@@ -15,9 +15,9 @@ import ./saved { database }
 import ./serve
 import ./status
 
-// The server starts from all that's in the store, and never starts afresh while it runs.
+// The server starts from what's in the store, and never starts afresh while it runs.
 claim before serve.run(_, park) {
-  last saved.load_senders returned loaded and identical(park.senders, loaded)
+  last saved.load_senders returned loaded and park.starts_from(loaded)
 }
 
 claim before Park.new(_, _, _) { not Park.new called }
@@ -41,6 +41,7 @@ data Options is cli.Cli {
 fn serve_until_stopped(address: net.Address, park_layout: Layout) {
   // The mains' wait begins once the store is open, since no earlier server can be answering then.
   var park = Park(park_layout, saved.load_senders(), Clock.monotonic())
+  serve.save_pruning(edit park)
   _serving = serving.begin()
   socket = net.listen_udp(address.host, address.port)
   Console.line("ready")

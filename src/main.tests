@@ -3,7 +3,10 @@ import tasks
 import server/scenarios {
   checkpoint, move_clock, run_command, send_sigterm, set_disk_fault, wait, write_file,
 }
-import ./scene { Stop, arguments, park_file, restart_after, send, send_as_batch, with_server }
+import ./mains { east_park }
+import ./scene {
+  Stop, arguments, park_file, restart_after, send, send_as_batch, with_park, with_server,
+}
 
 with scenarios
 
@@ -456,6 +459,30 @@ test "a zone that leaves the park file comes back with its veto, and its control
     restart_with(park_file)
     expect send("control south 1 9 meadow=open") == "stale south 1 9 2 1"
     expect send("control south 2 2 meadow=open") == "valves south 2 2 10000 meadow=closed:vetoed"
+  })
+}
+
+test "a veto and an epoch outlast the renaming of their zone and their device" {
+  with_park(east_park, () => {
+    expect send("safety leak 5 1 orchard=veto") == "noted leak 5 1 orchard=veto"
+    restart_with(east_park.replace("orchard", "grove").replace("leak", "drip"))
+    expect send("safety drip 1 1 grove=clear") == "noted drip 1 1 grove=clear"
+    restart_with(east_park)
+    expect send("safety leak 4 9 orchard=clear") == "stale leak 4 9 5 1"
+    expect send("control south 1 1 orchard=open")
+      == "valves south 1 1 10000 meadow=closed:idle orchard=closed:vetoed"
+  })
+}
+
+test "whatever fails as a renamed device's clears are forgotten, its veto and its epoch are kept" {
+  with_server(() => {
+    _ = send("safety leak 5 1 lawn=clear meadow=veto")
+    write_file("park.json", park_file.replace("leak", "drip"))
+    simulate(() => restart_after(:kill))
+    write_file("park.json", park_file)
+    restart_after(:power_loss)
+    expect send("safety leak 4 9 meadow=clear") == "stale leak 4 9 5 1"
+    expect send("status zones") == "zones lawn=closed:quiet roses=closed:quiet meadow=closed:vetoed"
   })
 }
 

@@ -87,6 +87,7 @@ type Model {
   second: Int = 0,
   restarts: Int = 0,
   file: ParkFile = :usual,
+  restart_files: List<ParkFile> = [],  // The one that each restart read.
 }
 
 fn Model.is_quiet(self, who: Who) -> Bool {
@@ -129,14 +130,26 @@ fn Arrival.verdict(self, zone: Zone) -> Word {
   }
 }
 
+// Whether a restart between the two arrivals found the device or the zone out of the park file.
+fn Model.left_between(self, earlier: Arrival, later: Arrival, zone: Zone) -> Bool {
+  earlier.restarts < later.restarts
+    and @restart_files[earlier.restarts..later.restarts].any(
+      file => file.controller(zone) is none or not file.lists(later.packet.who, :device)
+    )
+}
+
 // A veto gives way to a newer clear that was fresh. If its device was quiet, the clear has to have
-// come after it.
+// come after it. An earlier clear doesn't outlast its device's or its zone's place in the park
+// file.
 fn Model.is_lifted(self, index: Int, zone: Zone) -> Bool {
   veto = @arrivals[index]
   first = if veto.was_quiet { index } else { 0 }
-  @arrivals[first..].any(
-    it => it.was_newest and it.packet.supersedes(veto.packet) and it.verdict(zone) is :yes
-  )
+  @arrivals[first..].any(it => {
+    it.was_newest
+      and it.packet.supersedes(veto.packet)
+      and it.verdict(zone) is :yes
+      and not @left_between(it, veto, zone)
+  })
 }
 
 fn Model.vetoes(self, who: Who, zone: Zone) -> Bool {
@@ -180,10 +193,14 @@ type Comparison {
   now: MonotonicTime,
 }
 
-fn Comparison.hear_and_save(edit self, heard: Heartbeat) -> Bool {
-  was_fresh = @real.hear(heard, @now)
+fn Comparison.save(edit self) {
   for name, changed in @real.unsaved_senders() { @disk[name] = changed }
   @real.mark_saved()
+}
+
+fn Comparison.hear_and_save(edit self, heard: Heartbeat) -> Bool {
+  was_fresh = @real.hear(heard, @now)
+  @save()
   was_fresh
 }
 
@@ -212,7 +229,9 @@ fn Comparison.deliver_with_bad_word(edit self, packet: Packet) {
 fn Comparison.restart(edit self, file: ParkFile) {
   @model.restarts += 1
   @model.file = file
+  @model.restart_files.push(file)
   @real = start_park(file, @disk, @now)
+  @save()
 }
 
 fn compare(steps: [Step]) {
@@ -289,6 +308,18 @@ test "the park agrees with the model when the park file changes, and changes bac
       }
     }
   }
+}
+
+// Random steps seldom make a device live again before its late veto.
+test "the park agrees with the model on which clears outlast a change to the park file" {
+  clear = Packet { who: :leak, epoch: 1, number: 1, lawn: :yes, meadow: :yes }
+  compare([
+    :deliver(clear),
+    :restart_with(each(ParkFile.all)),
+    :restart_with(:usual),
+    :deliver(Packet { ..clear, number: 2, lawn: :nothing, meadow: :nothing }),
+    :deliver(Packet { ..clear, number: 0, lawn: :no, meadow: :no }),
+  ])
 }
 
 fn asks_for_lawn(number: Small) -> List<Step> {

@@ -3,7 +3,7 @@
 import ./heartbeat { Heartbeat, Name, Stamp }
 import ./layout { Layout }
 import ./line { Line }
-import ./sender { Sender, Verdict, follows, newest, says }
+import ./sender { Sender, Verdict, follows, is_pruned_from, newest, says }
 import ./tally { Tally }
 
 // A sender is quiet once this long has passed since its last fresh heartbeat.
@@ -47,7 +47,7 @@ pub type Park {
     }
   }
 
-  // Nothing that's known of a sender goes back or is forgotten.
+  // Once the server has started, nothing that's known of a sender goes back or is forgotten.
   claim every method {
     every name: Name { follows(@senders.get(name), (old @senders).get(name)) }
   }
@@ -66,21 +66,37 @@ spec fn Park.has_cleared_since(self, name: Name, zone: Name, stamp: Stamp) -> Bo
   @senders.get(name) is some(sender) and sender.has_cleared_since(zone, stamp)
 }
 
-// Starts from the senders that were saved.
+// Whether it has every saved stamp and veto, and every clear whose device and zone are listed.
+pub spec fn Park.starts_from(self, saved: Map<Name, Sender>) -> Bool {
+  every name: Name {
+    is_pruned_from(@senders.get(name), saved.get(name), name, @layout)
+  }
+}
+
+// Starts from the senders that were saved. Any that lose a clear are due to be saved again.
 pub fn Park.new(
   take park_layout: Layout,
   take senders: Map<Name, Sender>,
   now: MonotonicTime,
 ) -> Park {
-  claim identical(result.senders, old senders) and result.unsaved.is_empty()
+  claim result.starts_from(old senders)
+  claim every name: Name {
+    result.unsaved.has(name) == not identical(result.senders.get(name), (old senders).get(name))
+  }
+
   claim identical(result.layout, old park_layout)
 
   // No zone is open after a restart, until a heartbeat arrives.
   claim result.contacts.is_empty()
   claim every line in result.lines { line.started_at == now and line.has_room_for_turns(now) }
 
+  var unsaved = Set<Name>()
+  for name, edit sender in senders {
+    if sender.prune(name, park_layout) { unsaved.add(name) }
+  }
+
   lines = park_layout.mains.map((name, main) => Line(name, main, park_layout, now))
-  Park { layout: park_layout, tally: Tally(senders), senders, lines }
+  Park { layout: park_layout, tally: Tally(senders), senders, unsaved, lines }
 }
 
 // Whether the park file lists the heartbeat's sender, in the role that it speaks in.

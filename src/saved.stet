@@ -3,7 +3,8 @@ import server/rules
 import server/saved_state
 import server/store
 import ./heartbeat { Name }
-import ./sender { Sender, follows }
+import ./layout { Layout }
+import ./sender { Sender, covers, follows }
 
 pub type State { senders: store.Table<Name, Sender> = store.Table() }
 pub State is store.Tables
@@ -32,15 +33,18 @@ fn stamp_moves_forward(was: Sender?, now: Sender?) -> Bool {
   now?.latest is some(later) and later >= earlier
 }
 
-// If a veto's stamp went back, an older clear could end it. If a clear were forgotten, an older
-// veto could come back. Of a veto and a clear with the same stamp, the veto counts as the newer.
+// If a veto's stamp went back, an older clear could end it. Of a veto and a clear with the same
+// stamp, the veto counts as the newer. Which clears may be forgotten depends on the park file, so
+// that's left to the claims of `put_senders`.
 fn verdicts_are_kept(was: Sender?, now: Sender?) -> Bool {
   earlier = was else return true
   earlier.verdicts.all((zone, verdict) => {
-    now?.verdicts.get(zone) is some(later)
-      and (later == verdict
+    match now?.verdicts.get(zone) {
+      some(later) => later == verdict
         or later.stamp > verdict.stamp
-        or (later.stamp == verdict.stamp and later.wish is :forbid))
+        or (later.stamp == verdict.stamp and later.wish is :forbid)
+      none => verdict.wish is :allow
+    }
   })
 }
 
@@ -61,42 +65,51 @@ pub spec fn State.holds_exactly(self, senders: Map<Name, Sender>) -> Bool {
 }
 
 // Returns once the senders are on disk.
-pub fn save_senders(senders: Map<Name, Sender>) {
+pub fn save_senders(senders: Map<Name, Sender>, park_layout: Layout) {
   claim if succeeds { saved_state.Database.change returned _ }
 
   database.change(rules.no_caller(), (state, tx) => {
-    claim state.has_taken(senders, old state)
+    claim state.has_taken(senders, old state, park_layout)
 
     for name, sender in senders {
       log_vetoes(edit tx, name, state.senders.get(name) else Sender(), sender)
     }
 
-    state.put_senders(senders)
+    state.put_senders(senders, park_layout)
   })
 }
 
+// Rewrites the store's files. Until then, a start still reads the rows that have been replaced.
+pub fn compact() { database.erase_removed_data() }
+
 // The park is never behind the store, so catching up changes nothing. But it means that the rules
 // hold whatever this is given, and whatever an earlier save that failed has left behind.
-pub fn State.put_senders(edit self, senders: Map<Name, Sender>) {
+pub fn State.put_senders(edit self, senders: Map<Name, Sender>, park_layout: Layout) {
   claim every name: Name {
-    follows(@row(name), (old self).row(name)) and follows(@row(name), senders.get(name))
+    covers(@row(name), (old self).row(name), name, park_layout)
+      and follows(@row(name), senders.get(name))
   }
 
-  claim @has_taken(senders, old self)
+  claim @has_taken(senders, old self, park_layout)
 
   for name, sender in senders {
     var row = copy sender
-    if @senders.get(name) is some(stored) { row.catch_up(stored) }
+    if @senders.get(name) is some(stored) { row.catch_up(stored, name, park_layout) }
     @senders.put(name, row)
   }
 }
 
 // Whether each sender that wasn't behind the store is saved just as it is, and no other row
 // changed.
-spec fn State.has_taken(self, senders: Map<Name, Sender>, before: State) -> Bool {
+spec fn State.has_taken(
+  self,
+  senders: Map<Name, Sender>,
+  before: State,
+  park_layout: Layout,
+) -> Bool {
   every name: Name {
     if senders.get(name) is some(sender) {
-      if follows(sender, before.row(name)) { identical(@row(name), some(sender)) }
+      if covers(sender, before.row(name), name, park_layout) { identical(@row(name), some(sender)) }
     } else {
       identical(@row(name), before.row(name))
     }

@@ -139,6 +139,47 @@ pub fn Sender.hear(edit self, heartbeat: Heartbeat, park_layout: Layout, is_quie
   }
 }
 
+// ## Names that have left the park file
+
+// A clear only serves to shut out older vetoes, so forgetting one can't turn the water on.
+fn Verdict.is_obsolete(self, device: Name, zone: Name, park_layout: Layout) -> Bool {
+  @wish is :allow and not (park_layout.safety_devices.has(device) and park_layout.zones.has(zone))
+}
+
+// Whether this is the other record, less the clears whose device or zone isn't in the park file.
+pub spec fn Sender.is_pruned_from(self, whole: Sender, name: Name, park_layout: Layout) -> Bool {
+  @latest == whole.latest and every zone: Name {
+    if whole.vetoes(zone)
+        or (park_layout.safety_devices.has(name) and park_layout.zones.has(zone)) {
+      @verdicts.get(zone) == whole.verdicts.get(zone)
+    } else {
+      not @verdicts.has(zone)
+    }
+  }
+}
+
+// The same, where a sender that has never been heard has no record.
+pub spec fn is_pruned_from(kept: Sender?, whole: Sender?, name: Name, park_layout: Layout) -> Bool {
+  match whole {
+    some(was) => kept is some(now) and now.is_pruned_from(was, name, park_layout)
+    none => kept is none
+  }
+}
+
+// Forgets the obsolete clears, and returns whether there were any. `name` is this sender's.
+pub fn Sender.prune(edit self, name: Name, park_layout: Layout) -> Bool {
+  claim @is_pruned_from(old self, name, park_layout)
+  claim result == not identical(self, old self)
+
+  if not @verdicts.any((zone, verdict) => verdict.is_obsolete(name, zone, park_layout)) {
+    return false
+  }
+
+  // Unlike `retain`, this gives the memory back.
+  @verdicts = @verdicts.filter((zone, verdict) => not verdict.is_obsolete(name, zone, park_layout))
+  true
+}
+
 // ## Earlier and later records
 
 // Whether this record is at least as new as another, in its stamp and about every zone.
@@ -154,18 +195,42 @@ pub spec fn follows(later: Sender?, earlier: Sender?) -> Bool {
   if earlier is some(was) { later is some(now) and now.follows(was) } else { true }
 }
 
+// Like `follows`, except that this record may lack an obsolete clear.
+pub spec fn Sender.covers(self, earlier: Sender, name: Name, park_layout: Layout) -> Bool {
+  (if earlier.latest is some(stamp) { @latest is some(latest) and latest >= stamp } else { true })
+    and every zone, verdict in earlier.verdicts {
+      match @verdicts.get(zone) {
+        some(own) => not verdict.outranks(own)
+        none => verdict.is_obsolete(name, zone, park_layout)
+      }
+    }
+}
+
+pub spec fn covers(later: Sender?, earlier: Sender?, name: Name, park_layout: Layout) -> Bool {
+  if earlier is some(was) {
+    later is some(now) and now.covers(was, name, park_layout)
+  } else {
+    true
+  }
+}
+
 fn Verdict.outranks(self, other: Verdict) -> Bool {
   @stamp > other.stamp or (@stamp == other.stamp and @wish is :forbid and other.wish is :allow)
 }
 
-// Takes on whatever is newer in another record of the same sender.
-pub fn Sender.catch_up(edit self, other: Sender) {
-  claim @follows(other) and @follows(old self)
-  claim if (old self).follows(other) { identical(self, old self) }
+// Takes on whatever is newer in another record of the same sender, but brings back no clear that
+// `prune` has forgotten.
+pub fn Sender.catch_up(edit self, other: Sender, name: Name, park_layout: Layout) {
+  claim @covers(other, name, park_layout) and @follows(old self)
+  claim if (old self).covers(other, name, park_layout) { identical(self, old self) }
 
   if other.latest is some(stamp) and @is_fresh(stamp) { @latest = stamp }
   for zone, verdict in other.verdicts {
-    if @verdicts.get(zone) is some(own) and not verdict.outranks(own) { continue }
-    @verdicts[zone] = verdict
+    is_news = match @verdicts.get(zone) {
+      some(own) => verdict.outranks(own)
+      none => not verdict.is_obsolete(name, zone, park_layout)
+    }
+
+    if is_news { @verdicts[zone] = verdict }
   }
 }

@@ -21,6 +21,17 @@ data Datagram { peer: net.Peer, bytes: List<u8> }
 // A request that has been heard, and is waiting for its reply.
 data Pending { peer: net.Peer, request: Request, was_fresh: Bool }
 
+// Drops from the disk what a new park has forgotten, so that the next start needs no memory for it.
+// If the disk is failing, `run` goes on trying to save.
+pub fn save_pruning(edit park: Park) {
+  if park.is_saved() { return }
+  save(edit park, true)
+  if not park.is_saved() { return }
+  tasks.uncanceled(save_timeout, () => saved.compact()) catch e {
+    Log.line("can't compact the data, so the next start may need more memory: {e}")
+  }
+}
+
 // Serves until the task is canceled.
 pub fn run(socket: net.Socket, edit park: Park) {
   claim before Udp.reply(_, peer, bytes) {
@@ -100,11 +111,14 @@ fn hear(edit park: Park, peer: net.Peer, take request: Request) -> Pending {
 fn save(edit park: Park, was_saved: Bool) {
   // The park is only marked as saved once the store has taken the very senders that were unsaved.
   claim before Park.mark_saved(marked) {
-    last saved.save_senders(written) returned _ and identical(written, marked.unsaved_senders())
+    last saved.save_senders(written, _) returned _ and identical(written, marked.unsaved_senders())
   }
 
   if park.is_saved() { return }
-  tasks.uncanceled(save_timeout, () => saved.save_senders(park.unsaved_senders())) catch e {
+  tasks.uncanceled(
+    save_timeout,
+    () => saved.save_senders(park.unsaved_senders(), park.layout),
+  ) catch e {
     if was_saved { Log.line("can't save, so every zone is closed: {e}") }
     return
   }

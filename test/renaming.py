@@ -1,6 +1,7 @@
 #!/usr/bin/env python3
 # The largest park fits in the memory that README.md asks for, however often it's renamed.
 import os
+import pathlib
 import time
 
 from harness import CONTROLLERS, DEVICES, ZONES, await_reply, expect_only_first_zone_vetoed, failing_writes
@@ -26,6 +27,11 @@ def rename_zones():
     for renamings in range(8):
         zones = dict(zip(names(f"zone{renamings}"), CONTROLLERS))
         server = start(zones)
+
+        # A start reads all that's in the files, so what's forgotten has to leave them too.
+        old_name = f"zone{renamings - 1}-".encode()
+        assert not any(old_name in file.read_bytes() for file in pathlib.Path("data").glob("state*"))
+
         report_all(DEVICES, zones, "clear")
         if renamings < 7:
             stop(server)

@@ -4,13 +4,14 @@ import /src/heartbeat { Heartbeat, Name }
 import /src/layout { Layout }
 import /src/park { Answer, Park }
 import /src/saved { State }
-import /src/sender { Sender, follows }
+import /src/sender { Sender, covers, follows, is_pruned_from }
 
 pub type Server {
   pub readonly park: Park,
   pub readonly disk: State,
 
-  // The senders as they were at the last answer that opened a valve or noted a safety heartbeat.
+  // The senders as they were at the last answer that opened a valve or noted a safety heartbeat,
+  // or at the last restart if that was later.
   pub readonly answered: Map<Name, Sender> = Map(),
 
   // When each zone was last answered `open`. Unlike the park, this remembers across a restart.
@@ -18,7 +19,7 @@ pub type Server {
 }
   // The disk is only behind the park about the senders that are due to be saved.
   claim every name: Name {
-    follows(@park.senders.get(name), @disk.row(name))
+    covers(@park.senders.get(name), @disk.row(name), name, @park.layout)
       and (@park.unsaved.has(name) or identical(@park.senders.get(name), @disk.row(name)))
   }
 
@@ -44,7 +45,7 @@ pub type SaveOutcome = succeeded | failed | failed_but_written
 pub fn Server.save(edit self, outcome: SaveOutcome) {
   claim if outcome is :succeeded { @park.is_saved() and @disk.holds_exactly(@park.senders) }
 
-  if outcome is not :failed { @disk.put_senders(@park.unsaved_senders()) }
+  if outcome is not :failed { @disk.put_senders(@park.unsaved_senders(), @park.layout) }
   if outcome is :succeeded { @park.mark_saved() }
 }
 
@@ -89,11 +90,19 @@ fn is_promise(answer: Answer) -> Bool {
 // The server is stopped or killed, and starts again, perhaps with another park file.
 pub fn Server.restart(edit self, take park_layout: Layout, now: MonotonicTime) {
   // It comes back knowing just what it knew of each sender, unless that was waiting to be saved.
+  // All that it forgets is the clears whose device or zone isn't in the new park file.
   claim every name: Name {
     if not (old @park).unsaved.has(name) {
-      identical(@park.senders.get(name), (old @park).senders.get(name))
+      is_pruned_from(@park.senders.get(name), (old @park).senders.get(name), name, park_layout)
     }
   }
 
+  // Even a sender that was waiting comes back from a record that's as new as any answer.
+  claim every name: Name {
+    is_pruned_from(@park.senders.get(name), @disk.row(name), name, park_layout)
+      and follows(@disk.row(name), (old @answered).get(name))
+  }
+
   @park = Park(park_layout, @disk.all_senders(), now)
+  @answered = @park.senders
 }
