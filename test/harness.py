@@ -24,9 +24,11 @@ client.settimeout(30)
 client.connect(ADDRESS)
 
 
+# This leaves out the lines about vetoes, of which there can be millions.
 def relay_log(server):
-    while text := os.read(server.stderr.fileno(), 65536):
-        os.write(2, text)
+    for line in server.stderr:
+        if not line.startswith(b"veto on "):
+            os.write(2, line)
 
 
 def launch(zones, devices, **more):
