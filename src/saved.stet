@@ -4,7 +4,7 @@ import server/saved_state
 import server/store
 import ./heartbeat { Name }
 import ./layout { Layout }
-import ./sender { Sender, covers, follows }
+import ./sender { Sender, covers, fits_one_save, follows }
 
 pub type State { senders: store.Table<Name, Sender> = store.Table() }
 pub State is store.Tables
@@ -66,6 +66,8 @@ pub spec fn State.holds_exactly(self, senders: Map<Name, Sender>) -> Bool {
 
 // Returns once the senders are on disk.
 pub fn save_senders(senders: Map<Name, Sender>, park_layout: Layout) {
+  // A save that's too large for the store, the memory or its time limit would fail at every retry.
+  proved require fits_one_save(senders)
   claim if succeeds { saved_state.Database.change returned _ }
 
   database.change(rules.no_caller(), (state, tx) => {
