@@ -3,6 +3,7 @@
 ## Open questions about the spec
 - **Should a hurry cut off a zone in its turn?** A hurried zone is to go to the front, but if the main can't carry it as well as the zones whose turns have begun, that would close one of them, against rule 10. For now the rule wins. In just that case, the hurried zone goes right behind the last zone whose turn has begun. So it also stays behind any that are ahead of that one, even if they were hurried earlier.
 - **Should there be a limit on hurrying?** Each hurry puts off the zones that it passes. Rule 9 holds after any number of them, but staff or a script that never stop hurrying other zones can keep one waiting for as long as they go on. For now there's no limit, since none was given.
+- **Could one device ever hold a million vetoes?** A sender is saved as one row, and the store refuses a row of over 64 MiB, which would keep every zone closed, against rule 14. It takes over 2,000 renamings of all 500 zones, each while the same device vetoes them all. For now that's taken not to happen.
 
 ## Rules that must always hold
 1. A zone under a veto gets no water, however many requests say open.
@@ -18,6 +19,7 @@
 11. Only the server's own machine can hurry a zone.
 12. Hurrying never gives water to a zone that's vetoed, or that its controller isn't asking for.
 13. Renaming never lifts a veto, or makes a stale heartbeat fresh.
+14. Once the disk works again, a running server saves every standing veto, and watering resumes.
 
 ## Other rules
 - The network is private, and senders don't sign in. Anyone who can reach the port can speak in a sender's name, which includes lifting its veto.

@@ -9,7 +9,7 @@ park.json gives each zone's controller, and lists the safety devices, any of whi
 
 The data folder keeps the epochs and the vetoes. After the first run, set `DATA_THERE=1`, so that the server refuses to start if it's missing. **Senders don't sign in, so listen only on a private network.**
 
-Every fresh heartbeat is synced to disk before it's answered, so the disk has to sync in well under a second. The largest park, with every device naming every zone, writes about 15 MB a second. Give it 256 MB of memory: it uses 85 MB, and twice that while the disk is failing.
+Every fresh heartbeat is synced to disk before it's answered, so the disk has to sync in well under a second. The largest park, with every device naming every zone, writes about 15 MB a second. Give it 256 MB of memory: it uses 85 MB, and up to 140 MB while the disk is failing or just after a [renaming](#renaming).
 
 Then paste this into bash, in another terminal:
 
@@ -24,7 +24,14 @@ Then paste this into bash, in another terminal:
     ask status zones                  # zones lawn=open roses=closed:idle meadow=closed:quiet
 
 ### Renaming
-When a zone or a device leaves the park file, the next start forgets its clears. So if it comes back, an older veto may count. Vetoes, epochs and numbers are never forgotten.
+When a zone or a device leaves the park file, the next start forgets its clears. So if it comes back, an older veto may count. Vetoes, epochs and numbers are never forgotten, and those of names that have left come on top of the 256 MB:
+
+| For each | Add | It uses about |
+|-|-|-|
+| Controller or device that has left | 1 KB | 350 bytes |
+| Standing veto whose zone or device has left | 500 bytes | 200 to 350 bytes |
+
+So renaming all of the largest park's senders adds 1 MB. Renaming its zones adds nothing if they're clear, and 125 MB if every device vetoes every zone. A device's vetoes are all written with each of its heartbeats, so it's best to lift them before a renaming.
 
 Earlier versions kept every clear. Their data still opens, but its first start may need more memory.
 
@@ -122,6 +129,7 @@ src/world/ joins the server's real rules and saved data to a controller that doe
 - If a fresh heartbeat from the zone's controller is saved and answered at once, the water runs exactly when it asks for that, nobody vetoes the zone, and the answer isn't `closed:waiting`. Only a zone on a main gets that answer.
 - A valve only runs within ten seconds of an `open` for its zone, and the flows of all such zones on a main never add up to more than its capacity. This doesn't cover the first ten seconds after a restart with a changed park file.
 - Once a zone has been answered `open`, its main has room for it until its turn ends or it leaves the line.
+- Once saves succeed, everything that's waiting gets saved, however many saves that takes.
 - A restart brings back each sender's epoch, number, vetoes and clears just as they were, unless that sender was waiting to be saved. They're never older than when a heartbeat was last answered `open` or `noted`. The exception is a clear whose device or zone isn't in the new park file, which is forgotten.
 
 The promises about vetoes leave out three kinds:
@@ -152,6 +160,7 @@ The store, in src/saved.stet. These two are also checked on every save:
 The loop, in src/main.stet and src/serve.stet:
 - The server starts with every zone closed, and with all that's in the store except the clears of names that have left.
 - Changes only count as saved once a save of those very changes has succeeded.
+- One save holds at most 130,000 senders, vetoes and clears in all, unless it's of a single sender.
 - Each heartbeat is judged by those rules at the clock's time, and its reply is their answer.
 - Nothing but vetoes is taken from a malformed request, and its reply is always `error malformed`.
 - A zone is only hurried if the request's source address is one of this machine's. An address can be forged, so the network has to drop packets that do that.
@@ -167,6 +176,8 @@ The proofs take Stet's store at its word, that a change which succeeds is on dis
 - **That `hurry ZONE` moves that zone when it should.** That includes passing running zones whenever the main can carry them, never moving backward, and staying put if its own turn has begun.
 - That the server gives the rules the right time at a start, and for a hurry. The ten-second wait rests on the first, and so does a main's capacity across a restart.
 - That the store really keeps epochs and vetoes through a kill, a power loss and a bad disk.
+- That the loop keeps trying to save, and that the store takes a large backlog once the disk works.
+- That the largest park fits in 256 MB. What's added for names that have left was only measured by hand.
 - Reading the park file, the reason that's given for a closed valve, the status and who may ask for it, the reply to a hurry, and the log.
 
 The tests run the real server on a simulated network and disk. src/valve.tests has the controller from the proofs talk to it in the real text, and watches the valve while packets are delayed, repeated and lost. src/model.tests compares the rules with a model, across restarts and changes to the park file. src/malformed.tests checks that a heartbeat with generated mistakes has the same effect as its vetoes alone. src/line_model.tests compares the mains with a model of their own, and src/sharing.tests watches what their valves draw and how long each zone waits. A script runs the largest park through the built program, with no mains, with 500, and with every zone on one.

@@ -168,7 +168,7 @@ fn Comparison.next_stamp(edit self) -> Text {
 fn Comparison.deliver(edit self, request: Str, is_answered: Bool = true) -> Text {
   some(:heartbeat(heard) | :malformed(some(heard))) = protocol.parse(request) else return ""
   was_fresh = @real.hear(heard, @now)
-  if @model.is_saved { @real.mark_saved() }
+  if @model.is_saved { @real.mark_saved(@real.next_save()) }
   @model.vetoed = zones.filter(zone => @real.is_vetoed(zone))
   @model.form_lines()
   if is_answered {
@@ -232,7 +232,7 @@ fn Comparison.take_step(edit self, edit rng: Rng) {
     }
     5..=24 => {
       @model.is_saved = true
-      @real.mark_saved()
+      @real.mark_saved(@real.next_save())
     }
     25..=29 => @epoch += 1
     30..=41 => @report(edit rng)

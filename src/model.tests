@@ -194,8 +194,9 @@ type Comparison {
 }
 
 fn Comparison.save(edit self) {
-  for name, changed in @real.unsaved_senders() { @disk[name] = changed }
-  @real.mark_saved()
+  senders = @real.next_save()
+  for name, changed in senders { @disk[name] = changed }
+  @real.mark_saved(senders)
 }
 
 fn Comparison.hear_and_save(edit self, heard: Heartbeat) -> Bool {

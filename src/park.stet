@@ -3,7 +3,9 @@
 import ./heartbeat { Heartbeat, Name, Stamp }
 import ./layout { Layout }
 import ./line { Line }
-import ./sender { Sender, Verdict, follows, is_pruned_from, newest, says }
+import ./sender {
+  Sender, Verdict, fits_one_save, follows, is_pruned_from, max_save_size, newest, says,
+}
 import ./tally { Tally }
 
 // A sender is quiet once this long has passed since its last fresh heartbeat.
@@ -258,25 +260,46 @@ fn asked_at(
 
 pub fn Park.is_saved(self) -> Bool { @unsaved.is_empty() }
 
-pub fn Park.unsaved_senders(self) -> Map<Name, Sender> {
-  claim every name: Name {
-    if @unsaved.has(name) {
-      identical(result.get(name), @senders.get(name))
-    } else {
-      not result.has(name)
+// Whether each of these senders is waiting to be saved, and is just as the park has it.
+pub spec fn Park.has_unsaved(self, senders: Map<Name, Sender>) -> Bool {
+  every name: Name {
+    if senders.has(name) {
+      @unsaved.has(name) and identical(senders.get(name), @senders.get(name))
     }
   }
-
-  @senders.filter((name, _) => @unsaved.has(name))
 }
 
-// Call this once all of `unsaved_senders` are on disk.
-pub fn Park.mark_saved(edit self) {
-  claim @unsaved.is_empty() and identical(@senders, old @senders)
-  claim identical(@contacts, old @contacts) and identical(@layout, old @layout)
-  claim identical(@lines, old @lines)
+// As many of the unsaved senders as one save can take.
+pub fn Park.next_save(self) -> Map<Name, Sender> {
+  claim @has_unsaved(result) and fits_one_save(result)
+  claim result.is_empty() == @unsaved.is_empty()
 
-  @unsaved.clear()
+  var senders = Map<Name, Sender>(), room = max_save_size
+  for name in @unsaved {
+    invariant 0 <= room <= max_save_size - senders.values().sum(sender => 1 + sender.verdicts.size)
+
+    sender = @senders.get(name) else panic("an unsaved sender has a record")
+    size = 1 + sender.verdicts.size
+    if size <= room or senders.is_empty() { senders[name] = sender }
+    if size > room { break }
+    room -= size
+  }
+
+  senders
+}
+
+// Call this once the senders from `next_save` are on disk.
+pub fn Park.mark_saved(edit self, senders: Map<Name, Sender>) {
+  claim identical(self, Park { ..old self, unsaved: @unsaved })
+  claim every name: Name {
+    @unsaved.has(name) == ((old @unsaved).has(name) and not senders.has(name))
+  }
+
+  claim every name, _ in senders {
+    if (old @unsaved).has(name) { @unsaved.size < old @unsaved.size }
+  }
+
+  for name, _ in senders { @unsaved.swap_remove(name) }
 }
 
 // ## Valves

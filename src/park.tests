@@ -16,7 +16,7 @@ fn new_park() -> Park { Park(sample_layout(), Map(), start) }
 fn Park.send(edit self, request: Str, after: Duration = 0s) {
   some(:heartbeat(heartbeat)) = protocol.parse(request) else panic("it isn't a heartbeat")
   _ = @hear(heartbeat, start + after)
-  @mark_saved()
+  @mark_saved(@next_save())
 }
 
 fn Park.lawn(self, after: Duration = 0s) -> Valve { @valve("lawn", start + after) }
@@ -137,7 +137,7 @@ fn park_with_main() -> Park {
 fn Park.ask(edit self, request: Str, after: Duration = 0s) -> Text {
   some(:heartbeat(heartbeat)) = protocol.parse(request) else panic("it isn't a heartbeat")
   was_fresh = @hear(heartbeat, start + after)
-  @mark_saved()
+  @mark_saved(@next_save())
   protocol.answer_text(heartbeat, @answer(heartbeat, was_fresh, start + after))
 }
 

@@ -109,21 +109,23 @@ fn hear(edit park: Park, peer: net.Peer, take request: Request) -> Pending {
 
 // `was_saved` says whether the previous save worked, so that an outage is only logged once.
 fn save(edit park: Park, was_saved: Bool) {
-  // The park is only marked as saved once the store has taken the very senders that were unsaved.
-  claim before Park.mark_saved(marked) {
-    last saved.save_senders(written, _) returned _ and identical(written, marked.unsaved_senders())
+  // Senders are only marked as saved once the store has taken them, just as the park has them.
+  claim before Park.mark_saved(marked, senders) {
+    last saved.save_senders(written, _) returned _
+      and identical(written, senders)
+      and marked.has_unsaved(senders)
   }
 
-  if park.is_saved() { return }
-  tasks.uncanceled(
-    save_timeout,
-    () => saved.save_senders(park.unsaved_senders(), park.layout),
-  ) catch e {
-    if was_saved { Log.line("can't save, so every zone is closed: {e}") }
-    return
+  while not park.is_saved() {
+    senders = park.next_save()
+    tasks.uncanceled(save_timeout, () => saved.save_senders(senders, park.layout)) catch e {
+      if was_saved { Log.line("can't save, so every zone is closed: {e}") }
+      return
+    }
+
+    park.mark_saved(senders)
   }
 
-  park.mark_saved()
   if not was_saved { Log.line("saving works again") }
 }
 

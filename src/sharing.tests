@@ -158,7 +158,7 @@ fn watch_turns(seed: u64, hurried_rounds: Int) {
       stamp = Stamp { epoch: 1, number: u64(round) }
       heartbeat = Heartbeat { role: :control, sender: zone, stamp, wishes: wishes(zone, wish) }
       was_fresh = park.hear(heartbeat, time)
-      park.mark_saved()
+      park.mark_saved(park.next_save())
       is_open = park.answer(heartbeat, was_fresh, time) is :valves(valves) and valves[zone] is :open
       if wish is :allow and not is_open {
         expect second - max(waiting_since[at], 2 * hurried_rounds) <= longest_wait

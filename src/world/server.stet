@@ -42,11 +42,29 @@ pub fn Server.hurry(edit self, zone: Name, now: MonotonicTime) { _ = @park.hurry
 // A save that fails or times out may still reach the disk.
 pub type SaveOutcome = succeeded | failed | failed_but_written
 
+// A large backlog takes several saves, and any of them may fail.
 pub fn Server.save(edit self, outcome: SaveOutcome) {
-  claim if outcome is :succeeded { @park.is_saved() and @disk.holds_exactly(@park.senders) }
+  claim if @park.is_saved() { @disk.holds_exactly(@park.senders) }
+  claim if outcome is :succeeded {
+    @park.is_saved() or @park.unsaved.size < old @park.unsaved.size
+  }
 
-  if outcome is not :failed { @disk.put_senders(@park.unsaved_senders(), @park.layout) }
-  if outcome is :succeeded { @park.mark_saved() }
+  senders = @park.next_save()
+  prove @park.is_saved() or @park.unsaved.has(senders.key_at(0))
+  if outcome is not :failed { @disk.put_senders(senders, @park.layout) }
+  if outcome is :succeeded { @park.mark_saved(senders) }
+}
+
+// **Once the disk works, everything gets saved, however much is waiting.**
+pub fn Server.save_all(edit self) {
+  claim terminates
+  claim @park.is_saved() and @disk.holds_exactly(@park.senders)
+
+  while not @park.is_saved() {
+    decreases @park.unsaved.size
+
+    @save(:succeeded)
+  }
 }
 
 pub fn Server.answer(

@@ -1,3 +1,4 @@
+import /src/heartbeat { Stamp, Wish }
 import /src/protocol
 
 const now = MonotonicTime.distant_past()
@@ -22,4 +23,29 @@ test "a restart only forgets an epoch that didn't reach the disk, and that opene
   server.restart(sample_layout(), now)
   expect server.ask("control north 1 9 lawn=open", :succeeded)
     == if outcome is :failed { "valves north 1 9 10000 lawn=open" } else { "stale north 1 9 2 1" }
+}
+
+fn names(kind: Str) -> List<Name> {
+  List.filled_by(500, i => Name.of("{kind}-{i}") else panic("it's a name"))
+}
+
+test "a large backlog takes two saves, and no zone opens until both have worked" {
+  (zones, devices) = (names("zone"), names("device"))
+  park_layout = Layout {
+    zones: Map.of(zones, zone => (zone, zone)),
+    safety_devices: Set.of(devices),
+  }
+
+  var server = Server(park_layout, State(), now)
+  stamp = Stamp { epoch: 1, number: 1 }
+  wishes = Map.of(zones[1..], zone => (zone, Wish.forbid))
+  for sender in devices {
+    _ = server.hear(Heartbeat { role: :safety, sender, stamp, wishes }, now)
+  }
+
+  expect server.ask("control zone-0 1 1 zone-0=open", :succeeded).ends_with("=closed:unsaved")
+  expect server.ask("control zone-0 1 2 zone-0=open", :failed).ends_with("=closed:unsaved")
+  expect server.ask("control zone-0 1 3 zone-0=open", :succeeded).ends_with("=open")
+  server.restart(park_layout, now)
+  expect devices.all(device => server.park.senders[device].vetoes("zone-499"))
 }

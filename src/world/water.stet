@@ -206,7 +206,12 @@ pub fn World.hurry(edit self, zone: Name) { @server.hurry(zone, @now) }
 
 pub fn World.save(edit self, outcome: SaveOutcome) {
   @server.save(outcome)
-  if outcome is :succeeded { @saved_vetoes = @vetoes.size }
+  if @server.park.is_saved() { @saved_vetoes = @vetoes.size }
+}
+
+fn World.save_all(edit self) {
+  @server.save_all()
+  @saved_vetoes = @vetoes.size
 }
 
 // Nothing here relies on the server's loop to pass the right `was_fresh`.
@@ -267,7 +272,7 @@ pub fn World.exchange(edit self, wishes: Map<Name, Wish>) {
     @server.park.has_veto(name, @zone) == park.has_veto(name, @zone)
   }
 
-  @save(:succeeded)
+  @save_all()
   prove every name, sender in @server.park.senders {
     sender.vetoes(@zone) == park.has_veto(name, @zone)
   }
