@@ -42,6 +42,11 @@ pub type Park {
   // The request that counts is always the newest one that has been heard from its sender.
   claim every name, contact in @contacts { @latest(name) == contact.heartbeat.stamp }
 
+  // Whatever is sent, the contacts between them hold no more than the park's zones, once each.
+  claim every name, contact in @contacts {
+    every zone, _ in contact.heartbeat.wishes { @layout.zones.get(zone) == name }
+  }
+
   // Of names that have left the park file, only stamps and vetoes take up room.
   claim every name: Name, zone: Name {
     if @verdict(name, zone)?.wish == :allow {
