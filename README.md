@@ -149,6 +149,7 @@ The rules, in src/park.stet, src/line.stet and src/sender.stet:
 - A fresh veto from a listed device on a listed zone always counts. A late one counts exactly when the device is quiet or the server holds no newer clear of that zone from it, and a fresh clear is held until it's replaced, or its device or zone leaves the park file. A veto ends exactly when the same device clears that zone in a fresh heartbeat, while both are listed.
 - Every veto and clear was sent in a listed device's name. No clear is held for a device or a zone that isn't listed now.
 - A stale or malformed heartbeat lifts no veto, and starts or renews no request for water. So away from the mains, it opens no zone, and keeps none open for longer.
+- All that's kept of a heartbeat's requests is which of its sender's own zones it asked for.
 - A heartbeat changes no other sender's epoch, number, vetoes, clears or request.
 - A device is answered `noted` exactly when its heartbeat was fresh and is still its newest, and nothing is waiting to be saved. The vetoes in that answer are exactly its own on the park's zones.
 - A listed sender is answered `stale` exactly when its heartbeat was a repeat or a newer one has arrived, and is given its latest epoch and number.

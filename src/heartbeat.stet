@@ -20,10 +20,6 @@ pub type Wish = allow | forbid
 
 pub data Heartbeat { role: Role, sender: Name, stamp: Stamp, wishes: Map<Name, Wish> }
 
-pub fn Heartbeat.asks_to_open(self, zone: Name) -> Bool {
-  @role is :control and @wishes.get(zone) == :allow
-}
-
 pub spec fn Heartbeat.only_vetoes(self) -> Bool {
   @role is :safety and every _, wish in @wishes { wish is :forbid }
 }

@@ -11,8 +11,12 @@ import ./tally { Tally }
 // A sender is quiet once this long has passed since its last fresh heartbeat.
 pub const timeout = 10s
 
-// A fresh heartbeat, and when it arrived.
-pub data Contact { heartbeat: Heartbeat, at: MonotonicTime }
+// What's kept of a fresh heartbeat.
+pub data Contact {
+  stamp: Stamp,
+  at: MonotonicTime,
+  asks_for: Set<Name>,  // Those of its sender's own zones that it asked to open.
+}
 
 pub type Park {
   pub readonly layout: Layout,
@@ -40,11 +44,11 @@ pub type Park {
   }
 
   // The request that counts is always the newest one that has been heard from its sender.
-  claim every name, contact in @contacts { @latest(name) == contact.heartbeat.stamp }
+  claim every name, contact in @contacts { @latest(name) == contact.stamp }
 
   // Whatever is sent, the contacts between them hold no more than the park's zones, once each.
   claim every name, contact in @contacts {
-    every zone, _ in contact.heartbeat.wishes { @layout.zones.get(zone) == name }
+    every zone in contact.asks_for { @layout.zones.get(zone) == name }
   }
 
   // Of names that have left the park file, only stamps and vetoes take up room.
@@ -132,8 +136,14 @@ pub fn Park.hear(edit self, heartbeat: Heartbeat, now: MonotonicTime) -> Bool {
   claim identical(@layout, old @layout)
   claim if result {
     @contacts.get(name) is some(contact)
-      and identical(contact.heartbeat, heartbeat)
+      and contact.stamp == heartbeat.stamp
       and contact.at == now
+      and every zone: Name {
+        contact.asks_for.has(zone)
+          == (heartbeat.role is :control
+            and heartbeat.wishes.get(zone) == :allow
+            and @layout.zones.get(zone) == name)
+      }
   } else {
     identical(@contacts, old @contacts) and @latest(name) == (old self).latest(name)
   }
@@ -227,12 +237,33 @@ pub fn Park.hear(edit self, heartbeat: Heartbeat, now: MonotonicTime) -> Bool {
     @unsaved.add(heartbeat.sender)
   }
 
-  if is_fresh { @contacts[heartbeat.sender] = Contact { heartbeat, at: now } }
+  if is_fresh {
+    asks_for = requested_zones(heartbeat, @layout)
+    @contacts[heartbeat.sender] = Contact { stamp: heartbeat.stamp, at: now, asks_for }
+  }
+
   for edit line in @lines {
     line.update(zone => asked_at(zone, @layout, @contacts, @tally))
   }
 
   is_fresh
+}
+
+fn requested_zones(heartbeat: Heartbeat, park_layout: Layout) -> Set<Name> {
+  claim every zone: Name {
+    result.has(zone)
+      == (heartbeat.role is :control
+        and heartbeat.wishes.get(zone) == :allow
+        and park_layout.zones.get(zone) == heartbeat.sender)
+  }
+
+  var zones = Set<Name>()
+  if heartbeat.role is not :control { return zones }
+  for zone, wish in heartbeat.wishes {
+    if wish is :allow and park_layout.zones.get(zone) == heartbeat.sender { zones.add(zone) }
+  }
+
+  zones
 }
 
 // When a zone's controller was last heard, if it asked for water then, and nobody vetoes the zone.
@@ -245,8 +276,7 @@ fn asked_at(
   claim result
     == if park_layout.zones.get(zone) is some(controller)
         and contacts.get(controller) is some(last)
-        and last.heartbeat.role is :control
-        and last.heartbeat.wishes.get(zone) == :allow
+        and last.asks_for.has(zone)
         and tally.vetoes_on(zone) == 0 {
           some(last.at)
         } else {
@@ -254,11 +284,7 @@ fn asked_at(
         }
 
   contact = try contacts.get(try park_layout.zones.get(zone))
-  if contact.heartbeat.asks_to_open(zone) and tally.vetoes_on(zone) == 0 {
-    contact.at
-  } else {
-    none
-  }
+  if contact.asks_for.has(zone) and tally.vetoes_on(zone) == 0 { contact.at } else { none }
 }
 
 // ## Saving
@@ -317,8 +343,7 @@ pub type Valve = open | vetoed | quiet | idle | unsaved | unknown | waiting
 pub spec fn Park.may_run(self, zone: Name, now: MonotonicTime) -> Bool {
   @layout.zones.get(zone) is some(controller)
     and @contacts.get(controller) is some(contact)
-    and contact.heartbeat.role is :control
-    and contact.heartbeat.wishes.get(zone) == :allow
+    and contact.asks_for.has(zone)
     and now - contact.at < 10s
     and @unsaved.is_empty()
     and every _, sender in @senders { not sender.vetoes(zone) }
@@ -354,7 +379,7 @@ pub fn Park.valve(self, zone: Name, now: MonotonicTime) -> Valve {
   controller = @layout.zones.get(zone) else return :unknown
   if @is_vetoed(zone) { return :vetoed }
   if @is_quiet(controller, now) { return :quiet }
-  if not @contacts[controller].heartbeat.asks_to_open(zone) { return :idle }
+  if not @contacts[controller].asks_for.has(zone) { return :idle }
 
   // Water mustn't run on a state that a restart would forget.
   if not @is_saved() { return :unsaved }

@@ -71,9 +71,10 @@ pub type World {
   // The rest say why each step keeps those true.
   claim every stamp, request in @requests { stamp <= @controller.stamp and request.sent_at <= @now }
   claim if @controller.sent_at is some(time) { @requests.get(@controller.stamp)?.sent_at == time }
-  claim if @server.park.contacts.get(@controller.name) is some(contact) {
-    contact.heartbeat.sender == @controller.name and @was_sent(contact.heartbeat)
-  }
+  claim if @server.park.contacts.get(@controller.name) is some(contact)
+      and contact.asks_for.has(@zone) {
+        @requests.get(contact.stamp) is some(request) and request.wishes.get(@zone) == :allow
+      }
   claim every reply in @replies {
     if reply.name == @controller.name { @is_sound(reply) }
   }
