@@ -368,6 +368,21 @@ test "a hurried zone that loses its place joins at the back again" {
   })
 }
 
+test "a zone gets its turn, though another is hurried after each of its heartbeats" {
+  with_park(east_park, () => {
+    ready = checkpoint()
+    var has_opened = false
+    for round in 0..50 {
+      wait_until(ready, 2s * round)
+      _ = send("control north 1 {round} lawn=open")
+      _ = send("hurry lawn")
+      if send("control south 1 {round} meadow=open").contains("meadow=open") { has_opened = true }
+    }
+
+    expect has_opened
+  })
+}
+
 // ## Controllers at the same time
 
 test "of two zones that ask at once and don't both fit, just one opens" {
