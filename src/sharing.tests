@@ -135,8 +135,9 @@ test "an open that arrives late still has its water" with scenarios {
 // ## The turns
 
 // Every controller is heard every two seconds. The first `stuck` always ask, and the rest come and
-// go as they like. Staff hurry zones at random for the first `hurried_rounds` of 200.
-fn watch_turns(seed: u64, hurried_rounds: Int) {
+// go as they like. For the first `hurried_rounds` of 200, staff hurry the last `favorites` at
+// random.
+fn watch_turns(seed: u64, hurried_rounds: Int, favorites: Int = 4) {
   var rng = random.new(seed)
   (capacity, turn, stuck) = (1 + rng.below(6), 1 + rng.below(20), 1 + rng.below(4))
   text = park_text(capacity, turn, zones.map(_ => 1 + rng.below(capacity)))
@@ -144,15 +145,19 @@ fn watch_turns(seed: u64, hurried_rounds: Int) {
   var park = Park(json.decode<Layout>(text), Map(), time)
 
   // Each zone that's ahead may take two seconds to hear, run its turn and two seconds more, and
-  // leave a gap. While staff keep hurrying, the wait has no limit.
+  // leave a gap. Three may be ahead to begin with, and hurries may put one there three more times.
   longest_wait = 10 + 3 * (2 + turn + 2 + 10)
+  longest_hurried_wait = 10 + 6 * (2 + turn + 2 + 10)
   var waiting_since = List.filled(4, 0), open_since = List<Int?>.filled(4, none)
   for round in 0..200 {
     second = 2 * round
     var order = [0, 1, 2, 3]
     rng.shuffle(edit order)
     for at in order {
-      if round < hurried_rounds and rng.below(4) == 0 { _ = park.hurry(zones[rng.below(4)], time) }
+      if round < hurried_rounds and rng.below(4) == 0 {
+        _ = park.hurry(zones[3 - rng.below(favorites)], time)
+      }
+
       zone = zones[at]
       wish: Wish = if at < stuck or rng.below(8) > 0 { :allow } else { :forbid }
       stamp = Stamp { epoch: 1, number: u64(round) }
@@ -162,6 +167,7 @@ fn watch_turns(seed: u64, hurried_rounds: Int) {
       is_open = park.answer(heartbeat, was_fresh, time) is :valves(valves) and valves[zone] is :open
       if wish is :allow and not is_open {
         expect second - max(waiting_since[at], 2 * hurried_rounds) <= longest_wait
+        expect second - waiting_since[at] <= longest_hurried_wait
         if open_since[at] is some(since) { expect second - since >= turn }
       } else {
         waiting_since[at] = second
@@ -180,4 +186,8 @@ test "every zone that keeps asking gets its turn, and has all of it" (seed: u64)
 
 test "no hurry cuts a turn short, and once they stop, every zone gets its turn" (seed: u64) {
   watch_turns(seed, 100)
+}
+
+test "every zone that keeps asking gets its turn, however staff hurry others" (seed: u64) {
+  for favorites in 1..=4 { watch_turns(seed, 200, favorites) }
 }
