@@ -1,8 +1,6 @@
 # Notes
 
 ## Open questions about the spec
-- **Should a hurry cut off a zone in its turn?** A hurried zone is to go to the front, but if the main can't carry it as well as the zones whose turns have begun, that would close one of them, against rule 10. For now the rule wins. In just that case, the hurried zone goes right behind the last zone whose turn has begun. So it also stays behind any that are ahead of that one, even if they were hurried earlier.
-- **Should there be a limit on hurrying?** Each hurry puts off the zones that it passes. Rule 9 holds after any number of them, but staff or a script that never stop hurrying other zones can keep one waiting for as long as they go on. For now there's no limit, since none was given.
 - **Could one device ever hold a million vetoes?** A sender is saved as one row, and the store refuses a row of over 64 MiB, which would keep every zone closed, against rule 14. It takes over 2,000 renamings of all 500 zones, each while the same device vetoes them all. For now that's taken not to happen.
 
 ## Rules that must always hold
@@ -14,7 +12,7 @@
 6. A readable veto from a listed device closes its listed zone, unless that device is live and has cleared the zone in a newer heartbeat.
 7. A sender's latest epoch and number never go back.
 8. The zones that are really watering on a main never draw more than its capacity, whatever packets are late, repeated or lost, and whoever restarts.
-9. While heartbeats get through and the disk works, every zone that stays in line gets its turn.
+9. While heartbeats get through and the disk works, every zone that stays in line gets its turn, however staff hurry others.
 10. A zone that stays in line is never cut off in its turn to make room for another.
 11. Only the server's own machine can hurry a zone.
 12. Hurrying never gives water to a zone that's vetoed, or that its controller isn't asking for.

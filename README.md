@@ -62,11 +62,12 @@ On the server's own machine, `hurry ZONE` moves a zone to the front of its main'
     ask hurry meadow                    # main east 0 100 meadow=closed:waiting lawn=closed:waiting
 
 - **It never cuts off a zone in its turn.** If going to the front would, the hurried zone goes right behind the last zone whose turn has begun. Had the lawn been running above, the reply would be `main east 60 100 lawn=open meadow=closed:waiting`.
+- **It never passes a waiting zone a fourth time.** A hurry *passes* each zone that was ahead of the hurried one and ends up behind it. Once a zone has been passed three times in its present place, no hurry passes it until its turn has begun. The hurried zone then goes right behind the last such zone that's ahead of it, which may be where it already is.
+- A zone's count of passes starts again when it loses its place or its turn ends, or the server restarts. Being hurried doesn't change it.
 - A zone that's already at the front, or whose turn has begun, stays as it is.
 - It reserves nothing and begins no turn. The controller finds out at its next heartbeat.
 - The move isn't remembered. Once the zone loses its place or its turn ends, or the server restarts, it's like any other.
 - It works during the wait after a start, and while the disk fails.
-- The zones that it passes wait longer, for as long as others keep being hurried past them.
 
 A refusal changes nothing. It's the first that applies of `error malformed`, `error not-local`, `error unknown-zone` and `error not-in-line`. The last means that the zone is on no main, or isn't in its line just now.
 
@@ -145,7 +146,8 @@ The rules, in src/park.stet, src/line.stet and src/sender.stet:
 - No zone on a main opens in the first ten seconds after a start. An `open` reserves the zone's flow, and no heartbeat takes that back.
 - A zone that's still asked for in time, and isn't vetoed, keeps its place until its turn is over. Only a hurry moves it or puts another ahead of it.
 - A hurry changes no veto, request, reservation or turn, and takes no room from a zone whose turn has begun.
-- When a waiting zone is moved up, the others keep their order. It goes to the front if no zone is in its turn, and otherwise no further back than right behind the last that is.
+- When a waiting zone is moved up, the others keep their order. It goes no further back than right behind the last zone that's in its turn, or that was ahead of it and had been passed three times. If there's none, it goes to the front.
+- No zone is passed more than three times while it waits in one place.
 - A fresh veto from a listed device on a listed zone always counts. A late one counts exactly when the device is quiet or the server holds no newer clear of that zone from it, and a fresh clear is held until it's replaced, or its device or zone leaves the park file. A veto ends exactly when the same device clears that zone in a fresh heartbeat, while both are listed.
 - Every veto and clear was sent in a listed device's name. No clear is held for a device or a zone that isn't listed now.
 - A stale or malformed heartbeat lifts no veto, and starts or renews no request for water. So away from the mains, it opens no zone, and keeps none open for longer.
@@ -172,7 +174,7 @@ The proofs take Stet's store at its word, that a change which succeeds is on dis
 ### Only tested
 - Reading requests and writing replies. That includes telling which requests are malformed, and finding every veto in one.
 - That the loop hears and answers every request that arrives, and carries all that it has heard from one request to the next.
-- **That a zone on a main gets its water.** A zone that has room is never told to wait, so it isn't cut off in its turn. Every zone that stays in line gets its turn, once others stop being hurried past it.
+- **That a zone on a main gets its water.** A zone that has room is never told to wait, so it isn't cut off in its turn. Every zone that stays in line gets its turn, however staff hurry others.
 - The order of a line, and that a stale or malformed heartbeat can only make room on a main by a veto.
 - **That `hurry ZONE` moves that zone when it should.** That includes passing running zones whenever the main can carry them, never moving backward, and staying put if its own turn has begun.
 - That the server gives the rules the right time at a start, and for a hurry. The ten-second wait rests on the first, and so does a main's capacity across a restart.

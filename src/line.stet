@@ -5,6 +5,9 @@ import ./park { Valve, timeout }
 
 part proofs/line
 
+const max_passes = 3
+pub type Passes = Int where 0 <= it <= max_passes
+
 pub data Place {
   // A lower round is nearer the front. Each update has a new one, for zones that go to the back.
   round: Int,
@@ -14,6 +17,9 @@ pub data Place {
 
   // When it was first answered `open` in this place.
   turn_began: MonotonicTime? = none,
+
+  // How many hurries have passed it while it waited in this place.
+  times_passed: Passes = 0,
 }
 
 // One of the main's zones.
@@ -91,8 +97,8 @@ fn Member.next_place(self, asked_at: MonotonicTime?, turn: Duration, round: Int)
   Place { round, asked_at: time }
 }
 
-// A zone that's still asked for in time keeps its place and its turn, until that turn is over.
-// Any other goes behind all that do.
+// A zone that's still asked for in time keeps its place, its turn and its count of passes, until
+// that turn is over. Any other goes behind all that do, and starts afresh.
 pub spec fn Line.has_turns_of(self, before: Line) -> Bool {
   turn = Duration.from_seconds(@main.turn_seconds)
   every at, member in @members {
@@ -100,9 +106,9 @@ pub spec fn Line.has_turns_of(self, before: Line) -> Bool {
       if before.members.get(at)?.place is some(was)
           and place.asked_at - was.asked_at < 10s
           and not (was.turn_began is some(time) and place.asked_at - time >= turn) {
-        place.round == was.round and place.turn_began == was.turn_began
+        place == Place { ..was, asked_at: place.asked_at }
       } else {
-        place.round > before.rounds and place.turn_began is none
+        place.round > before.rounds and place.turn_began is none and place.times_passed == 0
       }
     }
   }
@@ -221,6 +227,7 @@ pub fn Line.reserve(edit self, now: MonotonicTime, valves: Map<Name, Valve>) {
     was = (old @members)[at].place
     member.place?.asked_at == was?.asked_at
       and member.place?.round == was?.round
+      and member.place?.times_passed == was?.times_passed
       and member.place?.turn_began
         == if member.is_open_in(valves) { some(was?.turn_began else now) } else { was?.turn_began }
   }
@@ -265,14 +272,23 @@ fn Member.is_in_turn(self, now: MonotonicTime) -> Bool {
   @is_in_line(now) and @place?.turn_began is not none
 }
 
+fn Member.is_waiting(self, now: MonotonicTime) -> Bool {
+  @is_in_line(now) and @place?.turn_began is none
+}
+
+// Whether this zone is ahead of `hurried`, and has been passed too often to be passed again.
+fn Member.holds_back(self, hurried: Member, now: MonotonicTime) -> Bool {
+  @is_waiting(now) and @place?.times_passed == max_passes and @order() < hurried.order()
+}
+
 // Whether a zone would be cut off in its turn if `hurried` went ahead of it.
 fn Line.would_cut_off(self, hurried: Member, member: Member, now: MonotonicTime) -> Bool {
   extra = hurried.flow - hurried.flow_against(member, now)
   member.is_in_turn(now) and @load(member, now) + extra > @main.capacity
 }
 
-// At most the order differs. No zone has joined or left the line, begun a turn or reserved its
-// flow.
+// At most the order and the counts of passes differ. No zone has joined or left the line, begun a
+// turn or reserved its flow.
 pub spec fn Line.has_places_of(self, before: Line) -> Bool {
   @has_reservations_of(before) and every at, member in @members {
     was = before.members[at].place
@@ -280,7 +296,33 @@ pub spec fn Line.has_places_of(self, before: Line) -> Bool {
   }
 }
 
-// Moves a zone that's in line to the front, or as near to it as cuts off no zone in its turn.
+// Counts a pass of each waiting zone between two points in the order.
+fn Line.count_passes(edit self, front: (Int, Size), back: (Int, Size), now: MonotonicTime) {
+  proved require every member in @members {
+    if member.is_waiting(now) and front < member.order() < back {
+      member.place?.times_passed != max_passes
+    }
+  }
+
+  claim @has_places_of(old self) and @rounds == old @rounds
+  claim every at, member in @members {
+    was = (old @members)[at]
+    if was.place is some(held) {
+      member.place is some(place)
+        and place.round == held.round
+        and place.times_passed
+          == held.times_passed + Int(was.is_waiting(now) and front < was.order() < back)
+    }
+  }
+
+  for edit member in @members {
+    is_passed = member.is_waiting(now) and front < member.order() < back
+    if is_passed and edit member.place is some(place) { place.times_passed += 1 }
+  }
+}
+
+// Moves a zone that's in line to the front, or as near to it as cuts off no zone in its turn, and
+// passes none a fourth time.
 pub fn Line.hurry(edit self, zone: Name, now: MonotonicTime) {
   claim @has_places_of(old self)
 
@@ -296,17 +338,33 @@ pub fn Line.hurry(edit self, zone: Name, now: MonotonicTime) {
     }
   }
 
-  // Unless its own turn has begun, it only stays behind a zone in its turn, or one ahead of that.
-  claim any moved in @members {
+  // Unless its own turn has begun, it only stays behind a zone in its turn, one that was ahead of
+  // it and had been passed three times, or one that's ahead of either.
+  claim any index, moved in @members {
     moved.zone == zone and every other in @members {
       if moved.is_in_line(now)
           and moved.place?.turn_began is none
           and other.order() < moved.order() {
-        any running in @members {
-          running.is_in_line(now)
-            and running.place?.turn_began is not none
-            and other.order() <= running.order()
+        any b, blocker in @members {
+          was = (old @members)[b]
+          blocker.is_in_line(now)
+            and other.order() <= blocker.order()
+            and (blocker.place?.turn_began is not none
+              or (was.place?.times_passed == 3 and was.order() < (old @members)[index].order()))
         }
+      }
+    }
+  }
+
+  // Every pass of a waiting zone is counted, nothing else is, and there's never a fourth.
+  claim any index, moved in @members {
+    moved.zone == zone and every b, other in @members {
+      was = (old @members)[b]
+      is_passed = was.order() < (old @members)[index].order() and moved.order() < other.order()
+      if was.is_in_line(now) and was.place is some(held) and held.turn_began is none {
+        other.place is some(place)
+          and place.times_passed == held.times_passed + Int(is_passed)
+          and place.times_passed <= 3
       }
     }
   }
@@ -315,13 +373,16 @@ pub fn Line.hurry(edit self, zone: Name, now: MonotonicTime) {
   claim if (old self).has_room_for_turns(now) { @has_room_for_turns(now) }
 
   spec before = self
-  at = @members.find_where(it => it.zone == zone) else panic("it's on this main")
+  at = @members.find_where(it => it.zone == zone and it.is_in_line(now)) else panic("it's in line")
   hurried = @members[at]
   if hurried.is_in_turn(now) { return }
 
   // It goes just after this point in the order. No zone's round is as low as 0.
-  at_risk = @members.filter(member => @would_cut_off(hurried, member, now))
-  after = at_risk.map(member => member.order()).max() else (0, 0)
+  blockers = @members.filter(
+    member => @would_cut_off(hurried, member, now) or member.holds_back(hurried, now)
+  )
+  after = blockers.map(member => member.order()).max() else (0, 0)
+  @count_passes(after, hurried.order(), now)
 
   // The zones behind that point all step back, which leaves it a round to itself.
   @rounds = @rounds.checked_add(2) else panic("the rounds have run out")
@@ -346,6 +407,17 @@ pub fn Line.hurry(edit self, zone: Name, now: MonotonicTime) {
           },
           was.rank,
         )
+    }
+  }
+
+  prove @has_places_of(before)
+  prove every index, member in @members {
+    was = before.members[index]
+    if was.is_waiting(now) and was.place is some(held) {
+      member.place is some(place)
+        and place.times_passed
+          == held.times_passed + Int(after < was.order() < before.members[at].order())
+        and (index == at or (@members[at].order() < member.order()) == (after < was.order()))
     }
   }
 

@@ -34,6 +34,7 @@ type Model {
   heard_at: Map<Name, Int> = Map(),
   opened_at: Map<Name, Int> = Map(),
   turn_began: Map<Name, Int> = Map(),
+  times_passed: Map<Name, Int> = Map(),
 }
 
 fn Model.reason_to_stay_out(self, zone: Name) -> Text? {
@@ -47,6 +48,7 @@ fn Model.reason_to_stay_out(self, zone: Name) -> Text? {
 fn Model.form_lines(edit self, ended: [Name] = []) {
   belong = zones.filter(zone => @reason_to_stay_out(zone) is none)
   @turn_began.retain((zone, _) => belong.has(zone) and not ended.has(zone))
+  @times_passed.retain((zone, _) => belong.has(zone) and not ended.has(zone))
   for edit main in @mains {
     main.line.retain(zone => belong.has(zone) and not ended.has(zone))
     for zone in belong {
@@ -111,14 +113,22 @@ fn Model.main_text(self, main: ModelMain) -> Text {
   "main {main.name} {reserved} {main.capacity}{@valves_text(main.line)}\n"
 }
 
-// Tries the zone in each place from the front, until every turn that has begun still has room.
+// Tries the zone in each place from the front, until every turn that has begun still has room, and
+// no zone that waits for its turn is passed a fourth time.
 fn Model.hurry(edit self, zone: Name) -> Text {
   at = @mains.find_where(main => main.line.has(zone)) else return "error not-in-line\n"
   if @turn_began.has(zone) { return @main_text(@mains[at]) }
   others = @mains[at].line.filter(it => it != zone)
-  for place in 0..=others.size {
+  old_place = @mains[at].line.find(zone) else panic("it's in line")
+  for place in 0..=old_place {
+    passed = others[place..old_place]
+    if passed.any(it => (@times_passed.get(it) else 0) >= 3 and not @turn_began.has(it)) {
+      continue
+    }
+
     @mains[at].line = others[..place] + [zone] + others[place..]
     if others.all(it => not @turn_began.has(it) or @has_room(@mains[at], it)) {
+      for it in passed { @times_passed.increment(it) }
       return @main_text(@mains[at])
     }
   }

@@ -368,6 +368,47 @@ test "a hurried zone that loses its place joins at the back again" {
   })
 }
 
+test "a zone that has been passed three times isn't passed again until its turn has begun" {
+  with_park(east_park, () => {
+    ready = checkpoint()
+
+    // The meadow is passed three times, and hurries that don't pass it don't count.
+    wait_until(ready, 4s)
+    expect send("control south 1 1 meadow=open")
+      == "valves south 1 1 10000 meadow=closed:waiting orchard=closed:idle"
+    expect send("control north 1 1 lawn=open roses=open")
+      == "valves north 1 1 10000 lawn=closed:waiting roses=closed:waiting"
+    lawn_first = "main east 0 100 lawn=closed:waiting roses=closed:waiting meadow=closed:waiting"
+    expect send("hurry lawn")
+      == "main east 0 100 lawn=closed:waiting meadow=closed:waiting roses=closed:waiting"
+    expect send("hurry roses")
+      == "main east 0 100 roses=closed:waiting lawn=closed:waiting meadow=closed:waiting"
+    expect send("hurry lawn") == lawn_first
+    expect send("control north 1 2 roses=open")
+      == "valves north 1 2 10000 lawn=closed:idle roses=closed:waiting"
+    expect send("control north 1 3 lawn=open roses=open")
+      == "valves north 1 3 10000 lawn=closed:waiting roses=closed:waiting"
+    expect send("hurry lawn") == lawn_first
+
+    // It isn't passed a fourth time.
+    expect send("control north 1 4") == "valves north 1 4 10000 lawn=closed:idle roses=closed:idle"
+    expect send("control north 1 5 lawn=open roses=open")
+      == "valves north 1 5 10000 lawn=closed:waiting roses=closed:waiting"
+    expect send("hurry lawn")
+      == "main east 0 100 meadow=closed:waiting lawn=closed:waiting roses=closed:waiting"
+    expect send("hurry roses")
+      == "main east 0 100 meadow=closed:waiting roses=closed:waiting lawn=closed:waiting"
+
+    // Once its turn has begun, a zone that fits beside it may pass it.
+    wait_until(ready, 11s)
+    expect send("hurry roses") == "main east 0 100 meadow=open roses=open lawn=closed:waiting"
+    expect send("control south 1 2 meadow=open")
+      == "valves south 1 2 10000 meadow=open orchard=closed:idle"
+    expect send("hurry roses") == "main east 70 100 roses=open meadow=open lawn=closed:waiting"
+    expect send("hurry lawn") == "main east 70 100 roses=open meadow=open lawn=closed:waiting"
+  })
+}
+
 test "a zone gets its turn, though another is hurried after each of its heartbeats" {
   with_park(east_park, () => {
     ready = checkpoint()
