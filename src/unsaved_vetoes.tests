@@ -1,7 +1,7 @@
 // These tests read the real main's log while its disk fails.
 import server/scenarios { Checkpoint, checkpoint, set_disk_fault, wait }
 import ./mains { east_park }
-import ./scene { send, with_park }
+import ./scene { Stop, restart_after, send, with_park, with_server }
 
 with scenarios
 
@@ -23,4 +23,66 @@ test "a veto that can't be saved is logged once, however often it's repeated or 
     wait(3s)
     expect since.was_logged("veto on orchard placed by leak")
   })
+}
+
+// ## Any vetoes, and any outages
+
+type Device = leak | wind
+type Zone = lawn | pond  // The park has no pond.
+type Said = veto | clear
+type Form = fresh | stale | malformed
+type Step = report(Device, Zone, Said, Form) | fill_disk | mend_disk | go_quiet | restart(Stop)
+
+// The warning that each standing veto would get.
+fn standing_vetoes() -> List<Text> {
+  reply = send("status vetoes lawn")
+  reply.words().list()[2..].map(device => "veto on lawn by {device} isn't saved")
+}
+
+// The disk is full when the steps begin, and has one veto on it.
+fn watch(steps: [Step]) {
+  with_server(() => {
+    _ = send("safety wind 1 0 lawn=veto")
+    set_disk_fault(:full, optional: true)
+    var is_full = true, standing = standing_vetoes(), on_disk = standing_vetoes()
+    for index, step in steps {
+      since = checkpoint()
+      match step {
+        :report(device, zone, said, form) => {
+          stamp = if form is :stale { "0 0" } else { "2 {index}" }
+          typo = if form is :malformed { " ?" } else { "" }
+          _ = send("safety {device.name} {stamp} {zone.name}={said.name}{typo}")
+        }
+        :fill_disk | :mend_disk => {
+          is_full = step is :fill_disk
+          set_disk_fault(if is_full { :full } else { :ok }, optional: true)
+          wait(3s)
+        }
+        :go_quiet => wait(10s)
+        :restart(stop) => {
+          // So on a full disk, something is sure to be unsaved.
+          _ = send("control north 1 {index}")
+          restart_after(stop)
+          if stop is :sigterm { expect since.exit_codes() == [Int(is_full)] }
+          standing = standing_vetoes()
+          expect standing == on_disk
+        }
+      }
+
+      stood = replace(edit standing, standing_vetoes())
+      if not is_full { on_disk = standing }
+      expect warnings(since) == standing.filter(it => not stood.has(it) and not on_disk.has(it))
+    }
+  })
+}
+
+type Steps = List<Step> where it.size <= 15
+
+test "just those vetoes that a restart would lose are logged, as they're placed" (steps: Steps) {
+  watch(steps)
+}
+
+test "a veto that's lifted and placed again is logged again, unless the disk still has it" {
+  device = each(Device.all)
+  watch([Said.veto, Said.clear, Said.veto].map(said => Step.report(device, :lawn, said, :fresh)))
 }
