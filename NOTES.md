@@ -32,9 +32,9 @@
 - To lift a dead device's veto, keep it listed, and send `safety NAME 0 0`, whose `stale` reply gives its latest epoch and number. Then send a clear in its name with that same epoch and the next number. Go no higher, or if the device comes back, it can lift nothing until it catches up, and its vetoes on that zone are ignored for ten seconds after that clear.
 - While the disk fails, vetoes and new epochs still take effect, and every zone is closed. The server tries to save each second. If it's stopped first, it exits with 1, and what wasn't saved is lost as if it had never arrived.
 - While the disk fails, a turn that has begun still ends on time, though its zone gets no water meanwhile. A turn that hasn't begun isn't used up.
-- A veto that was never saved may be lost when the server stops, and the log doesn't say which it was.
+- A saved veto that's lifted and placed again while the disk fails is still on disk, so it isn't logged as unsaved. It is logged if a save in that outage may have been written, as when a sync fails.
 - While a sync hangs, the server answers nothing, not even the status, and valves close as their leases run out.
-- The log has a line for each veto that's placed or lifted, written once that's saved. One that's placed and lifted between two saves is never saved, and gets no line.
+- The log has a line for each veto that's placed or lifted, written once that's saved. One that's placed and lifted between two saves is never saved, and gets neither line.
 - A zone loses its place in line even if its veto is lifted, or its controller asks again, before the next reply. A heartbeat that's overtaken before it's answered reserves nothing and begins no turn.
 - An `open` reserves its flow and begins a turn even if the reply is lost.
 - A hurry takes effect as it's answered. Heartbeats that arrive along with it have all been heard by then, and those that came before it have been answered.

@@ -119,7 +119,7 @@ The server can't reach a valve, and replies can be late too, so the last step is
 - **A controller** starts with its valves closed, and obeys only the `valves` reply to the last heartbeat that it sent, with its own name and that epoch and number. It closes any valve that the reply doesn't list as `open`, since a zone that has left its care may not be listed at all. It closes all its valves LEASE_MS after it *sent* the last heartbeat whose reply it obeyed. src/world/controller.stet is such a controller.
 - **A safety device** repeats each veto, and each clear, in every heartbeat.
 
-So a veto that counts stops the water at the next heartbeat that's answered in time, and within ten seconds whatever packets are lost. But if the server stops before it has saved the veto, the water may run until the device's repeat arrives, and for up to ten seconds more. If the device has died meanwhile, that veto is gone.
+So a veto that counts stops the water at the next heartbeat that's answered in time, and within ten seconds whatever packets are lost. But if the server stops before it has saved the veto, the water may run until the device's repeat arrives, and for up to ten seconds more. If the device has died meanwhile, that veto is gone. So as soon as a save fails, the log has `veto on ZONE by NAME isn't saved` for each standing veto that isn't on disk, once each time that it's placed. `veto on ZONE placed by NAME` follows when it reaches the disk.
 
 ## How it's checked
 ### Proved of the water
@@ -183,7 +183,7 @@ The proofs take Stet's store at its word, that a change which succeeds is on dis
 - That the largest park fits in 256 MB. What's added for names that have left was only measured by hand.
 - Reading the park file, the reason that's given for a closed valve, the status and who may ask for it, the reply to a hurry, and the log.
 
-The tests run the real server on a simulated network and disk. src/valve.tests has the controller from the proofs talk to it in the real text, and watches the valve while packets are delayed, repeated and lost. src/model.tests compares the rules with a model, across restarts and changes to the park file. src/malformed.tests checks that a heartbeat with generated mistakes has the same effect as its vetoes alone. src/line_model.tests compares the mains with a model of their own, and src/sharing.tests watches what their valves draw and how long each zone waits. A script runs the largest park through the built program, with no mains, with 500, and with every zone on one.
+The tests run the real server on a simulated network and disk. src/valve.tests has the controller from the proofs talk to it in the real text, and watches the valve while packets are delayed, repeated and lost. src/model.tests compares the rules with a model, across restarts and changes to the park file. src/malformed.tests checks that a heartbeat with generated mistakes has the same effect as its vetoes alone. src/line_model.tests compares the mains with a model of their own, and src/sharing.tests watches what their valves draw and how long each zone waits. src/unsaved_vetoes.tests checks the log against what a restart would lose. The scripts in test/ run the largest park through the built program: with no mains, with 500, and with every zone on one, and then through renamings, disk failures and oversized heartbeats.
 
 ## The code
-The rules are in park.stet, with what's saved about each sender in sender.stet, each main's line in line.stet, and a count of each zone's vetoes in tally.stet. heartbeat.stet, layout.stet and protocol.stet define the messages, the park file and their text, and status.stet the reports and who may hurry a zone. serve.stet is the loop around them, and saved.stet the store. src/world/ and src/proofs/ are only there for the proofs and tests, and aren't built into the server.
+The rules are in park.stet, with what's saved about each sender in sender.stet, each main's line in line.stet, and a count of each zone's vetoes in tally.stet. heartbeat.stet, layout.stet and protocol.stet define the messages, the park file and their text, and status.stet the reports and who may hurry a zone. serve.stet is the loop around them, saved.stet the store, and unsaved_vetoes.stet the log of vetoes that couldn't be saved. src/world/ and src/proofs/ are only there for the proofs and tests, and aren't built into the server.

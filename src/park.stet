@@ -69,7 +69,7 @@ spec fn Park.verdict(self, name: Name, zone: Name) -> Verdict? {
   @senders.get(name)?.verdicts.get(zone)
 }
 
-pub spec fn Park.has_veto(self, name: Name, zone: Name) -> Bool {
+pub fn Park.has_veto(self, name: Name, zone: Name) -> Bool {
   @senders.get(name) is some(sender) and sender.vetoes(zone)
 }
 

@@ -60,6 +60,10 @@ pub fn State.all_senders(self) -> Map<Name, Sender> {
   @senders.all().to_map()
 }
 
+pub fn State.has_veto(self, name: Name, zone: Name) -> Bool {
+  @senders.read(name, sender => sender.vetoes(zone)) == true
+}
+
 pub spec fn State.holds_exactly(self, senders: Map<Name, Sender>) -> Bool {
   every name: Name { identical(@row(name), senders.get(name)) }
 }

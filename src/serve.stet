@@ -10,6 +10,7 @@ import ./park { Park }
 import ./protocol { Request }
 import ./saved
 import ./status
+import ./unsaved_vetoes { UnsavedVetoes }
 
 const max_datagram_size = 65_535
 const max_batch_size = 256
@@ -25,7 +26,8 @@ data Pending { peer: net.Peer, request: Request, was_fresh: Bool }
 // If the disk is failing, `run` goes on trying to save.
 pub fn save_pruning(edit park: Park) {
   if park.is_saved() { return }
-  save(edit park, true)
+  var vetoes = UnsavedVetoes()
+  save(edit park, edit vetoes, true)
   if not park.is_saved() { return }
   tasks.uncanceled(save_timeout, () => saved.compact()) catch e {
     Log.line("can't compact the data, so the next start may need more memory: {e}")
@@ -40,15 +42,20 @@ pub fn run(socket: net.Socket, edit park: Park) {
       and identical(peer, pending.peer)
   }
 
+  var vetoes = UnsavedVetoes()
   while not tasks.is_canceled() {
     was_saved = park.is_saved()
     var batch = List<Pending>()
     for datagram in receive_batch(socket, if was_saved { forever } else { save_retry_interval }) {
       request = protocol.parse(datagram.bytes) else continue
+      if request is :heartbeat(heartbeat) | :malformed(some(heartbeat)) {
+        vetoes.note(park, heartbeat)
+      }
+
       batch.push(hear(edit park, datagram.peer, request))
     }
 
-    save(edit park, was_saved)
+    save(edit park, edit vetoes, was_saved)
 
     // A reply that can't be sent is one more lost packet.
     for pending in batch {
@@ -108,7 +115,7 @@ fn hear(edit park: Park, peer: net.Peer, take request: Request) -> Pending {
 }
 
 // `was_saved` says whether the previous save worked, so that an outage is only logged once.
-fn save(edit park: Park, was_saved: Bool) {
+fn save(edit park: Park, edit vetoes: UnsavedVetoes, was_saved: Bool) {
   // Senders are only marked as saved once the store has taken them, just as the park has them.
   claim before Park.mark_saved(marked, senders) {
     last saved.save_senders(written, _) returned _
@@ -120,12 +127,14 @@ fn save(edit park: Park, was_saved: Bool) {
     senders = park.next_save()
     tasks.uncanceled(save_timeout, () => saved.save_senders(senders, park.layout)) catch e {
       if was_saved { Log.line("can't save, so every zone is closed: {e}") }
+      vetoes.log(park, saved.database.state().value, e)
       return
     }
 
     park.mark_saved(senders)
   }
 
+  vetoes = UnsavedVetoes()
   if not was_saved { Log.line("saving works again") }
 }
 

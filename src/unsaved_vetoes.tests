@@ -86,3 +86,14 @@ test "a veto that's lifted and placed again is logged again, unless the disk sti
   device = each(Device.all)
   watch([Said.veto, Said.clear, Said.veto].map(said => Step.report(device, :lawn, said, :fresh)))
 }
+
+test "a veto that's placed again is logged if the clear before it may have reached the disk" {
+  with_server(() => {
+    since = checkpoint()
+    _ = send("safety leak 1 1 lawn=veto")
+    set_disk_fault(:error)
+    expect send("safety leak 1 2 lawn=clear") == "unsaved leak 1 2"
+    expect send("safety leak 1 3 lawn=veto") == "unsaved leak 1 3"
+    expect warnings(since) == ["veto on lawn by leak isn't saved"]
+  })
+}
