@@ -103,12 +103,15 @@ def share_mains():
     line = pairs(ZONES[:250], "open") + pairs(ZONES[250:], "closed:waiting")
     exchange([(f"status main {name}", f"main {name} 1000000 1000000{line}"), ("status zones", "zones" + line)])
 
-    # No waiting zone can pass those that fill the main, so each goes right behind them.
+    # No waiting zone can pass those that fill the main, so each goes right behind them. After
+    # three hurries the rest can't be passed either, so the last zone stays where it is.
     began, running, queued = time.monotonic(), pairs(ZONES[:250], "open"), ZONES[250:]
-    for _ in range(20):
-        queued = queued[-1:] + queued[:-1]
+    for hurries in range(20):
+        last = queued[-1]
+        if hurries < 3:
+            queued = [last] + queued[:-1]
         line = running + pairs(queued, "closed:waiting")
-        exchange([(f"hurry {queued[0]}", f"main {name} 1000000 1000000{line}")])
+        exchange([(f"hurry {last}", f"main {name} 1000000 1000000{line}")])
     print(f"on one main, 20 hurries took {time.monotonic() - began:.2f} s")
     report("on one main", 2, "veto")
     report("on one main", 3, "clear")
