@@ -9,7 +9,7 @@ park.json gives each zone's controller, and lists the safety devices, any of whi
 
 The data folder keeps the epochs and the vetoes. After the first run, set `DATA_THERE=1`, so that the server refuses to start if it's missing. **Senders don't sign in, so listen only on a private network.**
 
-Every fresh heartbeat is synced to disk before it's answered, so the disk has to sync in well under a second. The largest park, with every device naming every zone, writes about 15 MB a second. Give it 256 MB of memory: it uses 85 MB, and up to 140 MB while the disk is failing or just after a [renaming](#renaming).
+Every fresh heartbeat is synced to disk before it's answered, so the disk has to sync in well under a second. The largest park, with every device naming every zone, writes about 15 MB a second. Give it 256 MB of memory: it uses 85 MB, and up to 150 MB while the disk is failing or just after a [renaming](#renaming).
 
 Then paste this into bash, in another terminal:
 
