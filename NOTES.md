@@ -31,6 +31,7 @@
 - For now, an operator lifts a veto in its device's name. So once that name has used the highest possible epoch and number, its vetoes can't be lifted.
 - To lift a dead device's veto, keep it listed, and send `safety NAME 0 0`, whose `stale` reply gives its latest epoch and number. Then send a clear in its name with that same epoch and the next number. Go no higher, or if the device comes back, it can lift nothing until it catches up, and its vetoes on that zone are ignored for ten seconds after that clear.
 - While the disk fails, vetoes and new epochs still take effect, and every zone is closed. The server tries to save each second. If it's stopped first, it exits with 1, and what wasn't saved is lost as if it had never arrived.
+- If the server starts on a failing disk, as after a power loss, saving may take up to about a minute to resume once the disk works.
 - While the disk fails, a turn that has begun still ends on time, though its zone gets no water meanwhile. A turn that hasn't begun isn't used up.
 - A saved veto that's lifted and placed again while the disk fails is still on disk, so it isn't logged as unsaved. It is logged if a save in that outage may have been written, as when a sync fails.
 - While a sync hangs, the server answers nothing, not even the status, and valves close as their leases run out.

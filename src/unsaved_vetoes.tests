@@ -45,6 +45,7 @@ fn watch(steps: [Step]) {
     _ = send("safety wind 1 0 lawn=veto")
     set_disk_fault(:full, optional: true)
     var is_full = true, standing = standing_vetoes(), on_disk = standing_vetoes()
+    var started_full = false
     for index, step in steps {
       since = checkpoint()
       match step {
@@ -53,16 +54,24 @@ fn watch(steps: [Step]) {
           typo = if form is :malformed { " ?" } else { "" }
           _ = send("safety {device.name} {stamp} {zone.name}={said.name}{typo}")
         }
-        :fill_disk | :mend_disk => {
-          is_full = step is :fill_disk
-          set_disk_fault(if is_full { :full } else { :ok }, optional: true)
-          wait(3s)
+        :fill_disk => {
+          set_disk_fault(:full, optional: true)
+          is_full = true
+        }
+        :mend_disk => {
+          // A store that starts on a full disk may first have to copy its journal, which it only
+          // retries about once a minute.
+          set_disk_fault(:ok)
+          wait(if started_full { 65s } else { 3s })
+          is_full = false
+          started_full = false
         }
         :go_quiet => wait(10s)
         :restart(stop) => {
           // So on a full disk, something is sure to be unsaved.
           _ = send("control north 1 {index}")
           restart_after(stop)
+          started_full = is_full
           if stop is :sigterm { expect since.exit_codes() == [Int(is_full)] }
           standing = standing_vetoes()
           expect standing == on_disk
@@ -96,4 +105,11 @@ test "a veto that's placed again is logged if the clear before it may have reach
     expect send("safety leak 1 3 lawn=veto") == "unsaved leak 1 3"
     expect warnings(since) == ["veto on lawn by leak isn't saved"]
   })
+}
+
+test "a server that starts on a full disk saves its vetoes once there's room" {
+  veto = Step.report(:leak, :lawn, :veto, :fresh)
+  outage: List<Step> = [Step.restart(each(Stop.all))] + List.filled(each(0, 10), Step.go_quiet)
+  ending: List<Step> = each([Step.mend_disk, veto], [veto, Step.mend_disk])
+  watch(outage + ending + [:restart(:power_loss)])
 }
