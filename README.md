@@ -7,7 +7,7 @@ A UDP server that decides which of a park's sprinkler valves may run. Controller
 
 park.json gives each zone's controller, and lists the safety devices, any of which may veto any zone. It's read at startup. A park can have 500 zones and 500 safety devices, and a name is 1 to 32 of `a-z`, `0-9` and `-`. It may also list [water mains](#water-mains).
 
-The data folder keeps the epochs and the vetoes. After the first run, set `DATA_THERE=1`, so that the server refuses to start if it's missing. **Senders don't sign in, so listen only on a private network.**
+The data folder keeps the epochs and the vetoes. After the first run, set `DATA_THERE=1`, so that the server refuses to start if it's missing. **Senders don't sign in, so listen only on a private network.** Anyone who can reach the port can speak in a sender's name, and lift its veto.
 
 Every fresh heartbeat is synced to disk before it's answered, so the disk has to sync in well under a second. The largest park, with every device naming every zone, writes about 15 MB a second. Give it 256 MB of memory: it uses 85 MB, and up to 150 MB while the disk is failing or just after a [renaming](#renaming).
 
@@ -115,11 +115,11 @@ A safety heartbeat is malformed if it has a bad word, or more than 500 zone word
 
 ### What a sender has to do
 The server can't reach a valve, and replies can be late too, so the last step is up to the senders.
-- **Every sender** saves a higher epoch each time it starts, before it sends anything. It sends a heartbeat about every two seconds, each with a higher number.
+- **Every sender** saves a higher epoch each time it starts, before it sends anything. It sends a heartbeat about every two seconds, each with a higher number. In a large park, heartbeats that are all sent at once may be dropped, so senders should stagger them.
 - **A controller** starts with its valves closed, and obeys only the `valves` reply to the last heartbeat that it sent, with its own name and that epoch and number. It closes any valve that the reply doesn't list as `open`, since a zone that has left its care may not be listed at all. It closes all its valves LEASE_MS after it *sent* the last heartbeat whose reply it obeyed. src/world/controller.stet is such a controller.
 - **A safety device** repeats each veto, and each clear, in every heartbeat.
 
-So a veto that counts stops the water at the next heartbeat that's answered in time, and within ten seconds whatever packets are lost. But if the server stops before it has saved the veto, the water may run until the device's repeat arrives, and for up to ten seconds more. If the device has died meanwhile, that veto is gone. So as soon as a save fails, the log has `veto on ZONE by NAME isn't saved` for each standing veto that isn't on disk, once each time that it's placed. `veto on ZONE placed by NAME` follows when it reaches the disk.
+So a veto that counts stops the water at the next heartbeat that's answered in time, and within ten seconds whatever packets are lost. But if the server stops before it has saved the veto, the water may run until the device's repeat arrives, and for up to ten seconds more. If the device has died meanwhile, that veto is gone. So as soon as a save fails, the log has `veto on ZONE by NAME isn't saved` for each standing veto that isn't on disk, once each time that it's placed. `veto on ZONE placed by NAME` follows when it reaches the disk, and `veto on ZONE lifted by NAME` when its clear does.
 
 ## How it's checked
 ### Proved of the water
