@@ -3,9 +3,10 @@ import tasks
 import server/scenarios {
   checkpoint, move_clock, run_command, send_sigterm, set_disk_fault, wait, write_file,
 }
-import ./mains { east_park }
+import ./mains { east_park, two_mains_park }
 import ./scene {
-  Stop, arguments, park_file, restart_after, send, send_as_batch, with_park, with_server,
+  Stop, arguments, park_file, restart_after, restart_with, send, send_as_batch, wait_until,
+  with_park, with_server,
 }
 
 with scenarios
@@ -72,6 +73,26 @@ test "a replacement device with a lower epoch stops the water, once the old one 
     expect send("safety leak 1 1 lawn=veto") == "stale leak 1 1 5 40"
     expect send("control north 1 1 lawn=open")
       == "valves north 1 1 10000 lawn=closed:vetoed roses=closed:idle"
+  })
+}
+
+test "an old device's delayed clear lifts its replacement's veto for ten seconds" {
+  with_park(two_mains_park, () => {
+    ready = checkpoint()
+    expect send("safety leak 5 1 orchard=clear") == "noted leak 5 1 orchard=clear"
+
+    wait_until(ready, 11s)
+    expect send("safety leak 1 1 orchard=veto") == "stale leak 1 1 5 1"
+    expect send("status vetoes orchard") == "vetoes orchard leak"
+    expect send("safety leak 5 2 orchard=clear") == "noted leak 5 2 orchard=clear"
+
+    wait_until(ready, 19s)
+    expect send("safety leak 1 2 orchard=veto") == "stale leak 1 2 5 2"
+    expect send("status vetoes orchard") == "vetoes orchard"
+
+    wait_until(ready, 23s)
+    expect send("safety leak 1 3 orchard=veto") == "stale leak 1 3 5 2"
+    expect send("status vetoes orchard") == "vetoes orchard leak"
   })
 }
 
@@ -200,6 +221,19 @@ test "a superseded epoch is still stale after the server restarts" {
     restart_after(each(Stop.all))
     expect send("control south 1 9 meadow=open") == "stale south 1 9 2 1"
     expect send("control south 2 1") == "stale south 2 1 2 1"
+  })
+}
+
+test "the highest epoch and number lock a controller's name, and a new name frees its zones" {
+  with_park(two_mains_park, () => {
+    highest = "18446744073709551615 18446744073709551615"
+    expect send("control south {highest}")
+      == "valves south {highest} 10000 meadow=closed:idle orchard=closed:idle"
+    restart_with(two_mains_park)
+    expect send("control south 7 1 orchard=open") == "stale south 7 1 {highest}"
+    restart_with(two_mains_park.replace("south", "west"))
+    expect send("control west 1 1 orchard=open")
+      == "valves west 1 1 10000 meadow=closed:idle orchard=open"
   })
 }
 
@@ -432,11 +466,6 @@ test "taking a device out of the park file doesn't lift its veto" {
   })
 }
 
-fn restart_with(text: Str) {
-  write_file("park.json", text)
-  restart_after(:sigterm)
-}
-
 test "a zone takes its veto to a new controller, and the old one can't open it" {
   with_server(() => {
     _ = send("control south 1 1 meadow=open")
@@ -471,6 +500,19 @@ test "a veto and an epoch outlast the renaming of their zone and their device" {
     expect send("safety leak 4 9 orchard=clear") == "stale leak 4 9 5 1"
     expect send("control south 1 1 orchard=open")
       == "valves south 1 1 10000 meadow=closed:idle orchard=closed:vetoed"
+  })
+}
+
+test "only the clear of a zone that left is forgotten" {
+  with_park(two_mains_park, () => {
+    expect send("safety leak 5 10 orchard=clear lawn=clear")
+      == "noted leak 5 10 orchard=clear lawn=clear"
+    restart_with(two_mains_park.replace("orchard", "grove"))
+    restart_with(two_mains_park)
+    expect send("safety leak 5 11") == "noted leak 5 11"
+    expect send("safety leak 5 9 orchard=veto lawn=veto") == "stale leak 5 9 5 11"
+    expect send("status vetoes orchard") == "vetoes orchard leak"
+    expect send("status vetoes lawn") == "vetoes lawn"
   })
 }
 

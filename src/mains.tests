@@ -1,8 +1,8 @@
 // These tests run the real main on a park whose zones share a water main.
 import tasks
-import server/scenarios { Checkpoint, checkpoint, run_command, set_disk_fault, wait }
+import server/scenarios { checkpoint, run_command, set_disk_fault, wait }
 import ./main
-import ./scene { Stop, arguments, restart_after, send, send_as_batch, with_park }
+import ./scene { Stop, arguments, restart_after, send, send_as_batch, wait_until, with_park }
 
 with scenarios
 
@@ -13,16 +13,18 @@ pub const east_park: Str = """
                       "flows": \{"roses": 30, "lawn": 60, "meadow": 70}}}}
   """
 
+// The same park with a second main, which has no zones and shares its name with one.
+pub const two_mains_park: Text = east_park.replace(
+  `"mains": {`,
+  `"mains": {"lawn": {"capacity": 5, "turn_seconds": 1, "flows": {}}, `,
+)
+
 // Runs a scene from when the main can first open. `send_as_batch` needs the wind device.
 fn with_east(scenario: fn()) {
   with_park(east_park.replace(`["leak"]`, `["leak", "wind"]`), () => {
     wait(10s)
     scenario()
   })
-}
-
-fn wait_until(since: Checkpoint, time: Duration) {
-  wait(time - Duration.from_ms(checkpoint().at - since.at))
 }
 
 test "three zones share a main, through vetoes, turns, silence and a restart" {
@@ -406,6 +408,45 @@ test "a zone that has been passed three times isn't passed again until its turn 
       == "valves south 1 2 10000 meadow=open orchard=closed:idle"
     expect send("hurry roses") == "main east 70 100 roses=open meadow=open lawn=closed:waiting"
     expect send("hurry lawn") == "main east 70 100 roses=open meadow=open lawn=closed:waiting"
+  })
+}
+
+test "losing its place resets a zone's count of passes, and being hurried doesn't" {
+  with_park(two_mains_park, () => {
+    lawn_first = "main east 0 100 lawn=closed:waiting meadow=closed:waiting"
+    meadow_first = "main east 0 100 meadow=closed:waiting lawn=closed:waiting"
+    expect send("control south 1 1 meadow=open")
+      == "valves south 1 1 10000 meadow=closed:waiting orchard=closed:idle"
+    expect send("control north 1 1 lawn=open")
+      == "valves north 1 1 10000 lawn=closed:waiting roses=closed:idle"
+    for _ in 0..3 {
+      expect send("hurry lawn") == lawn_first
+      expect send("hurry meadow") == meadow_first
+    }
+
+    expect send("hurry lawn") == meadow_first
+
+    // The meadow loses its place, but the lawn has still been passed three times.
+    expect send("safety leak 1 1 meadow=veto") == "noted leak 1 1 meadow=veto"
+    expect send("safety leak 1 2 meadow=clear") == "noted leak 1 2 meadow=clear"
+    expect send("hurry meadow") == lawn_first
+
+    // The lawn loses its place, and can pass the meadow again.
+    expect send("safety leak 1 3 lawn=veto") == "noted leak 1 3 lawn=veto"
+    expect send("safety leak 1 4 lawn=clear") == "noted leak 1 4 lawn=clear"
+    expect send("status main east") == meadow_first
+    expect send("hurry lawn") == lawn_first
+  })
+}
+
+test "only its own controller puts a zone in line, and a hurry names a zone, never a main" {
+  with_park(two_mains_park, () => {
+    expect send("control north 1 1 lawn=open meadow=open")
+      == "valves north 1 1 10000 lawn=closed:waiting roses=closed:idle meadow=closed:unknown"
+    expect send("hurry meadow") == "error not-in-line"
+    expect send("hurry east") == "error unknown-zone"
+    expect send("hurry lawn") == "main east 0 100 lawn=closed:waiting"
+    expect send("status main lawn") == "main lawn 0 5"
   })
 }
 

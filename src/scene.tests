@@ -1,7 +1,8 @@
 // Helpers for the tests that run the real main on a simulated network, disk and clock.
 import tasks
 import server/scenarios {
-  close, kill, power_loss, send_sigterm, set_disk_fault, start, udp_connect_to, wait, write_bytes,
+  Checkpoint, checkpoint, write_file, close, kill, power_loss, send_sigterm, set_disk_fault, start,
+  udp_connect_to, wait, write_bytes,
 }
 import ./main
 
@@ -52,4 +53,13 @@ pub fn restart_after(stop: Stop) {
   }
 
   start([])
+}
+
+pub fn restart_with(text: Str) {
+  write_file("park.json", text)
+  restart_after(:sigterm)
+}
+
+pub fn wait_until(since: Checkpoint, time: Duration) {
+  wait(time - Duration.from_ms(checkpoint().at - since.at))
 }

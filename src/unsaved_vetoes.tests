@@ -1,7 +1,9 @@
 // These tests read the real main's log while its disk fails.
 import server/scenarios { Checkpoint, checkpoint, set_disk_fault, wait }
-import ./mains { east_park }
-import ./scene { Stop, restart_after, send, with_park, with_server }
+import ./mains { east_park, two_mains_park }
+import ./scene {
+  Stop, park_file, restart_after, restart_with, send, wait_until, with_park, with_server,
+}
 
 with scenarios
 
@@ -22,6 +24,44 @@ test "a veto that can't be saved is logged once, however often it's repeated or 
     set_disk_fault(:ok)
     wait(3s)
     expect since.was_logged("veto on orchard placed by leak")
+  })
+}
+
+test "a veto that comes and goes during an outage leaves only its warning" {
+  with_park(two_mains_park, () => {
+    ready = checkpoint()
+    set_disk_fault(:full)
+    expect send("safety leak 1 1 orchard=veto Pond=veto") == "error malformed"
+    expect send("safety leak 1 2 orchard=clear") == "unsaved leak 1 2"
+    set_disk_fault(:ok)
+    wait_until(ready, 5s)
+    expect send("control south 1 1 orchard=open")
+      == "valves south 1 1 10000 meadow=closed:idle orchard=open"
+    expect ready.log_lines().filter(line => line.contains("veto"))
+      == ["veto on orchard by leak isn't saved"]
+  })
+}
+
+// A start's save only forgets clears, so it can't have lifted the veto even if it was written.
+test "an outage that begins with a start's save is logged once, and puts no saved veto in doubt" {
+  with_server(() => {
+    _ = send("safety leak 1 1 lawn=veto meadow=clear")
+    since = checkpoint()
+
+    // The store needs the first few syncs to open.
+    set_disk_fault(each(:full, :error_after(5)))
+    restart_with(park_file.replace("meadow", "field"))
+    expect since.was_logged("every zone is closed")
+
+    set_disk_fault(:full, optional: true)
+    expect send("safety leak 1 2 lawn=clear") == "unsaved leak 1 2"
+    expect send("safety leak 1 3 lawn=veto") == "unsaved leak 1 3"
+    set_disk_fault(:ok)
+    wait(65s)
+    expect warnings(since).is_empty()
+    for event in ["every zone is closed", "saving works again"] {
+      expect since.log_lines().count(line => line.contains(event)) == 1
+    }
   })
 }
 
