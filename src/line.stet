@@ -8,9 +8,15 @@ part proofs/line
 const max_passes = 3
 pub type Passes = Int where 0 <= it <= max_passes
 
+// A lower position is nearer the front. Only their order matters, so a line has gaps.
+pub type Position = Int
+const front: Position = 0
+
+// Where a zone comes in the park file's `zones`.
+pub type Rank = Int where 0 <= it < max_zones
+
 pub data Place {
-  // A lower round is nearer the front. Each update has a new one, for zones that go to the back.
-  round: Int,
+  position: Position,
 
   // When its controller last asked for it. The place lapses ten seconds later.
   asked_at: MonotonicTime,
@@ -26,7 +32,7 @@ pub data Place {
 pub data Member {
   zone: Name,
   flow: Flow,
-  rank: Size,  // Its position in the park file's `zones`.
+  rank: Rank,
   place: Place? = none,
   opened_at: MonotonicTime? = none,  // When it was last answered `open`.
 }
@@ -38,16 +44,18 @@ pub type Line {
 
   // All of the main's zones, in line or not. These never move, since their places give the order.
   pub readonly members: List<Member>,
-  rounds: Int = 0,
+
+  // This is behind every zone that has a place.
+  back: Position = front,
 }
-  claim @rounds >= 0
+  claim @back >= front
   claim @members.size == @main.flows.size and @members.size <= max_zones
   claim every at, member in @members {
     member.zone == @main.flows.key_at(at) and member.flow == @main.flows.value_at(at)
   }
 
   claim every member in @members {
-    if member.place is some(place) { 1 <= place.round <= @rounds }
+    if member.place is some(place) { front <= place.position < @back }
   }
 
 pub fn Line.new(take name: Name, take main: Main, park_layout: Layout, now: MonotonicTime) -> Line {
@@ -70,8 +78,10 @@ pub fn Member.is_in_line(self, now: MonotonicTime) -> Bool {
   @place is some(place) and now - place.asked_at < timeout
 }
 
-// Zones that go to the back together go in the order of the park file.
-fn Member.order(self) -> (Int, Size) { (@place?.round else Int.max_value(), @rank) }
+// A zone with no place is neither ahead of another nor behind it.
+fn Member.is_ahead_of(self, other: Member) -> Bool {
+  @place is some(own) and other.place is some(theirs) and own.position < theirs.position
+}
 
 pub fn Line.has(self, zone: Name, now: MonotonicTime) -> Bool {
   @members.any(member => member.zone == zone and member.is_in_line(now))
@@ -79,8 +89,9 @@ pub fn Line.has(self, zone: Name, now: MonotonicTime) -> Bool {
 
 // The zones that are in line, front first.
 pub fn Line.zones(self, now: MonotonicTime) -> List<Name> {
-  in_line = @members.filter(member => member.is_in_line(now))
-  in_line.sorted_by(member => member.order()).map(member => member.zone)
+  var in_line = @members.filter(member => member.is_in_line(now))
+  in_line.sort_with((one, other) => one.is_ahead_of(other))
+  in_line.map(member => member.zone)
 }
 
 fn Place.is_turn_over(self, turn: Duration, now: MonotonicTime) -> Bool {
@@ -88,13 +99,13 @@ fn Place.is_turn_over(self, turn: Duration, now: MonotonicTime) -> Bool {
 }
 
 // This goes by the time of the request, so only a fresh heartbeat for the zone can end its turn.
-fn Member.next_place(self, asked_at: MonotonicTime?, turn: Duration, round: Int) -> Place? {
+fn Member.next_place(self, asked_at: MonotonicTime?, turn: Duration, at_back: Position) -> Place? {
   time = try asked_at
   if @place is some(place) and @is_in_line(time) and not place.is_turn_over(turn, time) {
     return Place { ..place, asked_at: time }
   }
 
-  Place { round, asked_at: time }
+  Place { position: at_back, asked_at: time }
 }
 
 // A zone that's still asked for in time keeps its place, its turn and its count of passes, until
@@ -108,7 +119,9 @@ pub spec fn Line.has_turns_of(self, before: Line) -> Bool {
           and not (was.turn_began is some(time) and place.asked_at - time >= turn) {
         place == Place { ..was, asked_at: place.asked_at }
       } else {
-        place.round > before.rounds and place.turn_began is none and place.times_passed == 0
+        place.position == before.back + member.rank
+          and place.turn_began is none
+          and place.times_passed == 0
       }
     }
   }
@@ -138,10 +151,16 @@ pub fn Line.update(edit self, asked_at: fn(Name) -> MonotonicTime?) {
     turns_after_update(old self, self, now)
   }
 
-  @rounds += 1
+  // Zones that go to the back together go in the order of the park file.
+  first_free = @back
+  @add_positions(max_zones)
   for edit member in @members {
-    member.place = member.next_place(asked_at(member.zone), @main.turn(), @rounds)
+    member.place = member.next_place(asked_at(member.zone), @main.turn(), first_free + member.rank)
   }
+}
+
+fn Line.add_positions(edit self, count: Size) {
+  @back = @back.checked_add(count) else panic("the positions have run out")
 }
 
 // ## Room
@@ -170,7 +189,7 @@ pub spec fn Line.has_reservations_of(self, before: Line) -> Bool {
 
 // A zone counts against another if it's reserved, or if it's in line and isn't behind that one.
 fn Member.flow_against(self, other: Member, now: MonotonicTime) -> Int {
-  is_counted = @is_reserved(now) or (@is_in_line(now) and @order() <= other.order())
+  is_counted = @is_reserved(now) or (@is_in_line(now) and not other.is_ahead_of(self))
   if is_counted { @flow } else { 0 }
 }
 
@@ -226,7 +245,7 @@ pub fn Line.reserve(edit self, now: MonotonicTime, valves: Map<Name, Valve>) {
   claim every at, member in @members {
     was = (old @members)[at].place
     member.place?.asked_at == was?.asked_at
-      and member.place?.round == was?.round
+      and member.place?.position == was?.position
       and member.place?.times_passed == was?.times_passed
       and member.place?.turn_began
         == if member.is_open_in(valves) { some(was?.turn_began else now) } else { was?.turn_began }
@@ -256,7 +275,7 @@ pub fn Line.reserve(edit self, now: MonotonicTime, valves: Map<Name, Valve>) {
     if before.fits(before.members[at], now) { @fits(member, now) }
   } by {
     was = before.members[at]
-    back = if last is some(other) and other.order() > was.order() { other } else { was }
+    back = if last is some(other) and was.is_ahead_of(other) { other } else { was }
     sum_le_each(
       @members,
       before.members,
@@ -272,13 +291,13 @@ fn Member.is_in_turn(self, now: MonotonicTime) -> Bool {
   @is_in_line(now) and @place?.turn_began is not none
 }
 
-fn Member.is_waiting(self, now: MonotonicTime) -> Bool {
+fn Member.is_before_turn(self, now: MonotonicTime) -> Bool {
   @is_in_line(now) and @place?.turn_began is none
 }
 
 // Whether this zone is ahead of `hurried`, and has been passed too often to be passed again.
 fn Member.holds_back(self, hurried: Member, now: MonotonicTime) -> Bool {
-  @is_waiting(now) and @place?.times_passed == max_passes and @order() < hurried.order()
+  @is_before_turn(now) and @place?.times_passed == max_passes and @is_ahead_of(hurried)
 }
 
 // Whether a zone would be cut off in its turn if `hurried` went ahead of it.
@@ -296,27 +315,31 @@ pub spec fn Line.has_places_of(self, before: Line) -> Bool {
   }
 }
 
-// Counts a pass of each waiting zone between two points in the order.
-fn Line.count_passes(edit self, front: (Int, Size), back: (Int, Size), now: MonotonicTime) {
+// Whether `hurried` passes this zone before its turn, by moving up to `target`.
+fn Member.is_passed_by(self, hurried: Member, target: Position, now: MonotonicTime) -> Bool {
+  @is_before_turn(now)
+    and @is_ahead_of(hurried)
+    and @place is some(place)
+    and place.position >= target
+}
+
+fn Line.count_passes(edit self, hurried: Member, target: Position, now: MonotonicTime) {
   proved require every member in @members {
-    if member.is_waiting(now) and front < member.order() < back {
-      member.place?.times_passed != max_passes
-    }
+    if member.is_passed_by(hurried, target, now) { member.place?.times_passed != max_passes }
   }
 
-  claim @has_places_of(old self) and @rounds == old @rounds
+  claim @has_places_of(old self) and @back == old @back
   claim every at, member in @members {
     was = (old @members)[at]
     if was.place is some(held) {
       member.place is some(place)
-        and place.round == held.round
-        and place.times_passed
-          == held.times_passed + Int(was.is_waiting(now) and front < was.order() < back)
+        and place.position == held.position
+        and place.times_passed == held.times_passed + Int(was.is_passed_by(hurried, target, now))
     }
   }
 
   for edit member in @members {
-    is_passed = member.is_waiting(now) and front < member.order() < back
+    is_passed = member.is_passed_by(hurried, target, now)
     if is_passed and edit member.place is some(place) { place.times_passed += 1 }
   }
 }
@@ -333,7 +356,7 @@ pub fn Line.hurry(edit self, zone: Name, now: MonotonicTime) {
           and other.zone != zone
           and one.place is not none
           and other.place is not none {
-        (one.order() <= other.order()) == ((old @members)[a].order() <= (old @members)[b].order())
+        one.is_ahead_of(other) == (old @members)[a].is_ahead_of((old @members)[b])
       }
     }
   }
@@ -342,15 +365,13 @@ pub fn Line.hurry(edit self, zone: Name, now: MonotonicTime) {
   // it and had been passed three times, or one that's ahead of either.
   claim any index, moved in @members {
     moved.zone == zone and every other in @members {
-      if moved.is_in_line(now)
-          and moved.place?.turn_began is none
-          and other.order() < moved.order() {
+      if moved.is_in_line(now) and moved.place?.turn_began is none and other.is_ahead_of(moved) {
         any b, blocker in @members {
           was = (old @members)[b]
           blocker.is_in_line(now)
-            and other.order() <= blocker.order()
+            and not blocker.is_ahead_of(other)
             and (blocker.place?.turn_began is not none
-              or (was.place?.times_passed == 3 and was.order() < (old @members)[index].order()))
+              or (was.place?.times_passed == 3 and was.is_ahead_of((old @members)[index])))
         }
       }
     }
@@ -360,7 +381,7 @@ pub fn Line.hurry(edit self, zone: Name, now: MonotonicTime) {
   claim any index, moved in @members {
     moved.zone == zone and every b, other in @members {
       was = (old @members)[b]
-      is_passed = was.order() < (old @members)[index].order() and moved.order() < other.order()
+      is_passed = was.is_ahead_of((old @members)[index]) and moved.is_ahead_of(other)
       if was.is_in_line(now) and was.place is some(held) and held.turn_began is none {
         other.place is some(place)
           and place.times_passed == held.times_passed + Int(is_passed)
@@ -377,47 +398,44 @@ pub fn Line.hurry(edit self, zone: Name, now: MonotonicTime) {
   hurried = @members[at]
   if hurried.is_in_turn(now) { return }
 
-  // It goes just after this point in the order. No zone's round is as low as 0.
   blockers = @members.filter(
     member => @would_cut_off(hurried, member, now) or member.holds_back(hurried, now)
   )
-  after = blockers.map(member => member.order()).max() else (0, 0)
-  @count_passes(after, hurried.order(), now)
+  target = if blockers.filter_map(it => it.place?.position).max() is some(last) {
+    last + 1
+  } else {
+    front
+  }
 
-  // The zones behind that point all step back, which leaves it a round to itself.
-  @rounds = @rounds.checked_add(2) else panic("the rounds have run out")
+  @count_passes(hurried, target, now)
+
+  // Any zone at that position or behind it steps back.
+  @add_positions(1)
   for index, edit member in @members {
-    is_behind = member.order() > after
     if edit member.place is some(place) {
-      if index == at { place.round = after.0 + 1 } else if is_behind { place.round += 2 }
+      if index == at {
+        place.position = target
+      } else if place.position >= target {
+        place.position += 1
+      }
     }
   }
 
   prove every index, member in @members {
-    was = before.members[index]
-    if was.place is some(place) {
-      member.order()
-        == (
-          if index == at {
-            after.0 + 1
-          } else if was.order() > after {
-            place.round + 2
-          } else {
-            place.round
-          },
-          was.rank,
-        )
+    if before.members[index].place is some(held) {
+      member.place?.position
+        == if index == at { target } else { held.position + Int(held.position >= target) }
     }
   }
 
   prove @has_places_of(before)
   prove every index, member in @members {
     was = before.members[index]
-    if was.is_waiting(now) and was.place is some(held) {
+    if was.is_before_turn(now) and was.place is some(held) {
       member.place is some(place)
         and place.times_passed
-          == held.times_passed + Int(after < was.order() < before.members[at].order())
-        and (index == at or (@members[at].order() < member.order()) == (after < was.order()))
+          == held.times_passed + Int(was.is_passed_by(before.members[at], target, now))
+        and (index == at or @members[at].is_ahead_of(member) == (held.position >= target))
     }
   }
 
@@ -427,7 +445,12 @@ pub fn Line.hurry(edit self, zone: Name, now: MonotonicTime) {
   } by {
     was = before.members[index]
     moved = before.members[at]
-    extra = if was.order() > after { moved.flow - moved.flow_against(was, now) } else { 0 }
+    extra = if was.place is some(held) and held.position >= target {
+      moved.flow - moved.flow_against(was, now)
+    } else {
+      0
+    }
+
     sum_le_each_but_one(
       @members,
       before.members,

@@ -2,12 +2,18 @@ part of line
 
 // Of the zones that open, the one that's furthest back. All the others count against it.
 spec fn last_opened(members: [Member], valves: Map<Name, Valve>) -> Member? {
-  claim if result is some(last) { members.has(last) and last.is_open_in(valves) }
-  claim every member in members {
-    if member.is_open_in(valves) { result is some(last) and member.order() <= last.order() }
+  require every member in members {
+    if member.is_open_in(valves) { member.place is not none }
   }
 
-  members.filter(member => member.is_open_in(valves)).max_by(member => member.order())
+  claim if result is some(last) { members.has(last) and last.is_open_in(valves) }
+  claim every member in members {
+    if member.is_open_in(valves) { result is some(last) and not last.is_ahead_of(member) }
+  }
+
+  members
+    .filter(member => member.is_open_in(valves))
+    .max_by(member => member.place?.position else front)
 }
 
 pub proof fn sum_le_each<A: Exact, B: Exact>(a: [A], b: [B], f: fn(A) -> Int, g: fn(B) -> Int) {
