@@ -3,7 +3,7 @@ import ./heartbeat { Name }
 import ./layout { Flow, Layout, Main, max_zones }
 import ./park { Valve, timeout }
 
-part proofs/line
+part line/hurrying, proofs/line
 
 const max_passes = 3
 pub type Passes = Int where 0 <= it <= max_passes
@@ -281,183 +281,6 @@ pub fn Line.reserve(edit self, now: MonotonicTime, valves: Map<Name, Valve>) {
       before.members,
       it => it.flow_against(member, now),
       it => it.flow_against(back, now),
-    )
-  }
-}
-
-// ## Hurrying
-
-fn Member.is_in_turn(self, now: MonotonicTime) -> Bool {
-  @is_in_line(now) and @place?.turn_began is not none
-}
-
-fn Member.is_before_turn(self, now: MonotonicTime) -> Bool {
-  @is_in_line(now) and @place?.turn_began is none
-}
-
-// Whether this zone is ahead of `hurried`, and has been passed too often to be passed again.
-fn Member.holds_back(self, hurried: Member, now: MonotonicTime) -> Bool {
-  @is_before_turn(now) and @place?.times_passed == max_passes and @is_ahead_of(hurried)
-}
-
-// Whether a zone would be cut off in its turn if `hurried` went ahead of it.
-fn Line.would_cut_off(self, hurried: Member, member: Member, now: MonotonicTime) -> Bool {
-  extra = hurried.flow - hurried.flow_against(member, now)
-  member.is_in_turn(now) and @load(member, now) + extra > @main.capacity
-}
-
-// At most the order and the counts of passes differ. No zone has joined or left the line, begun a
-// turn or reserved its flow.
-pub spec fn Line.has_places_of(self, before: Line) -> Bool {
-  @has_reservations_of(before) and every at, member in @members {
-    was = before.members[at].place
-    member.place?.asked_at == was?.asked_at and member.place?.turn_began == was?.turn_began
-  }
-}
-
-// Whether `hurried` passes this zone before its turn, by moving up to `target`.
-fn Member.is_passed_by(self, hurried: Member, target: Position, now: MonotonicTime) -> Bool {
-  @is_before_turn(now)
-    and @is_ahead_of(hurried)
-    and @place is some(place)
-    and place.position >= target
-}
-
-fn Line.count_passes(edit self, hurried: Member, target: Position, now: MonotonicTime) {
-  proved require every member in @members {
-    if member.is_passed_by(hurried, target, now) { member.place?.times_passed != max_passes }
-  }
-
-  claim @has_places_of(old self) and @back == old @back
-  claim every at, member in @members {
-    was = (old @members)[at]
-    if was.place is some(held) {
-      member.place is some(place)
-        and place.position == held.position
-        and place.times_passed == held.times_passed + Int(was.is_passed_by(hurried, target, now))
-    }
-  }
-
-  for edit member in @members {
-    is_passed = member.is_passed_by(hurried, target, now)
-    if is_passed and edit member.place is some(place) { place.times_passed += 1 }
-  }
-}
-
-// Moves a zone that's in line to the front, or as near to it as cuts off no zone in its turn, and
-// passes none a fourth time.
-pub fn Line.hurry(edit self, zone: Name, now: MonotonicTime) {
-  claim @has_places_of(old self)
-
-  // The other zones keep their order.
-  claim every a, one in @members {
-    every b, other in @members {
-      if one.zone != zone
-          and other.zone != zone
-          and one.place is not none
-          and other.place is not none {
-        one.is_ahead_of(other) == (old @members)[a].is_ahead_of((old @members)[b])
-      }
-    }
-  }
-
-  // Unless its own turn has begun, it only stays behind a zone in its turn, one that was ahead of
-  // it and had been passed three times, or one that's ahead of either.
-  claim any index, moved in @members {
-    moved.zone == zone and every other in @members {
-      if moved.is_in_line(now) and moved.place?.turn_began is none and other.is_ahead_of(moved) {
-        any b, blocker in @members {
-          was = (old @members)[b]
-          blocker.is_in_line(now)
-            and not blocker.is_ahead_of(other)
-            and (blocker.place?.turn_began is not none
-              or (was.place?.times_passed == 3 and was.is_ahead_of((old @members)[index])))
-        }
-      }
-    }
-  }
-
-  // Every pass of a waiting zone is counted, nothing else is, and there's never a fourth.
-  claim any index, moved in @members {
-    moved.zone == zone and every b, other in @members {
-      was = (old @members)[b]
-      is_passed = was.is_ahead_of((old @members)[index]) and moved.is_ahead_of(other)
-      if was.is_in_line(now) and was.place is some(held) and held.turn_began is none {
-        other.place is some(place)
-          and place.times_passed == held.times_passed + Int(is_passed)
-          and place.times_passed <= 3
-      }
-    }
-  }
-
-  // No zone is cut off in its turn.
-  claim if (old self).has_room_for_turns(now) { @has_room_for_turns(now) }
-
-  spec before = self
-  at = @members.find_where(it => it.zone == zone and it.is_in_line(now)) else panic("it's in line")
-  hurried = @members[at]
-  if hurried.is_in_turn(now) { return }
-
-  blockers = @members.filter(
-    member => @would_cut_off(hurried, member, now) or member.holds_back(hurried, now)
-  )
-  target = if blockers.filter_map(it => it.place?.position).max() is some(last) {
-    last + 1
-  } else {
-    front
-  }
-
-  @count_passes(hurried, target, now)
-
-  // Any zone at that position or behind it steps back.
-  @add_positions(1)
-  for index, edit member in @members {
-    if edit member.place is some(place) {
-      if index == at {
-        place.position = target
-      } else if place.position >= target {
-        place.position += 1
-      }
-    }
-  }
-
-  prove every index, member in @members {
-    if before.members[index].place is some(held) {
-      member.place?.position
-        == if index == at { target } else { held.position + Int(held.position >= target) }
-    }
-  }
-
-  prove @has_places_of(before)
-  prove every index, member in @members {
-    was = before.members[index]
-    if was.is_before_turn(now) and was.place is some(held) {
-      member.place is some(place)
-        and place.times_passed
-          == held.times_passed + Int(was.is_passed_by(before.members[at], target, now))
-        and (index == at or @members[at].is_ahead_of(member) == (held.position >= target))
-    }
-  }
-
-  prove every index, member in @members {
-    was = before.members[index]
-    if was.is_in_turn(now) and before.fits(was, now) { @fits(member, now) }
-  } by {
-    was = before.members[index]
-    moved = before.members[at]
-    extra = if was.place is some(held) and held.position >= target {
-      moved.flow - moved.flow_against(was, now)
-    } else {
-      0
-    }
-
-    sum_le_each_but_one(
-      @members,
-      before.members,
-      it => it.flow_against(member, now),
-      it => it.flow_against(was, now),
-      at,
-      extra,
     )
   }
 }

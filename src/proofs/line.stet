@@ -58,3 +58,67 @@ pub proof fn turns_after_waiting(line: Line, now: MonotonicTime, later: Monotoni
   require now <= later, line.has_room_for_turns(now)
   claim line.has_room_for_turns(later)
 }
+
+// ## Hurrying
+
+// Whether this is the line that's left when the member at this index moves up to `target`.
+spec fn Line.is_after_move(
+  self,
+  before: Line,
+  at: Size,
+  target: Position,
+  now: MonotonicTime,
+) -> Bool {
+  at < before.members.size and @has_places_of(before) and every index, member in @members {
+    was = before.members[index]
+    if was.place is some(held) {
+      member.place is some(place)
+        and place.position
+          == (if index == at { target } else { held.position + Int(held.position >= target) })
+        and place.times_passed
+          == held.times_passed + Int(was.is_passed_by(before.members[at], target, now))
+    }
+  }
+}
+
+proof fn promises_after_hurry(
+  before: Line,
+  after: Line,
+  at: Size,
+  target: Position,
+  now: MonotonicTime,
+) {
+  require after.is_after_move(before, at, target, now)
+  require before.members[at].is_before_turn(now)
+  require target == before.best_position(before.members[at], now)
+
+  claim after.keeps_order_of_others(before, before.members[at].zone)
+  claim after.is_only_held_back_fairly(before, before.members[at].zone, now)
+  claim after.has_counted_passes(before, before.members[at].zone, now)
+  claim if before.has_room_for_turns(now) { after.has_room_for_turns(now) }
+
+  hurried = before.members[at]
+  prove after.members[at].zone == hurried.zone
+
+  // A zone that's passed has the hurried one's flow counted against it, and no other's.
+  prove every index, member in after.members {
+    was = before.members[index]
+    if was.is_in_turn(now) and before.fits(was, now) { after.fits(member, now) }
+  } by {
+    was = before.members[index]
+    extra = if was.is_at_or_behind(target) {
+      hurried.flow - hurried.flow_against(was, now)
+    } else {
+      0
+    }
+
+    sum_le_each_but_one(
+      after.members,
+      before.members,
+      it => it.flow_against(member, now),
+      it => it.flow_against(was, now),
+      at,
+      extra,
+    )
+  }
+}
