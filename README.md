@@ -183,7 +183,7 @@ The proofs take Stet's store at its word, that a change which succeeds is on dis
 - That the largest park fits in 256 MB. What's added for names that have left was only measured by hand.
 - Reading the park file, the reason that's given for a closed valve, the status and who may ask for it, the reply to a hurry, and the log.
 
-The tests run the real server on a simulated network and disk. src/valve.tests has the controller from the proofs talk to it in the real text, and watches the valve while packets are delayed, repeated and lost. src/model.tests compares the rules with a model, across restarts and changes to the park file. src/malformed.tests checks that a heartbeat with generated mistakes has the same effect as its vetoes alone. src/line_model.tests compares the mains with a model of their own, and src/sharing.tests watches what their valves draw and how long each zone waits. src/saver.tests checks the log against what a restart would lose. The scripts in test/ run the largest park through the built program: with no mains, with 500, and with every zone on one, and then through renamings, disk failures and oversized heartbeats.
+The tests run the real server on a simulated network and disk. src/watering.tests has the controller from the proofs talk to it in the real text, and watches the valve while packets are delayed, repeated and lost. src/model.tests compares the rules with a model, across restarts and changes to the park file. src/malformed.tests checks that a heartbeat with generated mistakes has the same effect as its vetoes alone. src/line_model.tests compares the mains with a model of their own, and src/sharing.tests watches what their valves draw and how long each zone waits. src/saver.tests checks the log against what a restart would lose. The scripts in test/ run the largest park through the built program: with no mains, with 500, and with every zone on one, and then through renamings, disk failures and oversized heartbeats.
 
 ## The code
 The rules are in park.stet, with what's saved about each sender in sender.stet, each main's line in line.stet, and a count of each zone's vetoes in tally.stet. heartbeat.stet, layout.stet and protocol.stet define the messages, the park file and their text, and status.stet the reports and who may hurry a zone. serve.stet is the loop around them, saved.stet the store, and saver.stet saves the park and logs an outage. src/world/ and src/proofs/ are only there for the proofs and tests, and aren't built into the server.

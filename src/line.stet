@@ -1,7 +1,8 @@
 // The line for one water main, and the rules that say which of its zones there's room for.
 import ./heartbeat { Name }
 import ./layout { Flow, Layout, Main, max_zones }
-import ./park { Valve, timeout }
+import ./timing { quiet_time, reservation_time, startup_wait }
+import ./valve { Valve }
 
 part line/hurrying, proofs/line
 
@@ -75,7 +76,7 @@ pub fn Line.new(take name: Name, take main: Main, park_layout: Layout, now: Mono
 // ## Places
 
 pub fn Member.is_in_line(self, now: MonotonicTime) -> Bool {
-  @place is some(place) and now - place.asked_at < timeout
+  @place is some(place) and now - place.asked_at < quiet_time
 }
 
 // A zone with no place is neither ahead of another nor behind it.
@@ -167,7 +168,7 @@ fn Line.add_positions(edit self, count: Size) {
 
 // A valve may run for ten seconds on one `open`, whatever has happened since.
 pub fn Member.is_reserved(self, now: MonotonicTime) -> Bool {
-  @opened_at is some(time) and now - time < timeout
+  @opened_at is some(time) and now - time < reservation_time
 }
 
 pub fn Member.reserved(self, now: MonotonicTime) -> Int {
@@ -200,7 +201,9 @@ fn Line.load(self, member: Member, now: MonotonicTime) -> Int {
 
 // Just after a start, valves may still be running on answers that the server has forgotten.
 fn Line.fits(self, member: Member, now: MonotonicTime) -> Bool {
-  now - @started_at >= timeout and member.is_in_line(now) and @load(member, now) <= @main.capacity
+  now - @started_at >= startup_wait
+    and member.is_in_line(now)
+    and @load(member, now) <= @main.capacity
 }
 
 // Every zone that has been answered `open` in its present place still fits.

@@ -7,9 +7,8 @@ import ./sender {
   Sender, Verdict, fits_one_save, follows, is_pruned_from, max_save_size, newest, says,
 }
 import ./tally { Tally }
-
-// A sender is quiet once this long has passed since its last fresh heartbeat.
-pub const timeout = 10s
+import ./timing { quiet_time }
+import ./valve { Valve }
 
 // What's kept of a fresh heartbeat.
 pub data Contact {
@@ -335,9 +334,6 @@ pub fn Park.mark_saved(edit self, senders: Map<Name, Sender>) {
 
 // ## Valves
 
-// Every case but the first is a reason to be closed.
-pub type Valve = open | vetoed | quiet | idle | unsaved | unknown | waiting
-
 // **Watering.** A zone may run if nobody vetoes it, its own controller asked for that less than ten
 // seconds ago, and everything is saved.
 pub spec fn Park.may_run(self, zone: Name, now: MonotonicTime) -> Bool {
@@ -351,7 +347,7 @@ pub spec fn Park.may_run(self, zone: Name, now: MonotonicTime) -> Bool {
 
 pub fn Park.is_quiet(self, name: Name, now: MonotonicTime) -> Bool {
   contact = @contacts.get(name) else return true
-  now - contact.at >= timeout
+  now - contact.at >= quiet_time
 }
 
 // This includes senders that have left the park file, so that an edit there can't lift a veto.

@@ -1,8 +1,10 @@
 // The text of requests and replies, which README.md describes.
 import ./heartbeat { Heartbeat, Name, Role, Stamp, Wish }
 import ./layout { max_zones }
-import ./park { Answer, Valve, timeout }
+import ./park { Answer }
 import ./status { Query, Report }
+import ./timing { lease_time }
+import ./valve { Valve }
 
 // A malformed request may still hold vetoes, which are heard as a heartbeat of their own.
 pub type Request =
@@ -84,7 +86,7 @@ pub const malformed_reply: Str = "error malformed\n"
 pub fn answer_text(heartbeat: Heartbeat, answer: Answer) -> Text {
   subject = "{heartbeat.sender} {stamp_text(heartbeat.stamp)}"
   match answer {
-    :valves(valves) => "valves {subject} {timeout.ms()}{pairs_text(valves, valve_text)}\n"
+    :valves(valves) => "valves {subject} {lease_time.ms()}{pairs_text(valves, valve_text)}\n"
     :noted(standings) => "noted {subject}{pairs_text(standings, standing => standing.name)}\n"
     :unsaved => "unsaved {subject}\n"
     :stale(latest) => "stale {subject} {stamp_text(latest)}\n"

@@ -6,7 +6,7 @@ import ./heartbeat { Heartbeat, Name, Stamp, Wish }
 import ./layout { Layout }
 import ./park { Park }
 import ./scene { Stop, restart_after, send, with_park }
-import ./valve { Age, Fate, now, read_reply, request_text }
+import ./watering { Age, Fate, now, read_reply, request_text }
 import ./world/controller { Controller }
 
 // Each zone has a controller of the same name.

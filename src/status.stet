@@ -3,7 +3,8 @@ import addr
 import sockets
 import ./heartbeat { Name }
 import ./line { Line }
-import ./park { Park, Valve }
+import ./park { Park }
+import ./valve { Valve }
 
 pub type Query = zones | senders | vetoes(zone: Name) | main(Name)
 pub type Presence = live | quiet

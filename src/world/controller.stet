@@ -1,6 +1,6 @@
 // A controller that does what README.md asks of one, and no more.
 import /src/heartbeat { Heartbeat, Name, Stamp, Wish }
-import /src/park { Valve }
+import /src/valve { Valve }
 
 // A `valves` reply. A controller ignores every other kind.
 pub data Reply { name: Name, stamp: Stamp, lease: Duration, valves: Map<Name, Valve> }

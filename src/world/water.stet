@@ -6,9 +6,9 @@
 // been sent can arrive at any later time, any number of times, or never.
 import /src/heartbeat { Heartbeat, Name, Stamp, Wish }
 import /src/layout { Layout }
-import /src/park { timeout }
 import /src/saved { State }
 import /src/sender { Sender }
+import /src/timing { lease_time }
 import ./controller { Controller, Reply }
 import ./server { SaveOutcome, Server }
 
@@ -226,7 +226,7 @@ pub fn World.answer(edit self, heartbeat: Heartbeat, was_fresh: Bool) {
     :valves(valves) => @replies.push(Reply {
       name: heartbeat.sender,
       stamp: heartbeat.stamp,
-      lease: timeout,
+      lease: lease_time,
       valves,
     })
     :noted(_) => @saved_vetoes = @vetoes.size

@@ -3,9 +3,11 @@
 // later.
 import server/scenarios { checkpoint, set_disk_fault, wait }
 import ./heartbeat { Heartbeat, Name, Stamp, Wish }
-import ./park { Answer, Valve, timeout }
+import ./park { Answer }
 import ./protocol
 import ./scene { Stop, restart_after, send, with_server }
+import ./timing { lease_time }
+import ./valve { Valve }
 import ./world/controller { Controller, Reply }
 
 // ## The senders' side of the protocol
@@ -48,7 +50,8 @@ test "the server reads a heartbeat as it was sent" (heartbeat: Heartbeat) {
 test "a controller reads a reply as the proofs have it" (heartbeat: Heartbeat, answer: Answer) {
   read = read_reply(protocol.answer_text(heartbeat, answer))
   if answer is :valves(valves) {
-    expect read == Reply { name: heartbeat.sender, stamp: heartbeat.stamp, lease: timeout, valves }
+    expect read
+      == Reply { name: heartbeat.sender, stamp: heartbeat.stamp, lease: lease_time, valves }
   } else {
     expect read is none
   }
