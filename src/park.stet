@@ -1,11 +1,10 @@
 // All that the server knows about the park, and the rules that decide on each valve. Nothing here
 // waits or reads the clock.
+import ./batching { fill_one_save, fits_one_save }
 import ./heartbeat { Heartbeat, Name, Stamp }
 import ./layout { Layout }
 import ./line { Line }
-import ./sender {
-  Sender, Verdict, fits_one_save, follows, is_pruned_from, max_save_size, newest, says,
-}
+import ./sender { Sender, Verdict, follows, is_pruned_from, newest, says }
 import ./tally { Tally }
 import ./timing { quiet_time }
 import ./valve { Valve }
@@ -304,18 +303,7 @@ pub fn Park.next_save(self) -> Map<Name, Sender> {
   claim @has_unsaved(result) and fits_one_save(result)
   claim result.is_empty() == @unsaved.is_empty()
 
-  var senders = Map<Name, Sender>(), room = max_save_size
-  for name in @unsaved {
-    invariant 0 <= room <= max_save_size - senders.values().sum(sender => 1 + sender.verdicts.size)
-
-    sender = @senders.get(name) else panic("an unsaved sender has a record")
-    size = 1 + sender.verdicts.size
-    if size <= room or senders.is_empty() { senders[name] = sender }
-    if size > room { break }
-    room -= size
-  }
-
-  senders
+  fill_one_save(@unsaved, @senders)
 }
 
 // Call this once the senders from `next_save` are on disk.

@@ -2,9 +2,10 @@
 import server/rules
 import server/saved_state
 import server/store
+import ./batching { fits_one_save }
 import ./heartbeat { Name }
 import ./layout { Layout }
-import ./sender { Sender, covers, fits_one_save, follows }
+import ./sender { Sender, covers, follows }
 
 pub type State { senders: store.Table<Name, Sender> = store.Table() }
 pub State is store.Tables

@@ -139,16 +139,6 @@ pub fn Sender.hear(edit self, heartbeat: Heartbeat, park_layout: Layout, is_quie
   }
 }
 
-// ## Saving
-
-// In stamps and verdicts. This is about 7 MB, and holds a whole batch of the longest heartbeats.
-pub const max_save_size = 130_000
-
-// A sender is saved whole, so one that's over the limit by itself goes alone.
-pub spec fn fits_one_save(senders: Map<Name, Sender>) -> Bool {
-  senders.size <= 1 or senders.values().sum(sender => 1 + sender.verdicts.size) <= max_save_size
-}
-
 // ## Names that have left the park file
 
 // A clear only serves to shut out older vetoes, so forgetting one can't turn the water on.

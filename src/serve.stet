@@ -6,6 +6,7 @@
 import error
 import net
 import tasks
+import ./batching { max_batch_size }
 import ./heartbeat { Heartbeat, Name }
 import ./park { Park }
 import ./protocol { Request }
@@ -13,7 +14,6 @@ import ./saver { Saver }
 import ./status { Query }
 
 const max_datagram_size = 65_535
-const max_batch_size = 256
 const save_retry_interval = 1s
 
 data Datagram { peer: net.Peer, bytes: List<u8> }
