@@ -4,7 +4,7 @@ import ./batching { fill_one_save, fits_one_save }
 import ./heartbeat { Heartbeat, Name, Stamp }
 import ./layout { Layout }
 import ./line { Line }
-import ./sender { Sender, Verdict, follows, is_pruned_from, newest, says }
+import ./sender { Sender, Verdict, is_pruned_from, keeps_everything, newest, says }
 import ./tally { Tally }
 import ./timing { quiet_time }
 import ./valve { Valve }
@@ -60,7 +60,9 @@ pub type Park {
 
   // Once the server has started, nothing that's known of a sender goes back or is forgotten.
   claim every method {
-    every name: Name { follows(@senders.get(name), (old @senders).get(name)) }
+    every name: Name {
+      keeps_everything(@senders.get(name), (old @senders).get(name))
+    }
   }
 
 spec fn Park.latest(self, name: Name) -> Stamp? { @senders.get(name)?.latest }

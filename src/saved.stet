@@ -5,7 +5,7 @@ import server/store
 import ./batching { fits_one_save }
 import ./heartbeat { Name }
 import ./layout { Layout }
-import ./sender { Sender, covers, follows }
+import ./sender { Sender, keeps_all_but_obsolete_clears, keeps_everything }
 
 pub type State { senders: store.Table<Name, Sender> = store.Table() }
 pub State is store.Tables
@@ -93,8 +93,8 @@ pub fn compact() { database.erase_removed_data() }
 // hold whatever this is given, and whatever an earlier save that failed has left behind.
 pub fn State.put_senders(edit self, senders: Map<Name, Sender>, park_layout: Layout) {
   claim every name: Name {
-    covers(@row(name), (old self).row(name), name, park_layout)
-      and follows(@row(name), senders.get(name))
+    keeps_all_but_obsolete_clears(@row(name), (old self).row(name), name, park_layout)
+      and keeps_everything(@row(name), senders.get(name))
   }
 
   claim @has_taken(senders, old self, park_layout)
@@ -116,7 +116,9 @@ spec fn State.has_taken(
 ) -> Bool {
   every name: Name {
     if senders.get(name) is some(sender) {
-      if covers(sender, before.row(name), name, park_layout) { identical(@row(name), some(sender)) }
+      if keeps_all_but_obsolete_clears(sender, before.row(name), name, park_layout) {
+        identical(@row(name), some(sender))
+      }
     } else {
       identical(@row(name), before.row(name))
     }

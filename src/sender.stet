@@ -69,7 +69,7 @@ pub fn Sender.hear(edit self, heartbeat: Heartbeat, park_layout: Layout, is_quie
   spec was_fresh = (old self).is_fresh(heartbeat.stamp)
 
   claim @latest == if was_fresh { some(heartbeat.stamp) } else { old @latest }
-  claim @follows(old self)
+  claim keeps_everything(self, old self)
 
   // A veto ends exactly when a fresh heartbeat clears its zone.
   claim every zone: Name {
@@ -146,29 +146,9 @@ fn Verdict.is_obsolete(self, device: Name, zone: Name, park_layout: Layout) -> B
   @wish is :allow and not (park_layout.safety_devices.has(device) and park_layout.zones.has(zone))
 }
 
-// Whether this is the other record, less the clears whose device or zone isn't in the park file.
-pub spec fn Sender.is_pruned_from(self, whole: Sender, name: Name, park_layout: Layout) -> Bool {
-  @latest == whole.latest and every zone: Name {
-    if whole.vetoes(zone)
-        or (park_layout.safety_devices.has(name) and park_layout.zones.has(zone)) {
-      @verdicts.get(zone) == whole.verdicts.get(zone)
-    } else {
-      not @verdicts.has(zone)
-    }
-  }
-}
-
-// The same, where a sender that has never been heard has no record.
-pub spec fn is_pruned_from(kept: Sender?, whole: Sender?, name: Name, park_layout: Layout) -> Bool {
-  match whole {
-    some(was) => kept is some(now) and now.is_pruned_from(was, name, park_layout)
-    none => kept is none
-  }
-}
-
 // Forgets the obsolete clears, and returns whether there were any. `name` is this sender's.
 pub fn Sender.prune(edit self, name: Name, park_layout: Layout) -> Bool {
-  claim @is_pruned_from(old self, name, park_layout)
+  claim is_pruned_from(self, old self, name, park_layout)
   claim result == not identical(self, old self)
 
   if not @verdicts.any((zone, verdict) => verdict.is_obsolete(name, zone, park_layout)) {
@@ -182,36 +162,53 @@ pub fn Sender.prune(edit self, name: Name, park_layout: Layout) -> Bool {
 
 // ## Earlier and later records
 
-// Whether this record is at least as new as another, in its stamp and about every zone.
-pub spec fn Sender.follows(self, earlier: Sender) -> Bool {
-  (if earlier.latest is some(stamp) { @latest is some(latest) and latest >= stamp } else { true })
-    and every zone, verdict in earlier.verdicts {
-      @verdicts.get(zone) is some(own) and not verdict.outranks(own)
+// These compare two records of one sender, where a sender that has never been heard has none.
+
+// Nothing has gone back or been forgotten.
+pub spec fn keeps_everything(later: Sender?, earlier: Sender?) -> Bool {
+  is_as_new(later, earlier, (_, _) => false)
+}
+
+// Nothing has gone back, and all that may have been forgotten is what `prune` forgets.
+pub spec fn keeps_all_but_obsolete_clears(
+  later: Sender?,
+  earlier: Sender?,
+  name: Name,
+  park_layout: Layout,
+) -> Bool {
+  is_as_new(later, earlier, (zone, verdict) => verdict.is_obsolete(name, zone, park_layout))
+}
+
+// Every clear whose device or zone isn't in the park file is gone, and nothing else has changed.
+pub spec fn is_pruned_from(
+  later: Sender?,
+  earlier: Sender?,
+  name: Name,
+  park_layout: Layout,
+) -> Bool {
+  whole = earlier else return later is none
+  later is some(kept) and kept.latest == whole.latest and every zone: Name {
+    if whole.vetoes(zone)
+        or (park_layout.safety_devices.has(name) and park_layout.zones.has(zone)) {
+      kept.verdicts.get(zone) == whole.verdicts.get(zone)
+    } else {
+      not kept.verdicts.has(zone)
     }
+  }
 }
 
-// The same, where a sender that has never been heard has no record.
-pub spec fn follows(later: Sender?, earlier: Sender?) -> Bool {
-  if earlier is some(was) { later is some(now) and now.follows(was) } else { true }
-}
-
-// Like `follows`, except that this record may lack an obsolete clear.
-pub spec fn Sender.covers(self, earlier: Sender, name: Name, park_layout: Layout) -> Bool {
-  (if earlier.latest is some(stamp) { @latest is some(latest) and latest >= stamp } else { true })
-    and every zone, verdict in earlier.verdicts {
-      match @verdicts.get(zone) {
+// Whether the later record is at least as new in its stamp, and about every zone but those that
+// `may_forget` lets it leave out.
+spec fn is_as_new(later: Sender?, earlier: Sender?, may_forget: fn(Name, Verdict) -> Bool) -> Bool {
+  was = earlier else return true
+  now = later else return false
+  (if was.latest is some(stamp) { now.latest is some(latest) and latest >= stamp } else { true })
+    and every zone, verdict in was.verdicts {
+      match now.verdicts.get(zone) {
         some(own) => not verdict.outranks(own)
-        none => verdict.is_obsolete(name, zone, park_layout)
+        none => may_forget(zone, verdict)
       }
     }
-}
-
-pub spec fn covers(later: Sender?, earlier: Sender?, name: Name, park_layout: Layout) -> Bool {
-  if earlier is some(was) {
-    later is some(now) and now.covers(was, name, park_layout)
-  } else {
-    true
-  }
 }
 
 fn Verdict.outranks(self, other: Verdict) -> Bool {
@@ -221,8 +218,11 @@ fn Verdict.outranks(self, other: Verdict) -> Bool {
 // Takes on whatever is newer in another record of the same sender, but brings back no clear that
 // `prune` has forgotten.
 pub fn Sender.catch_up(edit self, other: Sender, name: Name, park_layout: Layout) {
-  claim @covers(other, name, park_layout) and @follows(old self)
-  claim if (old self).covers(other, name, park_layout) { identical(self, old self) }
+  claim keeps_all_but_obsolete_clears(self, other, name, park_layout)
+    and keeps_everything(self, old self)
+  claim if keeps_all_but_obsolete_clears(old self, other, name, park_layout) {
+    identical(self, old self)
+  }
 
   if other.latest is some(stamp) and @is_fresh(stamp) { @latest = stamp }
   for zone, verdict in other.verdicts {

@@ -4,7 +4,7 @@ import /src/heartbeat { Heartbeat, Name }
 import /src/layout { Layout }
 import /src/park { Answer, Park }
 import /src/saved { State }
-import /src/sender { Sender, covers, follows, is_pruned_from }
+import /src/sender { Sender, is_pruned_from, keeps_all_but_obsolete_clears, keeps_everything }
 
 pub type Server {
   pub readonly park: Park,
@@ -19,14 +19,14 @@ pub type Server {
 }
   // The disk is only behind the park about the senders that are due to be saved.
   claim every name: Name {
-    covers(@park.senders.get(name), @disk.row(name), name, @park.layout)
+    keeps_all_but_obsolete_clears(@park.senders.get(name), @disk.row(name), name, @park.layout)
       and (@park.unsaved.has(name) or identical(@park.senders.get(name), @disk.row(name)))
   }
 
   // Whatever has failed since, nothing that such an answer rested on has been lost.
   claim every name: Name {
-    follows(@disk.row(name), @answered.get(name))
-      and follows(@park.senders.get(name), @answered.get(name))
+    keeps_everything(@disk.row(name), @answered.get(name))
+      and keeps_everything(@park.senders.get(name), @answered.get(name))
   }
 
 pub fn Server.new(take park_layout: Layout, take disk: State, now: MonotonicTime) -> Server {
@@ -118,7 +118,7 @@ pub fn Server.restart(edit self, take park_layout: Layout, now: MonotonicTime) {
   // Even a sender that was waiting comes back from a record that's as new as any answer.
   claim every name: Name {
     is_pruned_from(@park.senders.get(name), @disk.row(name), name, park_layout)
-      and follows(@disk.row(name), (old @answered).get(name))
+      and keeps_everything(@disk.row(name), (old @answered).get(name))
   }
 
   @park = Park(park_layout, @disk.all_senders(), now)
