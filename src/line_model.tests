@@ -9,6 +9,7 @@ import ./layout { Layout }
 import ./park { Park }
 import ./protocol
 import ./status
+import ./testing/samples { layout_of }
 
 const zones: List<Name> = ["lawn", "roses", "meadow", "orchard", "verge", "hedge"]
 const controllers: List<Name> = ["north", "south", "middle"]
@@ -162,7 +163,7 @@ fn Model.park_layout(self) -> Layout {
     "\"{it.name}\": \{\"capacity\": {it.capacity}, \"turn_seconds\": {it.turn}, \"flows\": {json.encode(it.flows)}}"
   })
 
-  json.decode<Layout>(
+  layout_of(
     "\{\"zones\": {json.encode(@controller_of)}, \"safety_devices\": [\"leak\", \"wind\"], \"mains\": \{{mains.join(", ")}}}"
   )
 }

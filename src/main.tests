@@ -1,12 +1,10 @@
 // These tests run the real main on a simulated network, disk and clock.
 import tasks
-import server/scenarios {
-  checkpoint, move_clock, run_command, send_sigterm, set_disk_fault, wait, write_file,
-}
-import ./mains { east_park, two_mains_park }
-import ./scene {
-  Stop, arguments, park_file, restart_after, restart_with, send, send_as_batch, wait_until,
-  with_park, with_server,
+import server/scenarios { checkpoint, move_clock, send_sigterm, set_disk_fault, wait, write_file }
+import ./testing/samples { east_park, park_file, two_mains_park }
+import ./testing/scene {
+  Stop, expect_refusal, restart_after, restart_with, send, send_as_batch, wait_until, with_park,
+  with_server,
 }
 
 with scenarios
@@ -552,10 +550,7 @@ test "the server doesn't start with a bad park file" {
     `{"zones": {"lawn": "north"}}`,
     `{"zones": {"lawn": "north"}, "safety_devices": ["north"]}`,
   )
-  scenarios.run(main, autostart: false, files: [("park.json", text)], () => {
-    result = run_command(arguments)
-    expect result.exit_code == 2 and result.stderr.contains("park.json")
-  })
+  expect_refusal(text)
 }
 
 // ## The server

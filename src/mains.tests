@@ -1,27 +1,16 @@
 // These tests run the real main on a park whose zones share a water main.
 import tasks
-import server/scenarios { checkpoint, run_command, set_disk_fault, wait }
-import ./main
-import ./scene { Stop, arguments, restart_after, send, send_as_batch, wait_until, with_park }
+import server/scenarios { checkpoint, set_disk_fault, wait }
+import ./testing/samples { east_park, two_mains_park }
+import ./testing/scene {
+  Stop, expect_refusal, restart_after, send, send_as_batch, wait_until, with_park,
+}
 
 with scenarios
 
-pub const east_park: Str = """
-  \{"zones": \{"lawn": "north", "roses": "north", "meadow": "south", "orchard": "south"},
-   "safety_devices": ["leak"],
-   "mains": \{"east": \{"capacity": 100, "turn_seconds": 15,
-                      "flows": \{"roses": 30, "lawn": 60, "meadow": 70}}}}
-  """
-
-// The same park with a second main, which has no zones and shares its name with one.
-pub const two_mains_park: Text = east_park.replace(
-  `"mains": {`,
-  `"mains": {"lawn": {"capacity": 5, "turn_seconds": 1, "flows": {}}, `,
-)
-
-// Runs a scene from when the main can first open. `send_as_batch` needs the wind device.
+// Runs a scene from when the main can first open.
 fn with_east(scenario: fn()) {
-  with_park(east_park.replace(`["leak"]`, `["leak", "wind"]`), () => {
+  with_park(east_park, () => {
     wait(10s)
     scenario()
   })
@@ -531,12 +520,7 @@ test "the server doesn't start with a bad main, and says what's wrong" {
     (`"mains": {`, `"mains": {"west": {"capacity": 1, "turn_seconds": 1}, `, "flows"),
     (`"east"`, `"East"`, "a-z"),
   )
-  text = east_park.replace(part, replacement)
-  scenarios.run(main.main, autostart: false, files: [("park.json", text)], () => {
-    result = run_command(arguments)
-    expect result.exit_code == 2 and result.stderr.contains("park.json")
-    expect result.stderr.contains(named)
-  })
+  expect_refusal(east_park.replace(part, replacement), named)
 }
 
 test "the server starts with a main at any of the limits" {

@@ -1,7 +1,7 @@
 // Two devices say the same things to the real main. Wind's heartbeats may have bad words, or too
 // many, and leak then sends just their vetoes. The server has to hold the same for both.
 import server/scenarios { wait }
-import ./scene { Stop, restart_after, send, send_bytes, with_server }
+import ./testing/scene { Stop, restart_after, send, send_bytes, with_server }
 
 type Zone = lawn | roses | pond  // The park has no pond.
 type Said = veto | clear

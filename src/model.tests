@@ -5,6 +5,7 @@ import ./layout { Layout }
 import ./park { Park }
 import ./protocol
 import ./sender { Sender }
+import ./testing/samples { name_of }
 
 // With so few values, packets are often repeated, late or from a superseded epoch.
 type Small = Int where 0 <= it <= 2
@@ -170,8 +171,6 @@ fn Model.is_open(self, zone: Zone) -> Bool {
 }
 
 // ## The comparison
-
-fn name_of(text: Str) -> Name { Name.of(text) else panic("it's a name") }
 
 fn start_park(file: ParkFile, disk: Map<Name, Sender>, now: MonotonicTime) -> Park {
   var zones = Map<Name, Name>()

@@ -1,14 +1,8 @@
 import ./layout { Main, ZoneFlow }
 import ./protocol
+import ./testing/samples { sample_layout }
 
 const start = MonotonicTime.distant_past() + 1h
-
-fn sample_layout() -> Layout {
-  Layout {
-    zones: Map<Name, Name>.of_pairs([("lawn", "north"), ("meadow", "south")]),
-    safety_devices: Set<Name>.of(["leak", "wind"]),
-  }
-}
 
 fn new_park() -> Park { Park(sample_layout(), Map(), start) }
 

@@ -1,12 +1,6 @@
 // These tests break each rule in `State.rules` on purpose, which the server never does.
 import ./protocol
-
-fn sample_layout() -> Layout {
-  Layout {
-    zones: Map<Name, Name>.of_pairs([("lawn", "north"), ("roses", "north")]),
-    safety_devices: Set<Name>.of(["leak"]),
-  }
-}
+import ./testing/samples { sample_layout }
 
 // Returns the state of a server that has only ever heard these heartbeats, one on each line.
 fn state_after(requests: Str) -> State {

@@ -1,8 +1,8 @@
 // These tests read the real main's log while its disk fails.
 import server/scenarios { Checkpoint, checkpoint, set_disk_fault, wait }
-import ./mains { east_park, two_mains_park }
-import ./scene {
-  Stop, park_file, restart_after, restart_with, send, wait_until, with_park, with_server,
+import ./testing/samples { east_park, park_file, two_mains_park }
+import ./testing/scene {
+  Stop, restart_after, restart_with, send, wait_until, with_park, with_server,
 }
 
 with scenarios

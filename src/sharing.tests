@@ -3,10 +3,10 @@ import json
 import random
 import server/scenarios { wait }
 import ./heartbeat { Heartbeat, Name, Stamp, Wish }
-import ./layout { Layout }
 import ./park { Park }
-import ./scene { Stop, restart_after, send, with_park }
-import ./watering { Age, Fate, now, read_reply, request_text }
+import ./testing/samples { layout_of }
+import ./testing/scene { Stop, now, restart_after, send, with_park }
+import ./testing/senders { Age, Fate, read_reply, request_text }
 import ./world/controller { Controller }
 
 // Each zone has a controller of the same name.
@@ -142,7 +142,7 @@ fn watch_turns(seed: u64, hurried_rounds: Int, favorites: Int = 4) {
   (capacity, turn, stuck) = (1 + rng.below(6), 1 + rng.below(20), 1 + rng.below(4))
   text = park_text(capacity, turn, zones.map(_ => 1 + rng.below(capacity)))
   var time = Clock.monotonic()
-  var park = Park(json.decode<Layout>(text), Map(), time)
+  var park = Park(layout_of(text), Map(), time)
 
   // Each zone that's ahead may take two seconds to hear, run its turn and two seconds more, and
   // leave a gap. Three may be ahead to begin with, and hurries may put one there three more times.

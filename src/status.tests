@@ -4,9 +4,8 @@ import sockets { InterfaceAddress }
 import tasks
 import server/scenarios { TestHost, host, main_host }
 import ./layout { Layout }
-import ./main
-import ./mains { east_park }
-import ./scene { park_file }
+import ./testing/samples { east_park, park_file }
+import ./testing/scene { with_park }
 
 fn report_for(asker: Str) -> Report {
   empty =
@@ -29,18 +28,9 @@ test "if the machine's addresses can't be listed, only loopback gets a report" w
 
 // ## On a private network
 
-// Runs the real main on a machine that has an address on the network, as well as loopback.
-fn with_server_on(listen: Str, park_text: Str, scenario: fn()) {
-  settings = "--park park.json --listen {listen}:8090 --data data"
-  scenarios.run(
-    main.main,
-    settings: settings.words().list(),
-    files: [("park.json", park_text)],
-    () => {
-      fake_net.Network.set_interfaces([[interface("127.0.0.1"), interface(main_host().address())]])
-      scenario()
-    },
-  )
+// Gives the server's machine an address on the network, as well as loopback.
+fn join_network() {
+  fake_net.Network.set_interfaces([[interface("127.0.0.1"), interface(main_host().address())]])
 }
 
 fn interface(text: Str) -> InterfaceAddress {
@@ -62,14 +52,16 @@ fn send_from(machine: TestHost, request: Str) -> Text {
 }
 
 test "a server that listens on the network gives its own machine the status" with scenarios {
-  with_server_on("10.0.0.1", park_file, () => {
+  with_park(park_file, listen: "10.0.0.1", () => {
+    join_network()
     expect send_from(main_host(), "status vetoes lawn") == "vetoes lawn"
   })
 }
 
 test "wherever the server listens, any machine is heard, and just its own gets a report"
     with scenarios {
-  with_server_on(each("10.0.0.1", "0.0.0.0", "[::]"), park_file, () => {
+  with_park(park_file, listen: each("10.0.0.1", "0.0.0.0", "[::]"), () => {
+    join_network()
     is_own = each(false, true)
     machine = if is_own { main_host() } else { host("desk") }
     expect send_from(machine, "safety leak 1 1 lawn=veto") == "noted leak 1 1 lawn=veto"
@@ -85,7 +77,8 @@ test "wherever the server listens, any machine is heard, and just its own gets a
 }
 
 test "wherever the server listens, just its own machine can hurry a zone" with scenarios {
-  with_server_on(each("10.0.0.1", "0.0.0.0", "[::]"), east_park, () => {
+  with_park(east_park, listen: each("10.0.0.1", "0.0.0.0", "[::]"), () => {
+    join_network()
     desk = host("desk")
     _ = send_from(desk, "control north 1 4 lawn=open roses=open")
     _ = send_from(desk, "control south 1 5 meadow=open")

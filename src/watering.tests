@@ -1,46 +1,16 @@
 // Watches the lawn's valve while the controller from the proofs talks to the real main, in the real
 // text. The test plays the network, and keeps every packet so that it can deliver any of them
 // later.
-import server/scenarios { checkpoint, set_disk_fault, wait }
+import server/scenarios { set_disk_fault, wait }
 import ./heartbeat { Heartbeat, Name, Stamp, Wish }
 import ./park { Answer }
 import ./protocol
-import ./scene { Stop, restart_after, send, with_server }
+import ./testing/scene { Stop, now, restart_after, send, with_server }
+import ./testing/senders { Age, Fate, read_reply, request_text }
 import ./timing { lease_time }
-import ./valve { Valve }
 import ./world/controller { Controller, Reply }
 
 // ## The senders' side of the protocol
-
-pub fn request_text(heartbeat: Heartbeat) -> Text {
-  var text =
-    "{heartbeat.role.name} {heartbeat.sender} {heartbeat.stamp.epoch} {heartbeat.stamp.number}"
-  for zone, wish in heartbeat.wishes {
-    word = match (heartbeat.role, wish) {
-      (:control, :allow) => "open"
-      (:control, :forbid) => "closed"
-      (:safety, :allow) => "clear"
-      (:safety, :forbid) => "veto"
-    }
-
-    text.add(" {zone}={word}")
-  }
-
-  text
-}
-
-pub fn read_reply(text: Str) -> Reply? {
-  words = text.words().list()
-  ["valves", name, epoch, number, lease, ..] = words else return none
-  var valves = Map<Name, Valve>()
-  for word in words[5..] {
-    (zone, value) = word.cut('=')
-    valves[try Name.of(zone)] = try Valve.from_name((try value).trim_prefix("closed:"))
-  }
-
-  stamp = Stamp { epoch: try epoch.to_u64(), number: try number.to_u64() }
-  Reply { name: try Name.of(name), stamp, lease: Duration.from_ms(try lease.to_int()), valves }
-}
 
 // The proofs pass values where the network passes text. These show that it comes to the same.
 test "the server reads a heartbeat as it was sent" (heartbeat: Heartbeat) {
@@ -58,12 +28,6 @@ test "a controller reads a reply as the proofs have it" (heartbeat: Heartbeat, a
 }
 
 // ## The park
-
-// A packet that's held is lost, unless a later step delivers it.
-pub type Fate = prompt | reply_held | request_held
-
-// How many packets ago one was sent.
-pub type Age = Int where 0 <= it <= 3
 
 type Step =
   | ask(Wish, Fate)
@@ -91,10 +55,6 @@ type Watch {
   // What has reached the server from the leak detector.
   vetoes: List<Veto> = [],
   clears: List<Stamp> = [],
-}
-
-pub fn now() -> MonotonicTime {
-  MonotonicTime.distant_past() + Duration.from_ms(checkpoint().at)
 }
 
 fn lawn(wish: Wish?) -> Map<Name, Wish> {

@@ -1,11 +1,8 @@
 import /src/heartbeat { Stamp, Wish }
 import /src/protocol
+import /src/testing/samples { name_of, sample_layout }
 
 const now = MonotonicTime.distant_past()
-
-fn sample_layout() -> Layout {
-  Layout { zones: Map<Name, Name>.of_pairs([("lawn", "north")]), safety_devices: Set<Name>() }
-}
 
 fn Server.ask(edit self, request: Str, outcome: SaveOutcome) -> Text {
   some(:heartbeat(heartbeat)) = protocol.parse(request) else panic("it isn't a heartbeat")
@@ -17,17 +14,15 @@ fn Server.ask(edit self, request: Str, outcome: SaveOutcome) -> Text {
 test "a restart only forgets an epoch that didn't reach the disk, and that opened nothing" {
   outcome = each(SaveOutcome.all)
   var server = Server(sample_layout(), State(), now)
-  expect server.ask("control north 2 1 lawn=open", outcome).ends_with("=open")
+  expect server.ask("control south 2 1 meadow=open", outcome).ends_with("=open")
     == (outcome is :succeeded)
 
   server.restart(sample_layout(), now)
-  expect server.ask("control north 1 9 lawn=open", :succeeded)
-    == if outcome is :failed { "valves north 1 9 10000 lawn=open" } else { "stale north 1 9 2 1" }
+  expect server.ask("control south 1 9 meadow=open", :succeeded)
+    == if outcome is :failed { "valves south 1 9 10000 meadow=open" } else { "stale south 1 9 2 1" }
 }
 
-fn names(kind: Str) -> List<Name> {
-  List.filled_by(500, i => Name.of("{kind}-{i}") else panic("it's a name"))
-}
+fn names(kind: Str) -> List<Name> { List.filled_by(500, i => name_of("{kind}-{i}")) }
 
 test "a large backlog takes two saves, and no zone opens until both have worked" {
   (zones, devices) = (names("zone"), names("device"))

@@ -1,11 +1,11 @@
 // The claims would also hold of a main that never opens. These show that it does.
-import json
 import /src/protocol
+import /src/testing/samples { layout_of }
 
 const start = MonotonicTime.distant_past()
 
 fn east_layout(capacity: Int) -> Layout {
-  json.decode<Layout>("""
+  layout_of("""
     \{"zones": \{"lawn": "north", "meadow": "south"}, "safety_devices": [],
      "mains": \{"east": \{"capacity": {capacity}, "turn_seconds": 15,
                         "flows": \{"lawn": 60, "meadow": 70}}}}

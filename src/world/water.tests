@@ -1,12 +1,7 @@
 // The claims would also hold of a world in which little can happen. These show that it does.
-const start = MonotonicTime.distant_past()
+import /src/testing/samples { layout_of, park_file, sample_layout }
 
-fn sample_layout(controller: Name = "north") -> Layout {
-  Layout {
-    zones: Map<Name, Name>.of_pairs([("lawn", controller), ("roses", "north")]),
-    safety_devices: Set<Name>.of(["leak"]),
-  }
-}
+const start = MonotonicTime.distant_past()
 
 fn new_world() -> World { World("lawn", "north", sample_layout(), start) }
 
@@ -50,7 +45,7 @@ test "a lease runs from when its heartbeat was sent, however late or often the r
 test "a zone that moves to another controller closes, though replies no longer list it" {
   var world = new_world()
   world.exchange(lawn(:allow))
-  world.restart_server(sample_layout("south"))
+  world.restart_server(layout_of(park_file.replace(`"lawn": "north"`, `"lawn": "south"`)))
   expect world.is_watering()
   world.exchange(Map())
   expect not world.replies[1].valves.has("lawn") and not world.is_watering()
