@@ -9,6 +9,7 @@ import ./layout { Layout }
 import ./park { Park }
 import ./protocol
 import ./status
+import ./testing/bench { Bench, start }
 import ./testing/samples { layout_of }
 
 const zones: List<Name> = ["lawn", "roses", "meadow", "orchard", "verge", "hedge"]
@@ -168,7 +169,13 @@ fn Model.park_layout(self) -> Layout {
   )
 }
 
-type Comparison { model: Model, real: Park, now: MonotonicTime, epoch: Int = 1, number: Int = 0 }
+type Comparison {
+  model: Model,
+  real: Bench,
+  now: MonotonicTime = start,
+  epoch: Int = 1,
+  number: Int = 0,
+}
 
 // All the senders share one series of stamps.
 fn Comparison.next_stamp(edit self) -> Text {
@@ -176,17 +183,9 @@ fn Comparison.next_stamp(edit self) -> Text {
   "{@epoch} {@number}"
 }
 
-fn Comparison.deliver(edit self, request: Str, is_answered: Bool = true) -> Text {
-  some(:heartbeat(heard) | :malformed(some(heard))) = protocol.parse(request) else return ""
-  was_fresh = @real.hear(heard, @now)
-  if @model.is_saved { @real.mark_saved(@real.next_save()) }
-  @model.vetoed = zones.filter(zone => @real.is_vetoed(zone))
-  @model.form_lines()
-  if is_answered {
-    protocol.answer_text(heard, @real.answer(heard, was_fresh, @now))
-  } else {
-    ""
-  }
+fn Comparison.set_disk(edit self, is_working: Bool) {
+  @model.is_saved = is_working
+  @real.is_disk_working = is_working
 }
 
 // A controller mostly asks for all that it has, so that lines last.
@@ -195,19 +194,18 @@ fn Comparison.ask(edit self, edit rng: Rng) {
   var asked_for = @model.zones_of(controller).filter(_ => rng.below(12) > 0)
   rng.shuffle(edit asked_for)
   stamp = @next_stamp()
-  is_answered = rng.below(12) > 0  // Otherwise another is about to overtake it.
-  reply = @deliver(
-    "control {controller} {stamp}{asked_for.map(zone => " {zone}=open").join("")}",
-    is_answered,
-  )
+  request = "control {controller} {stamp}{asked_for.map(zone => " {zone}=open").join("")}"
   @model.hear(controller, asked_for)
-  if is_answered {
-    expect reply == "valves {controller} {stamp} 10000{@model.answer(controller)}\n"
+  if rng.below(12) > 0 {
+    expect @real.ask(request, @now)
+      == "valves {controller} {stamp} 10000{@model.answer(controller)}"
+  } else {
+    @real.send(request, @now)  // Another is about to overtake it, so it isn't answered.
   }
 
   // The model isn't told of a stale heartbeat.
   if rng.below(4) == 0 {
-    _ = @deliver("control {controller} {stamp} lawn=open meadow=open verge=open")
+    _ = @real.ask("control {controller} {stamp} lawn=open meadow=open verge=open", @now)
   }
 }
 
@@ -215,35 +213,40 @@ fn Comparison.report(edit self, edit rng: Rng) {
   device = if rng.below(2) == 0 { "leak" } else { "wind" }
   stamp = if rng.below(4) == 0 { "0 0" } else { @next_stamp() }
   words = zones.map(zone => if rng.below(10) == 0 { " {zone}=veto" } else { " {zone}=clear" })
-  is_malformed = rng.below(4) == 0
-  _ = @deliver(
-    "safety {device} {stamp}{words.join("")}{if is_malformed { " ?" } else { "" }}",
-    not is_malformed,
-  )
+  request = "safety {device} {stamp}{words.join("")}"
+  if rng.below(4) == 0 {
+    @real.send_malformed("{request} ?", @now)
+  } else {
+    _ = @real.ask(request, @now)
+  }
+
+  @model.vetoed = zones.filter(zone => @real.park.is_vetoed(zone))
+  @model.form_lines()
 }
 
 fn Comparison.hurry(edit self, edit rng: Rng) {
   zone = zones[rng.below(zones.size)]
-  report = status.hurry(edit @real, zone, addr.parse("127.0.0.1"), @now)
+  report = status.hurry(edit @real.park, zone, addr.parse("127.0.0.1"), @now)
   expect protocol.report_text(report) == @model.hurry(zone)
 }
 
 fn Comparison.restart(edit self) {
-  @real = Park(@real.layout, @real.senders, @now)
+  @real.park = Park(@real.park.layout, @real.park.senders, @now)
   mains = @model.mains.map(main => ModelMain { ..main, line: [] })
   @model = Model { controller_of: @model.controller_of, mains, vetoed: @model.vetoed }
+  @set_disk(is_working: true)
 }
 
 fn Comparison.take_step(edit self, edit rng: Rng) {
   match rng.below(200) {
     0 => @restart()
     1..=4 => {
-      @model.is_saved = false
+      @set_disk(is_working: false)
       @ask(edit rng)
     }
     5..=24 => {
-      @model.is_saved = true
-      @real.mark_saved(@real.next_save())
+      @set_disk(is_working: true)
+      @real.save()
     }
     25..=29 => @epoch += 1
     30..=41 => @report(edit rng)
@@ -257,7 +260,7 @@ fn Comparison.take_step(edit self, edit rng: Rng) {
 }
 
 fn Comparison.status(self, query: status.Query) -> Text {
-  protocol.report_text(status.report(@real, query, addr.parse("127.0.0.1"), @now))
+  protocol.report_text(status.report(@real.park, query, addr.parse("127.0.0.1"), @now))
 }
 
 fn Comparison.check(self) {
@@ -269,8 +272,7 @@ fn Comparison.check(self) {
 test "the mains agree with the model, whatever arrives" (seed: u64) {
   var rng = random.new(seed)
   model = draw_model(edit rng)
-  now = Clock.monotonic()
-  var both = Comparison { real: Park(model.park_layout(), Map(), now), model, now }
+  var both = Comparison { real: Bench(model.park_layout()), model }
   hurries_in_ten = rng.below(4)
   for _ in 0..400 {
     both.take_step(edit rng)

@@ -1,10 +1,9 @@
 // Compares the park with a model that's written from the spec, and shares no code with it. The
 // model forgets nothing, and works each answer out from every packet that has ever arrived.
-import ./heartbeat { Heartbeat, Name }
+import ./heartbeat { Name }
 import ./layout { Layout }
 import ./park { Park }
-import ./protocol
-import ./sender { Sender }
+import ./testing/bench { Bench, start }
 import ./testing/samples { name_of }
 
 // With so few values, packets are often repeated, late or from a superseded epoch.
@@ -172,43 +171,20 @@ fn Model.is_open(self, zone: Zone) -> Bool {
 
 // ## The comparison
 
-fn start_park(file: ParkFile, disk: Map<Name, Sender>, now: MonotonicTime) -> Park {
+fn ParkFile.park_layout(self) -> Layout {
   var zones = Map<Name, Name>()
   for zone in Zone.all {
-    if file.controller(zone) is some(who) { zones[name_of(zone.name)] = name_of(who.name) }
+    if @controller(zone) is some(who) { zones[name_of(zone.name)] = name_of(who.name) }
   }
 
-  Park(
-    Layout { zones, safety_devices: Set<Name>.of(file.devices.map(who => name_of(who.name))) },
-    disk,
-    now,
-  )
+  Layout { zones, safety_devices: Set<Name>.of(@devices.map(who => name_of(who.name))) }
 }
 
-type Comparison {
-  model: Model = Model {},
-  real: Park,
-  disk: Map<Name, Sender> = Map(),
-  now: MonotonicTime,
-}
-
-fn Comparison.save(edit self) {
-  senders = @real.next_save()
-  for name, changed in senders { @disk[name] = changed }
-  @real.mark_saved(senders)
-}
-
-fn Comparison.hear_and_save(edit self, heard: Heartbeat) -> Bool {
-  was_fresh = @real.hear(heard, @now)
-  @save()
-  was_fresh
-}
+type Comparison { model: Model = Model {}, real: Bench, now: MonotonicTime = start }
 
 fn Comparison.deliver(edit self, packet: Packet, role: Role) {
   kind = @model.deliver(packet, role)
-  some(:heartbeat(heard)) = protocol.parse(packet.text(role)) else panic("it's a heartbeat")
-  was_fresh = @hear_and_save(heard)
-  reply = protocol.answer_text(heard, @real.answer(heard, was_fresh, @now))
+  reply = @real.ask(packet.text(role), @now)
   expect reply.starts_with("{kind} ")
   for zone in Zone.all {
     controller = @model.file.controller(zone)
@@ -222,21 +198,19 @@ fn Comparison.deliver(edit self, packet: Packet, role: Role) {
 fn Comparison.deliver_with_bad_word(edit self, packet: Packet) {
   role = packet.who.usual_role
   @model.deliver_with_bad_word(packet, role)
-  some(:malformed(vetoes)) = protocol.parse("{packet.text(role)} ?") else panic("it's malformed")
-  if vetoes is some(heard) { _ = @hear_and_save(heard) }
+  @real.send_malformed("{packet.text(role)} ?", @now)
 }
 
 fn Comparison.restart(edit self, file: ParkFile) {
   @model.restarts += 1
   @model.file = file
   @model.restart_files.push(file)
-  @real = start_park(file, @disk, @now)
-  @save()
+  @real.park = Park(file.park_layout(), @real.disk, @now)
+  @real.save()
 }
 
 fn compare(steps: [Step]) {
-  now = Clock.monotonic()
-  var both = Comparison { real: start_park(:usual, Map(), now), now }
+  var both = Comparison { real: Bench(ParkFile.usual.park_layout()) }
   for step in steps {
     match step {
       :deliver(packet) => both.deliver(packet, packet.who.usual_role)
@@ -252,8 +226,8 @@ fn compare(steps: [Step]) {
 
     for zone in Zone.all {
       name = name_of(zone.name)
-      expect (both.real.valve(name, both.now) is :open) == both.model.is_open(zone)
-      expect both.real.is_vetoed(name) == Who.all.any(who => both.model.vetoes(who, zone))
+      expect (both.real.park.valve(name, both.now) is :open) == both.model.is_open(zone)
+      expect both.real.park.is_vetoed(name) == Who.all.any(who => both.model.vetoes(who, zone))
     }
   }
 }

@@ -1,12 +1,12 @@
 // These tests break each rule in `State.rules` on purpose, which the server never does.
-import ./protocol
+import ./testing/bench { heartbeat_of }
 import ./testing/samples { sample_layout }
 
 // Returns the state of a server that has only ever heard these heartbeats, one on each line.
 fn state_after(requests: Str) -> State {
   var state = State {}
   for request in requests.lines() {
-    some(:heartbeat(heartbeat)) = protocol.parse(request) else panic("it isn't a heartbeat")
+    heartbeat = heartbeat_of(request)
     var sender = state.senders.get(heartbeat.sender) else Sender()
     sender.hear(heartbeat, sample_layout(), false)
     state.senders.put(heartbeat.sender, sender)

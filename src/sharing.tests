@@ -2,8 +2,8 @@
 import json
 import random
 import server/scenarios { wait }
-import ./heartbeat { Heartbeat, Name, Stamp, Wish }
-import ./park { Park }
+import ./heartbeat { Name, Wish }
+import ./testing/bench { Bench, start }
 import ./testing/samples { layout_of }
 import ./testing/scene { Stop, now, restart_after, send, with_park }
 import ./testing/senders { Age, Fate, read_reply, request_text }
@@ -141,8 +141,7 @@ fn watch_turns(seed: u64, hurried_rounds: Int, favorites: Int = 4) {
   var rng = random.new(seed)
   (capacity, turn, stuck) = (1 + rng.below(6), 1 + rng.below(20), 1 + rng.below(4))
   text = park_text(capacity, turn, zones.map(_ => 1 + rng.below(capacity)))
-  var time = Clock.monotonic()
-  var park = Park(layout_of(text), Map(), time)
+  var bench = Bench(layout_of(text)), time = start
 
   // Each zone that's ahead may take two seconds to hear, run its turn and two seconds more, and
   // leave a gap. Three may be ahead to begin with, and hurries may put one there three more times.
@@ -155,17 +154,14 @@ fn watch_turns(seed: u64, hurried_rounds: Int, favorites: Int = 4) {
     rng.shuffle(edit order)
     for at in order {
       if round < hurried_rounds and rng.below(4) == 0 {
-        _ = park.hurry(zones[3 - rng.below(favorites)], time)
+        _ = bench.park.hurry(zones[3 - rng.below(favorites)], time)
       }
 
       zone = zones[at]
-      wish: Wish = if at < stuck or rng.below(8) > 0 { :allow } else { :forbid }
-      stamp = Stamp { epoch: 1, number: u64(round) }
-      heartbeat = Heartbeat { role: :control, sender: zone, stamp, wishes: wishes(zone, wish) }
-      was_fresh = park.hear(heartbeat, time)
-      park.mark_saved(park.next_save())
-      is_open = park.answer(heartbeat, was_fresh, time) is :valves(valves) and valves[zone] is :open
-      if wish is :allow and not is_open {
+      asks = at < stuck or rng.below(8) > 0
+      request = "control {zone} 1 {round} {zone}={if asks { "open" } else { "closed" }}"
+      is_open = bench.ask(request, time).ends_with("{zone}=open")
+      if asks and not is_open {
         expect second - max(waiting_since[at], 2 * hurried_rounds) <= longest_wait
         expect second - waiting_since[at] <= longest_hurried_wait
         if open_since[at] is some(since) { expect second - since >= turn }

@@ -1,14 +1,15 @@
 import /src/heartbeat { Stamp, Wish }
-import /src/protocol
+import /src/testing/bench { reply_to }
 import /src/testing/samples { name_of, sample_layout }
 
 const now = MonotonicTime.distant_past()
 
 fn Server.ask(edit self, request: Str, outcome: SaveOutcome) -> Text {
-  some(:heartbeat(heartbeat)) = protocol.parse(request) else panic("it isn't a heartbeat")
-  was_fresh = @hear(heartbeat, now)
-  @save(outcome)
-  protocol.answer_text(heartbeat, @answer(heartbeat, was_fresh, now)).trim_end()
+  reply_to(request, heartbeat => {
+    was_fresh = @hear(heartbeat, now)
+    @save(outcome)
+    @answer(heartbeat, was_fresh, now)
+  })
 }
 
 test "a restart only forgets an epoch that didn't reach the disk, and that opened nothing" {

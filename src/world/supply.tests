@@ -1,8 +1,6 @@
 // The claims would also hold of a main that never opens. These show that it does.
-import /src/protocol
+import /src/testing/bench { reply_to, start }
 import /src/testing/samples { layout_of }
-
-const start = MonotonicTime.distant_past()
 
 fn east_layout(capacity: Int) -> Layout {
   layout_of("""
@@ -14,10 +12,11 @@ fn east_layout(capacity: Int) -> Layout {
 
 fn Supply.ask(edit self, second: Int, request: Str) -> Text {
   @wait_until(start + Duration.from_seconds(second))
-  some(:heartbeat(heartbeat)) = protocol.parse(request) else panic("it isn't a heartbeat")
-  was_fresh = @hear(heartbeat)
-  @save(:succeeded)
-  protocol.answer_text(heartbeat, @answer(heartbeat, was_fresh)).trim_end()
+  reply_to(request, heartbeat => {
+    was_fresh = @hear(heartbeat)
+    @save(:succeeded)
+    @answer(heartbeat, was_fresh)
+  })
 }
 
 test "an open from before a restart has run out when the next zone opens" {
