@@ -2,11 +2,11 @@
 # In the memory that README.md asks for, every sender names all the unlisted zones that it can.
 import os
 
-from harness import CONTROLLERS, DEVICES, ZONES, exchange, expect_only_first_zone_vetoed
-from harness import names, pairs, report_all, stamp, start, stop
+from harness import DEVICES, ZONES, exchange, expect_only_first_zone_vetoed
+from harness import names, one_each, pairs, report_all, stamp, start, stop
 
 os.environ["STET_MEMORY"] = "256M"
-zones = dict(zip(ZONES, CONTROLLERS))
+zones = one_each()
 server = start(zones)
 report_all(DEVICES, zones, "clear")
 

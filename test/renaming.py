@@ -4,8 +4,8 @@ import os
 import pathlib
 import time
 
-from harness import CONTROLLERS, DEVICES, ZONES, await_reply, expect_only_first_zone_vetoed, failing_writes
-from harness import full_load, names, report_all, start, stop
+from harness import DEVICES, ZONES, expect_only_first_zone_vetoed, failing_writes, full_load, names
+from harness import one_each, place_unsaved_veto, rename_through, start, stop
 
 os.environ["STET_MEMORY"] = "256M"
 
@@ -13,7 +13,7 @@ os.environ["STET_MEMORY"] = "256M"
 def survive_disk_failure(server, zones, devices, seconds):
     with full_load(zones, devices):
         with failing_writes(server):
-            await_reply(server, f"safety {devices[-1]}", f"{next(iter(zones))}=veto", "unsaved")
+            place_unsaved_veto(server, zones, devices)
             time.sleep(seconds)
         expect_only_first_zone_vetoed(server, zones)
     stop(server)
@@ -23,30 +23,26 @@ def survive_disk_failure(server, zones, devices, seconds):
     stop(server)
 
 
+# A start reads all that's in the files, so what's forgotten has to leave them too.
+def expect_old_zones_erased(renamings):
+    old_name = f"zone{renamings - 1}-".encode()
+    assert not any(old_name in file.read_bytes() for file in pathlib.Path("data").glob("state*"))
+
+
 def rename_zones():
-    for renamings in range(8):
-        zones = dict(zip(names(f"zone{renamings}"), CONTROLLERS))
-        server = start(zones)
-
-        # A start reads all that's in the files, so what's forgotten has to leave them too.
-        old_name = f"zone{renamings - 1}-".encode()
-        assert not any(old_name in file.read_bytes() for file in pathlib.Path("data").glob("state*"))
-
-        report_all(DEVICES, zones, "clear")
-        if renamings < 7:
-            stop(server)
-    survive_disk_failure(server, zones, DEVICES, seconds=15)
+    parks = [(one_each(names(f"zone{renamings}")), DEVICES) for renamings in range(8)]
+    server = rename_through(parks, "clear", after_start=expect_old_zones_erased)
+    survive_disk_failure(server, *parks[-1], seconds=15)
 
 
 # This carries on from the data that the renamed zones have left.
 def rename_senders():
-    for renamings in range(8):
-        zones, devices = dict(zip(ZONES, names(f"controller{renamings}"))), names(f"device{renamings}")
-        server = start(zones, devices)
-        report_all(devices, zones, "clear")
-        if renamings < 7:
-            stop(server)
-    survive_disk_failure(server, zones, devices, seconds=3)
+    parks = [
+        (one_each(ZONES, names(f"controller{renamings}")), names(f"device{renamings}"))
+        for renamings in range(8)
+    ]
+    server = rename_through(parks, "clear")
+    survive_disk_failure(server, *parks[-1], seconds=3)
 
 
 rename_zones()
