@@ -30,6 +30,7 @@
 - A veto that's placed and lifted between two saves is never saved, and isn't logged as placed or as lifted.
 - A saved veto that's lifted and placed again while the disk fails is still on disk, so it isn't logged as unsaved. It is logged if a save of heartbeats in that outage may have been written, as when a sync fails.
 - A veto can be `noted` and then lost if the data folder is swapped while the server runs.
+- Data from versions that kept every clear still opens, but its first start may need more memory.
 - A million vetoes from one device is beyond the program. A sender is saved as one row, and the store refuses a row of over 64 MiB, which would keep every zone closed. Getting there takes over 2,000 renamings of 500 vetoed zones.
 
 ### Mains
@@ -37,5 +38,7 @@
 - A zone loses its place in line even if its veto is lifted, or its controller asks again, before the next reply.
 - An `open` reserves its flow and begins a turn even if the reply is lost. A heartbeat that's overtaken before it's answered does neither.
 - While the disk fails, a turn that has begun still ends on time, though its zone gets no water meanwhile. A turn that hasn't begun isn't used up.
+- A stale or malformed heartbeat changes a line only by its vetoes, and asking for the status changes nothing.
+- A hurry works during the wait after a start, and while the disk fails. It isn't remembered once the zone loses its place or its turn ends, and a restart forgets both hurries and counts of passes.
 - A hurry takes effect as it's answered. Heartbeats that arrive along with it have all been heard by then, and those that came before it have been answered.
 - A hurry may pass a zone that the status shows as `open`, and make it wait, if its controller hasn't been answered `open` yet.

@@ -1,17 +1,13 @@
 # Park irrigation veto network
-A UDP server that decides which of a park's sprinkler valves may run. Controllers send heartbeats that ask for water, safety devices send heartbeats that can veto it, and the server tells each controller what its valves should do.
+This UDP server decides which of a park's sprinkler valves may run. The park is divided into *zones*, each with one valve and one *controller* that asks for water. *Safety devices*, such as leak detectors, can veto any zone. A vetoed zone gets no water, even though packets arrive late, twice or never.
 
-## Running it
+## Try it
+Build the server, and start it on the sample park:
+
     stet build
     tmp/main --park park.json --listen 127.0.0.1:7400 --data data
 
-park.json gives each zone's controller, and lists the safety devices, any of which may veto any zone. It's read at startup. A park can have 500 zones and 500 safety devices, and a name is 1 to 32 of `a-z`, `0-9` and `-`. It may also list [water mains](#water-mains).
-
-The data folder keeps the epochs and the vetoes. After the first run, set `DATA_THERE=1`, so that the server refuses to start if it's missing. **Senders don't sign in, so listen only on a private network.** Anyone who can reach the port can speak in a sender's name, and lift its veto.
-
-Every fresh heartbeat is synced to disk before it's answered, so the disk has to sync in well under a second. The largest park, with every device naming every zone, writes about 15 MB a second. Give it 256 MB of memory: it uses 85 MB, and up to 150 MB while the disk is failing or just after a [renaming](#renaming).
-
-Then paste this into bash, in another terminal:
+When it prints `ready`, paste this into bash in another terminal. The controller `north` asks to water the lawn, and the device `leak` stops it for a while. Each comment shows the reply.
 
     ask() { { echo "$*" >&3; timeout 2 dd bs=64k count=1 status=none <&3; } 3<> /dev/udp/127.0.0.1/7400; }
     ask control north 1 1 lawn=open   # valves north 1 1 10000 lawn=open roses=closed:idle
@@ -23,74 +19,37 @@ Then paste this into bash, in another terminal:
     ask control north 2 2 lawn=open   # valves north 2 2 10000 lawn=open roses=closed:idle
     ask status zones                  # zones lawn=open roses=closed:idle meadow=closed:quiet
 
-### Renaming
-When a zone or a device leaves the park file, the next start forgets its clears. So if it comes back, an older veto may count. Vetoes, epochs and numbers are never forgotten, and those of names that have left come on top of the 256 MB:
+The server remembers those numbers, so to run an example again, stop it with Ctrl-C and delete its data folder.
 
-| For each | Add | It uses about |
-|-|-|-|
-| Controller or device that has left | 1 KB | 350 bytes |
-| Standing veto whose zone or device has left | 500 bytes | 200 to 350 bytes |
+## Heartbeats, epochs and vetoes
+**Heartbeats.** Controllers and devices are both *senders*, and each sends a short message, its *heartbeat*, about every two seconds. A controller's says which zones it wants open, and any that it leaves out are closed. The reply tells it what each valve may do for the next ten seconds, which is its *lease*.
 
-So renaming all of the largest park's senders adds 1 MB. Renaming its zones adds nothing if they're clear, and 125 MB if every device vetoes every zone. A device's vetoes are all written with each of its heartbeats, so it's best to lift them before a renaming.
+**Epochs.** A heartbeat carries its sender's *epoch*, which goes up at each restart, and a *number* within that epoch. It's *fresh* if it has a higher epoch than any other from its sender, or the highest epoch and a higher number. Otherwise it's *stale*, and can't turn the water on. Above, north's delayed `1 2` is stale because `2 1` has arrived. A sender is *live* for ten seconds after a fresh heartbeat. After that, or once the server restarts, it's *quiet*, and a quiet controller's zones close.
 
-Earlier versions kept every clear. Their data still opens, but its first start may need more memory.
+**Vetoes.** A device's heartbeat can veto a zone or *clear* it, and a zone that it leaves out stays as it was. A veto stands until the same device clears that zone in a fresh heartbeat, whoever restarts or goes quiet. It stops the water at the controller's next reply, and within ten seconds whatever packets are lost.
 
-## Water mains
-Zones that share a main take turns, so that they never draw more than it can carry. Add the mains to park.json like this:
-
-    "mains": {"east": {"capacity": 100, "turn_seconds": 900, "flows": {"lawn": 60, "meadow": 70}}}
-
-There can be 500 mains, named as zones are. All three fields are required. Capacities and flows are whole liters a minute, from 1 to 1,000,000, and a turn is 1 to 86,400 seconds. The server exits with 2 if the file breaks these limits. It also does, naming the zone, if a main's zone isn't in `zones`, is on two mains, or has a flow above the capacity. A zone on no main never waits.
-
-1. **Each main has a line.** A zone is in it, running or not, while its controller is live and asks for it, and nobody vetoes it. It joins at the back, and loses its place the moment any of that stops being true. Zones that go to the back on the same heartbeat go in the order of `zones`. A new epoch costs no place, and nor does a failing disk.
-2. **A zone's flow is *reserved*** until ten seconds after its controller was last answered `open` for it, whatever happens meanwhile, since its valve may still be running.
-3. **First come, first served.** A zone is only `open` if the main can carry it, the zones ahead of it and the reserved zones, each counted once. Otherwise it's `closed:waiting`, unless it's closed for another reason.
-4. **Zones take turns.** A turn begins when a zone is first answered `open` in its present place. The first fresh heartbeat that asks for it `turn_seconds` or more later sends it to the back, and is answered from there. So if nobody is waiting, it stays open.
-5. **After a start, no zone on a main opens for ten seconds.** Lines begin empty, and form meanwhile.
-
-A veto that counts takes its zone out of line even from a stale or malformed heartbeat, and so may let another zone open. Otherwise such heartbeats change no line, turn or reservation. Nor does asking for the status.
-
-- A handover leaves a gap of about ten seconds, while the last zone's reservation runs out.
-- A controller should count its watering time only while it's answered `open`.
-- New mains, flows and capacities are only sure to be kept from ten seconds after the restart that reads them.
-
-### Hurrying a zone
-On the server's own machine, `hurry ZONE` moves a zone to the front of its main's line, even ahead of one that was hurried earlier. The others keep their order, and the reply is the main's status. With the main above, paste this in the first ten seconds after a start:
-
-    ask control north 3 1 lawn=open     # valves north 3 1 10000 lawn=closed:waiting roses=closed:idle
-    ask control south 1 1 meadow=open   # valves south 1 1 10000 meadow=closed:waiting
-    ask hurry meadow                    # main east 0 100 meadow=closed:waiting lawn=closed:waiting
-
-- **It never cuts off a zone in its turn.** If going to the front would, the hurried zone goes right behind the last zone whose turn has begun. Had the lawn been running above, the reply would be `main east 60 100 lawn=open meadow=closed:waiting`.
-- **It never passes a waiting zone a fourth time.** A hurry *passes* each zone that was ahead of the hurried one and ends up behind it. Once a zone has been passed three times in its present place, no hurry passes it until its turn has begun. The hurried zone then goes right behind the last such zone that's ahead of it, which may be where it already is.
-- A zone's count of passes starts again when it loses its place or its turn ends, or the server restarts. Being hurried doesn't change it.
-- A zone that's already at the front, or whose turn has begun, stays as it is.
-- It reserves nothing and begins no turn. The controller finds out at its next heartbeat.
-- The move isn't remembered. Once the zone loses its place or its turn ends, or the server restarts, it's like any other.
-- It works during the wait after a start, and while the disk fails.
-
-A refusal changes nothing. It's the first that applies of `error malformed`, `error not-local`, `error unknown-zone` and `error not-in-line`. The last means that the zone is on no main, or isn't in its line just now.
+Since a missed veto is worse than a dry lawn, a faulty heartbeat can still place one:
+- **A stale heartbeat's veto counts,** unless its device is live and has cleared that zone in a newer one. The reply is still `stale`, and the device doesn't become live. So a very late packet can close a quiet device's zone. A replacement with a lower epoch can stop the water once the old device is quiet, but it needs a higher epoch to lift anything.
+- **A malformed heartbeat's vetoes count,** if it has a good name, epoch and number, and at least one well-formed `ZONE=veto`. It's heard and saved as if they were all that it listed, but the reply is always `error malformed`.
 
 ## The protocol
-A request is one datagram of words, and so is its reply.
+A request is one datagram of words, and so is its reply. EPOCH and NUMBER are unsigned 64-bit numbers, and a heartbeat is malformed if it has a bad word or more than 500 zone words.
 
 | Request | Reply |
 |-|-|
-| `control NAME EPOCH NUMBER ZONE=open ZONE=closed …` | `valves NAME EPOCH NUMBER LEASE_MS ZONE=VALVE …`, for all of the controller's zones and any others that it named |
+| `control NAME EPOCH NUMBER ZONE=open ZONE=closed …` | `valves NAME EPOCH NUMBER LEASE_MS ZONE=VALVE …`, for all of its zones and any others that it named |
 | `safety NAME EPOCH NUMBER ZONE=veto ZONE=clear …` | `noted NAME EPOCH NUMBER ZONE=veto ZONE=clear ZONE=unknown …` once it's on disk, for the zones that it named and any others that it vetoes |
 | `status zones` | `zones ZONE=VALVE …` |
 | `status senders` | `senders NAME=live NAME=quiet …` |
 | `status vetoes ZONE` | `vetoes ZONE NAME …`, or `error unknown-zone` |
-| `status main NAME` | `main NAME RESERVED CAPACITY ZONE=VALVE …`, with the total reserved flow and then the line, front first, or `error unknown-main` |
-| `hurry ZONE` | What `status main` gives for the zone's main once it has [moved up](#hurrying-a-zone), or `error unknown-zone` or `error not-in-line` |
-
-EPOCH and NUMBER are unsigned 64-bit numbers. A heartbeat is *fresh* if it has a higher epoch than any other from its sender, or the highest epoch and a higher number. A sender is *quiet* ten seconds after its last fresh heartbeat, or if it has sent none since the server started. A heartbeat may name up to 500 zones. A zone that a controller leaves out is closed, and one that a safety device leaves out stays as it was.
+| `status main NAME` | `main NAME RESERVED CAPACITY ZONE=VALVE …`, with the [main's](#water-mains) reserved flow and its line, front first, or `error unknown-main` |
+| `hurry ZONE` | The status of the zone's main once it has [moved up](#hurrying-a-zone) |
 
 | VALVE | Meaning |
 |-|-|
 | `open` | The water may run |
 | `closed:vetoed` | At least one veto stands |
-| `closed:quiet` | Its controller is quiet, or hasn't been heard since the server started |
+| `closed:quiet` | Its controller is quiet |
 | `closed:idle` | Its controller isn't asking for water |
 | `closed:unsaved` | The server can't write to its disk |
 | `closed:waiting` | Nothing else is in the way, but its main has no room for it yet |
@@ -101,89 +60,99 @@ EPOCH and NUMBER are unsigned 64-bit numbers. A heartbeat is *fresh* if it has a
 | `stale NAME EPOCH NUMBER LATEST_EPOCH LATEST_NUMBER` | The heartbeat is a repeat, or a newer one has arrived |
 | `unsaved NAME EPOCH NUMBER` | A safety heartbeat has taken effect, but isn't on disk yet |
 | `unknown NAME EPOCH NUMBER` | The park file has no such sender in that role |
-| `error malformed` | The request was ignored, apart from any vetoes that could be read (see below). A datagram that doesn't begin as a request does gets no reply |
+| `error malformed` | The request was ignored, apart from its vetoes. A datagram that doesn't begin as a request does gets no reply |
 | `error not-local` | Only the server's own machine may ask for the status or hurry a zone, from any of its addresses |
 
-### Vetoes in a stale heartbeat
-A veto counts even in a stale heartbeat, unless its device is live and has cleared that zone in a newer one. So while a device is quiet, every veto in its name counts, whatever its epoch and number, and a replacement that starts from a lower epoch can stop the water. The reply is still `stale`, the device stays quiet, and its latest epoch and number don't move. Only a fresh clear lifts a veto. That leaves three limits:
-- A replacement's veto may be ignored for ten seconds after the last fresh heartbeat in that name.
-- A replacement can lift nothing until its heartbeats are fresh, so give it a higher epoch. A `stale` reply gives the latest.
-- A very late packet can close a quiet device's zone.
+The server can't reach a valve, so the last step is up to the senders:
+- **Every sender** saves a higher epoch each time it starts, before it sends anything, and gives each heartbeat a higher number. In a large park, heartbeats that are all sent at once may be dropped, so senders should stagger them.
+- **A controller** starts with its valves closed. It obeys only the `valves` reply with its own name and its last heartbeat's epoch and number, and closes any valve that isn't listed there as `open`. It closes them all LEASE_MS after it *sent* the last heartbeat whose reply it obeyed. src/world/controller.stet is such a controller.
+- **A safety device** repeats each veto and each clear in every heartbeat.
 
-### Vetoes in a malformed heartbeat
-A safety heartbeat is malformed if it has a bad word, or more than 500 zone words. If its name, epoch and number are good and it has at least one well-formed `ZONE=veto`, it's heard as if those vetoes were all that it listed. It's fresh or stale by the usual rule, and is saved before its reply as usual. Its clears never count. The reply is always `error malformed`, even in place of `stale`, `unsaved` or `unknown`. Any other malformed request is ignored whole.
+## Water mains
+Zones that share a water main take turns, so that they never draw more than it can carry. A zone on no main never waits.
 
-### What a sender has to do
-The server can't reach a valve, and replies can be late too, so the last step is up to the senders.
-- **Every sender** saves a higher epoch each time it starts, before it sends anything. It sends a heartbeat about every two seconds, each with a higher number. In a large park, heartbeats that are all sent at once may be dropped, so senders should stagger them.
-- **A controller** starts with its valves closed, and obeys only the `valves` reply to the last heartbeat that it sent, with its own name and that epoch and number. It closes any valve that the reply doesn't list as `open`, since a zone that has left its care may not be listed at all. It closes all its valves LEASE_MS after it *sent* the last heartbeat whose reply it obeyed. src/world/controller.stet is such a controller.
-- **A safety device** repeats each veto, and each clear, in every heartbeat.
+1. **Each main has a line.** A zone is in it, running or not, while its controller is live and asks for it, and nobody vetoes it. It joins at the back, and loses its place the moment any of that stops being true. Zones that go to the back together go in the order of the park file's `zones`. A new epoch or a failing disk costs no place.
+2. **A zone's flow is *reserved*** for ten seconds after each `open`, whatever happens meanwhile, since its valve may still be running. So a handover leaves a gap of about ten seconds, and a controller should only count its watering time while it's answered `open`.
+3. **The first to come is served first.** A zone is only `open` if the main can carry it, the zones ahead of it and the reserved zones, each counted once.
+4. **A turn begins** when a zone is first answered `open` in its present place. The first fresh heartbeat that asks for it `turn_seconds` or more later sends it to the back, and is answered from there. So if nobody is waiting, it stays open.
+5. **After a start, no zone on a main opens for ten seconds.** Lines begin empty, and form meanwhile. A new main, flow or capacity is only sure to be respected from then on.
 
-So a veto that counts stops the water at the next heartbeat that's answered in time, and within ten seconds whatever packets are lost. But if the server stops before it has saved the veto, the water may run until the device's repeat arrives, and for up to ten seconds more. If the device has died meanwhile, that veto is gone. So as soon as a save fails, the log has `veto on ZONE by NAME isn't saved` for each standing veto that isn't on disk, once each time that it's placed. `veto on ZONE placed by NAME` follows when it reaches the disk, and `veto on ZONE lifted by NAME` when its clear does.
+In park-with-main.json, the east main carries 100 liters a minute. The lawn draws 60, the meadow 70 and the roses 30. Stop the first server, and start this one:
 
-## How it's checked
-### Proved of the water
-src/world/ joins the server's real rules and saved data to a controller that does what's asked above. Requests and replies may be late, repeated or lost, saves may fail, either side may restart, staff may hurry any zone, and the park file may change. For any zone and any controller:
-- Water only runs on a request for it that the controller sent since it last restarted, and less than ten seconds ago. That holds even if the server has never heard of the new epoch.
-- Ten seconds after the server hears a veto, fresh or late, the water is off. It's off sooner if the controller obeys the reply to a heartbeat that it sent after that.
-- After a veto, the water stays off until a newer clear arrives in the same device's name. If the device was quiet when its veto came, it stays off at least until the next fresh clear, whatever the veto's epoch and number.
-- If a fresh heartbeat from the zone's controller is saved and answered at once, the water runs exactly when it asks for that, nobody vetoes the zone, and the answer isn't `closed:waiting`. Only a zone on a main gets that answer.
-- A valve only runs within ten seconds of an `open` for its zone, and the flows of all such zones on a main never add up to more than its capacity. This doesn't cover the first ten seconds after a restart with a changed park file.
-- Once a zone has been answered `open`, its main has room for it until its turn ends or it leaves the line.
-- Once saves succeed, everything that's waiting gets saved, however many saves that takes.
-- A restart brings back each sender's epoch, number, vetoes and clears just as they were, unless that sender was waiting to be saved. They're never older than when a heartbeat was last answered `open` or `noted`. The exception is a clear whose device or zone isn't in the new park file, which is forgotten.
+    tmp/main --park park-with-main.json --listen 127.0.0.1:7400 --data tmp/data
 
-The promises about vetoes leave out three kinds:
-- One that the server stopped before saving.
-- One whose device or zone isn't in the park file.
-- One from a live device, if a newer clear from it has already arrived.
+Then paste this where you defined `ask`. The roses would fit beside the lawn, but they wait behind the meadow until staff hurry them.
 
-These proofs are about what packets mean, and not their text. They use a stand-in for the server's loop, which takes the same steps in any order. They suppose that nobody forges the controller's packets, that it saves its epoch, that its clock keeps time, and that the data folder is never lost or swapped for a copy. **No real controller or valve is checked,** since none is part of this program.
+    sleep 10
+    ask control north 1 1 lawn=open              # valves north 1 1 10000 lawn=open roses=closed:idle
+    ask control south 1 1 meadow=open            # valves south 1 1 10000 meadow=closed:waiting orchard=closed:idle
+    ask control north 1 2 lawn=open roses=open   # valves north 1 2 10000 lawn=open roses=closed:waiting
+    ask status main east                         # main east 60 100 lawn=open meadow=closed:waiting roses=closed:waiting
+    ask hurry roses                              # main east 60 100 roses=open lawn=open meadow=closed:waiting
 
-### Proved of the server
-The rules, in src/park.stet, src/line.stet and src/sender.stet:
-- A controller is answered `open` exactly when the zone is its own, nobody vetoes it, the heartbeat was fresh and is still its newest, it asked for water less than ten seconds ago, nothing is waiting to be saved, and the zone needn't wait for its main. If only the main is in the way, it's answered `closed:waiting`.
-- No zone on a main opens in the first ten seconds after a start. An `open` reserves the zone's flow, and no heartbeat takes that back.
-- A zone that's still asked for in time, and isn't vetoed, keeps its place until its turn is over. Only a hurry moves it or puts another ahead of it.
-- A hurry changes no veto, request, reservation or turn, and takes no room from a zone whose turn has begun.
-- When a waiting zone is moved up, the others keep their order. It goes no further back than right behind the last zone that's in its turn, or that was ahead of it and had been passed three times. If there's none, it goes to the front.
-- No zone is passed more than three times while it waits in one place.
-- A fresh veto from a listed device on a listed zone always counts. A late one counts exactly when the device is quiet or the server holds no newer clear of that zone from it, and a fresh clear is held until it's replaced, or its device or zone leaves the park file. A veto ends exactly when the same device clears that zone in a fresh heartbeat, while both are listed.
-- Every veto and clear was sent in a listed device's name. No clear is held for a device or a zone that isn't listed now.
-- A stale or malformed heartbeat lifts no veto, and starts or renews no request for water. So away from the mains, it opens no zone, and keeps none open for longer.
-- All that's kept of a heartbeat's requests is which of its sender's own zones it asked for.
-- A heartbeat changes no other sender's epoch, number, vetoes, clears or request.
-- A device is answered `noted` exactly when its heartbeat was fresh and is still its newest, and nothing is waiting to be saved. The vetoes in that answer are exactly its own on the park's zones.
-- A listed sender is answered `stale` exactly when its heartbeat was a repeat or a newer one has arrived, and is given its latest epoch and number.
+### Hurrying a zone
+`hurry ZONE` moves a zone to the front of its line, even ahead of one that was hurried earlier, and the others keep their order. It reserves nothing and begins no turn, and the controller finds out at its next heartbeat. There are three exceptions:
+- **A zone whose own turn has begun stays where it is.**
+- **No zone is cut off in its turn.** If going to the front would do that, the hurried zone goes right behind the last zone that it would cut off.
+- **No zone is passed a fourth time before its turn begins.** The hurried zone goes right behind the last one ahead of it that has been passed three times, which may be where it already is. A zone's count starts again when it loses its place or its turn ends, but not when it's hurried.
 
-The store, in src/saved.stet. These two are also checked on every save:
-- No change makes a sender's epoch and number go back.
-- No change forgets a veto, or replaces a veto or a clear with an older one. A clear only replaces a veto if it's newer.
+A refusal changes nothing. It's the first that applies of `error malformed`, `error not-local`, `error unknown-zone` and `error not-in-line`, which also covers a zone on no main.
 
-The loop, in src/main.stet and src/serve.stet:
-- The server starts with every zone closed, and with all that's in the store except the clears of names that have left.
-- Changes only count as saved once a save of those very changes has succeeded.
-- One save holds at most 130,000 senders, vetoes and clears in all, unless it's of a single sender.
-- Each heartbeat is judged by those rules at the clock's time, and its reply is their answer.
-- Nothing but vetoes is taken from a malformed request, and its reply is always `error malformed`.
-- A zone is only hurried if the request's source address is one of this machine's. An address can be forged, so the network has to drop packets that do that.
-- A hurry that's refused changes nothing.
+## Running a real park
+**Listen only on a private network.** Senders don't sign in, so anyone who can reach the port can lift a veto in its device's name. The server knows its own machine by a datagram's source address alone, so the network has to drop packets that forge it.
 
-The proofs take Stet's store at its word, that a change which succeeds is on disk and is there at the next start.
+**The park file** is read at startup, and the two samples show its form. It can have 500 zones, 500 safety devices and 500 mains, and a name is 1 to 32 of `a-z`, `0-9` and `-`. A main needs a `capacity` and `flows` in whole liters a minute, from 1 to 1,000,000, and `turn_seconds` from 1 to 86,400. The server exits with 2 if the file breaks these limits. It also does, naming the zone, if a main's zone isn't in `zones`, is on two mains, or has a flow above the capacity.
 
-### Only tested
-- Reading requests and writing replies. That includes telling which requests are malformed, and finding every veto in one.
-- That the loop hears and answers every request that arrives, and carries all that it has heard from one request to the next.
-- **That a zone on a main gets its water.** A zone that has room is never told to wait, so it isn't cut off in its turn. Every zone that stays in line gets its turn, however staff hurry others.
-- The order of a line, and that a stale or malformed heartbeat can only make room on a main by a veto.
-- **That `hurry ZONE` moves that zone when it should.** That includes passing running zones whenever the main can carry them, never moving backward, and staying put if its own turn has begun.
-- That the server gives the rules the right time at a start, and for a hurry. The ten-second wait rests on the first, and so does a main's capacity across a restart.
-- That the store really keeps epochs and vetoes through a kill, a power loss and a bad disk.
-- That the loop keeps trying to save, and that the store takes a large backlog once the disk works.
-- That the largest park fits in 256 MB. What's added for names that have left was only measured by hand.
-- Reading the park file, the reason that's given for a closed valve, the status and who may ask for it, the reply to a hurry, and the log.
+**The data folder** keeps the epochs and the vetoes. After the first run, set `DATA_THERE=1`, so that the server refuses to start if it's missing. Every fresh heartbeat is synced before it's answered, so the disk has to sync in well under a second. The largest park, with every device naming every zone, saves about 16 MB a second.
 
-The tests run the real server on a simulated network and disk. src/watering.tests has the controller from the proofs talk to it in the real text, and watches the valve while packets are delayed, repeated and lost. src/model.tests compares the rules with a model, across restarts and changes to the park file. src/malformed.tests checks that a heartbeat with generated mistakes has the same effect as its vetoes alone. src/line_model.tests compares the mains with a model of their own, and src/sharing.tests watches what their valves draw and how long each zone waits. src/saver.tests checks the log against what a restart would lose. The scripts in test/ run the largest park through the built program: with no mains, with 500, and with every zone on one, and then through renamings, disk failures and oversized heartbeats.
+**The log** says `veto on ZONE placed by NAME` or `veto on ZONE lifted by NAME` once that's on disk. When a save fails, it says `veto on ZONE by NAME isn't saved` for each standing veto that isn't on disk, once each time that it's placed. If the server stops then, the water may run until ten seconds after the device repeats that veto, so a dead device's veto is lost.
+
+**Give it 256 MB of memory.** The largest park uses about 60 MB, and about twice that while the disk is failing.
+
+**Renaming** a zone or a device makes the next start forget its clears, so if the name comes back, an older veto may count. Vetoes, epochs and numbers are never forgotten. On top of the 256 MB, add 1 KB for each sender that has left the park file, and 500 bytes for each standing veto whose zone or device has left. A device's vetoes are all written with each of its heartbeats, so it's best to lift them before a renaming.
+
+NOTES.md has the rules that must always hold, the rarer cases, and how to lift a dead device's veto.
+
+## What's proved
+**These are proved of the water,** in src/world/, for a controller that does what's asked above. Packets may be late, repeated or lost, saves may fail, either side may restart, staff may hurry any zone, and the park file may change.
+- Water only runs on a request that its controller sent since it last restarted, and less than ten seconds ago.
+- Ten seconds after the server hears a veto, the water is off, and it stays off until a newer clear arrives in that device's name. This leaves out a veto that the server stopped before saving, one whose device or zone isn't listed, and one from a live device whose newer clear had already arrived.
+- If a controller's fresh heartbeat is saved and answered at once, the water runs exactly when it asks, nobody vetoes the zone, and the zone isn't told to wait for its main.
+- A main's valves never draw more than its capacity, except in the first ten seconds of a changed park file. A main keeps room for a zone whose turn has begun.
+- Once saves succeed, everything that's waiting gets saved. A restart loses no epoch or veto that an `open` or a `noted` rested on.
+
+Those proofs join the server's real rules to a stand-in for its loop, and are about what packets mean and not their text. They suppose that nobody forges the controller's packets, that its clock keeps time, and that the data folder is never lost or replaced. **No real controller or valve is checked.**
+
+**These are proved of the server itself,** taking Stet's store at its word that a change which succeeds is on disk.
+- A controller is answered `open` exactly when the zone is its own, its heartbeat was fresh and is still its newest, it asked less than ten seconds ago, nobody vetoes the zone, everything is saved, and the zone needn't wait for its main.
+- A listed device's veto on a listed zone counts unless the device is live and the server holds a newer clear. It ends exactly when that device clears the zone in a fresh heartbeat, while both are listed.
+- A stale or malformed heartbeat lifts no veto, and starts or renews no request for water. No heartbeat changes another sender's epoch, vetoes or request.
+- A device is only answered `noted` once everything is saved, and is told exactly its own vetoes on the park's zones.
+- No zone on a main opens in the first ten seconds after a start. One that's still asked for and isn't vetoed keeps its place until its turn is over, unless a hurry moves it or passes it.
+- A hurry has to come from one of this machine's addresses. It changes no veto, request, reservation or turn, keeps the others in order, and passes no zone a fourth time before its turn.
+- No save takes an epoch or a number back, forgets a veto, or replaces one with an older clear. That's also checked on every save.
+
+## What's only tested
+- Tests check that requests are read and replies are written correctly, which includes telling which heartbeats are malformed and finding every veto in them.
+- They check that the loop hears and answers every request, keeps trying to save, and gives the rules the right time at a start and for a hurry. A main's capacity across a restart rests on that time.
+- They check that **every zone in line gets its turn,** in the right order, and that **a hurry moves its zone as far as it should.**
+- They check that the store really keeps epochs and vetoes through a kill, a power loss and a bad disk.
+- They check the park file's limits, the reason that's given for a closed valve, the status and who may ask for it, the log, and this page's examples.
+- They check that the largest park fits in 256 MB. The other figures for memory and the disk were measured by hand.
+
+To run the proofs and the tests, use `stet prove --thorough` and then `stet test --thorough --scripts`.
 
 ## The code
-The rules are in park.stet, with what's saved about each sender in sender.stet, each main's line in line.stet, and a count of each zone's vetoes in tally.stet. heartbeat.stet, layout.stet and protocol.stet define the messages, the park file and their text, and status.stet the reports and who may hurry a zone. serve.stet is the loop around them, saved.stet the store, and saver.stet saves the park and logs an outage. src/world/ and src/proofs/ are only there for the proofs and tests, and aren't built into the server.
+| Where | What it has |
+|-|-|
+| src/main.stet, serve.stet | The start, and the loop that hears a batch of requests, saves it and replies |
+| src/park.stet, src/park/ | The rules for hearing, saving, valves and answers |
+| src/sender.stet, tally.stet | What's kept of each sender, and a count of each zone's vetoes |
+| src/line.stet, src/line/ | Each main's line, and hurrying |
+| src/saver.stet, saved.stet | Saving and the log of an outage, and the store |
+| src/protocol.stet, status.stet | The text of requests and replies, and what staff can ask for |
+| src/heartbeat.stet, valve.stet, layout.stet | The types of a heartbeat, a valve and the park file |
+| src/timing.stet, batching.stet | The time limits, and the sizes of a batch and a save |
+| src/world/, src/proofs/ | The proofs about water, and lemmas, which aren't built into the server |
+| src/*.tests, src/testing/ | Tests on a simulated network and disk or against a model, and their helpers |
+| test/ | Scripts that run the largest park through the built program |
